@@ -1,0 +1,27 @@
+// Values for the tests to share. A time is a number of hours after 2027-01-06 00:00 UTC.
+import ./bookings { Booking, Room, Slot }
+
+pub fn hour(hours: Int) -> Moment { Moment.from_seconds(1_799_193_600 + hours * 3600) }
+
+pub fn slot(start: Int, end: Int, room: Room = "A") -> Slot {
+  Slot { room, start: hour(start), end: hour(end) }
+}
+
+// A booking of a single slot.
+pub fn booking(start: Int, end: Int, room: Room = "A") -> Booking {
+  Booking { slots: [slot(start, end, room)] }
+}
+
+// Generated slots have few rooms and hours to choose from, so that they often touch or overlap.
+pub type SmallHour = Int where 0 <= it <= 11
+pub type SmallLength = Int where 1 <= it <= 3
+pub data SmallSlot { is_in_b: Bool, start: SmallHour, length: SmallLength }
+
+pub fn SmallSlot.slot(self) -> Slot {
+  slot(@start, @start + @length, if @is_in_b { "B" } else { "A" })
+}
+
+// Whether one of the slots has the room for the hour that begins at `time`.
+pub fn holds(slots: [Slot], room: Str, time: Moment) -> Bool {
+  slots.any(slot => slot.room == room and slot.start <= time < slot.end)
+}
