@@ -1,5 +1,6 @@
 // Values for the tests to share. A time is a number of hours after 2027-01-06 00:00 UTC.
 import ./bookings { Booking, Room, Slot }
+import ./events { Event }
 
 pub fn hour(hours: Int) -> Moment { Moment.from_seconds(1_799_193_600 + hours * 3600) }
 
@@ -10,6 +11,11 @@ pub fn slot(start: Int, end: Int, room: Room = "A") -> Slot {
 // A booking of a single slot.
 pub fn booking(start: Int, end: Int, room: Room = "A") -> Booking {
   Booking { slots: [slot(start, end, room)] }
+}
+
+// An event of a single slot, as it was first published at hour 0.
+pub fn event(start: Int, end: Int, room: Room = "A") -> Event {
+  Event { uid: "{room}-{start}", booking: booking(start, end, room), revised_at: hour(0) }
 }
 
 // Generated slots have few rooms and hours to choose from, so that they often touch or overlap.

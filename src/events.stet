@@ -1,0 +1,45 @@
+// A booking as it's published, and the ways in which it may change afterward.
+import ./bookings { Booking }
+
+pub data Event {
+  uid: Text,
+  booking: Booking,
+  is_canceled: Bool = false,
+  revision: Int = 0,
+  revised_at: Moment,
+}
+
+pub fn Event.has_begun(self, now: Moment) -> Bool { @booking.start() <= now }
+pub fn Event.has_ended(self, now: Moment) -> Bool { @booking.end() <= now }
+
+// Whether residents have this booking in their calendars, and are reminded of it.
+pub fn Event.confirms(self, booking: Booking) -> Bool { not @is_canceled and @booking == booking }
+
+// Whether `after` is a fair next version of an event. It's the same event, and either nothing in
+// it differs, or its booking or its status does and its revision is one higher.
+pub spec fn is_next_version(before: Event, after: Event) -> Bool {
+  after.uid == before.uid
+    and if after.booking == before.booking and after.is_canceled == before.is_canceled {
+      after == before
+    } else {
+      after.revision == before.revision + 1
+    }
+}
+
+// Returns the event as it is now that `listed` stands for it on the list, or nothing does.
+pub fn Event.revised(self, listed: Booking?, now: Moment) -> Event {
+  claim is_next_version(self, result)
+  claim if listed is some(booking) { result.confirms(booking) }
+  claim if listed is none {
+    result.booking == @booking and result.is_canceled == (@is_canceled or now < @booking.start())
+  }
+
+  // A panel may drop a slot as soon as it begins, so from then on its absence means nothing.
+  if listed is none and @has_begun(now) { return self }
+
+  booking = listed else @booking
+  is_canceled = listed is none
+  if booking == @booking and is_canceled == @is_canceled { return self }
+
+  Event { uid: @uid, booking, is_canceled, revision: @revision + 1, revised_at: now }
+}
