@@ -1,0 +1,115 @@
+import ./samples { SmallSlot, booking, holds, hour, slot }
+
+// Publishes a list that has only this calendar's slots.
+fn Calendar.after(self, slots: [Slot], hours: Int) -> Calendar {
+  @updated(slots.map(slot => Reservation { apartment: @apartment, slot }), hour(hours))
+}
+
+fn published(slots: [Slot]) -> Calendar { Calendar { apartment: "1102" }.after(slots, 0) }
+
+fn Calendar.confirmed_slots(self) -> List<Slot> {
+  @events.filter(event => not event.is_canceled).flat_map(event => event.booking.slots)
+}
+
+test "each new booking gets a UID of its own" {
+  expect published([slot(7, 10)]).after([slot(7, 10), slot(16, 19)], 1).events == [
+    Event {
+      uid: "1102-1-1799193600@laundry-calendar",
+      booking: booking(7, 10),
+      revised_at: hour(0),
+    },
+    Event {
+      uid: "1102-2-1799197200@laundry-calendar",
+      booking: booking(16, 19),
+      revised_at: hour(1),
+    },
+  ]
+}
+
+test "a slot that's booked again after a move is a new event" {
+  calendar = published([slot(7, 10)]).after([slot(16, 19)], 1).after([slot(7, 10), slot(16, 19)], 2)
+  expect calendar.events.map(event => (event.booking, event.revision))
+    == [(booking(16, 19), 1), (booking(7, 10), 0)]
+}
+
+test "a joined booking doesn't change as its slots drop off the list" {
+  calendar = published([slot(7, 10), slot(10, 13)])
+  expect calendar.after([slot(10, 13)], each(7, 9, 10, 12, 13)) == calendar
+  expect calendar.after([], each(10, 12, 13, 9999)) == calendar
+}
+
+test "a booking that's under way can lose or gain a later slot" {
+  calendar = published([slot(7, 10), slot(10, 13)])
+  expect calendar.after([], 8).events
+    == [Event { ..calendar.events[0], booking: booking(7, 10), revision: 1, revised_at: hour(8) }]
+  expect calendar.after([slot(13, 16)], 11).events.map(event => event.booking.slots)
+    == [[slot(7, 10), slot(10, 13), slot(13, 16)]]
+}
+
+test "a slot that's over when it's first seen isn't published" {
+  expect published([]).after([slot(7, 10)], 10).events == []
+}
+
+test "a neighbor's slots make no difference" (own: List<SmallSlot>, other: List<SmallSlot>) {
+  slots = own.map(small => small.slot())
+  list = other.map(small => Reservation { apartment: "1101", slot: small.slot() })
+    + slots.map(slot => Reservation { apartment: "1102", slot })
+  expect Calendar { apartment: "1102" }.updated(list, hour(0)) == published(slots)
+}
+
+// What may happen to a panel: a slot is booked or given up, an hour passes, or we publish its list.
+type Step = book(SmallSlot) | give_up(u8) | wait | publish
+type Drops = when_begun | when_over | at_no_time
+
+fn export(held: [Slot], drops: Drops, now: Moment) -> List<Slot> {
+  held.filter(slot => match drops {
+    :when_begun => now < slot.start
+    :when_over => now < slot.end
+    :at_no_time => true
+  })
+}
+
+test "the calendar follows a panel through its history" (steps: List<Step>, drops: Drops) {
+  var calendar = published([]), held = List<Slot>(), hours = -1
+  for step in steps + [:publish] {
+    now = hour(hours)
+    match step {
+      :book(small) => if now < small.slot().start { held.push(small.slot()) }
+      :give_up(at) => if held.get(at) is some(slot) and now < slot.start { _ = held.remove(at) }
+      :wait => hours += 1
+      :publish => {
+        listed = export(held, drops, now)
+        next = calendar.after(listed, hours)
+        expect_fair_change(calendar, next, listed, hours)
+
+        // Until a resident does something, no later run changes the calendar.
+        for later in hours..15 {
+          expect next.after(export(held, drops, hour(later)), later) == next
+        }
+
+        calendar = next
+      }
+    }
+  }
+}
+
+fn expect_fair_change(before: Calendar, after: Calendar, listed: [Slot], hours: Int) {
+  expect Set.of(after.events.map(event => event.uid)).size == after.events.size
+  for at, was in before.events {
+    event = after.events[at]
+    is_same = event.booking == was.booking and event.is_canceled == was.is_canceled
+    expect event.uid == was.uid and event.revision == was.revision + if is_same { 0 } else { 1 }
+    if was.booking.start() <= hour(hours) { expect was.is_canceled or not event.is_canceled }
+  }
+
+  // Each hour to come is in exactly one event if it's held, and otherwise in none.
+  held = listed + before.confirmed_slots().filter(slot => slot.start <= hour(hours))
+  for room in ["A", "B"] {
+    for at in hours..15 {
+      showing = after.events.count(
+        event => not event.is_canceled and holds(event.booking.slots, room, hour(at))
+      )
+      expect showing == if holds(held, room, hour(at)) { 1 } else { 0 }
+    }
+  }
+}
