@@ -1,0 +1,69 @@
+// Reads the list that the panel exports. One bad line spoils all of it, since a line that was
+// skipped would look like a canceled booking.
+import csv
+import time
+import unicode
+import zone
+import ./bookings { Room, Slot }
+import ./calendars { Apartment, Reservation }
+import ./swedish_time
+
+pub table Problem | message: Str {
+  bad_header      | "the header needs the columns apartment, room, date, start and end"
+  bad_apartment   | "an apartment can have only digits, the letters A to Z and hyphens"
+  bad_room        | "a room needs a name, with no control characters"
+  bad_date        | "expected a date such as 2027-01-31"
+  bad_time        | "expected a time such as 07:00"
+  no_length       | "the slot starts and ends at the same time"
+}
+
+pub data BadLine { line: Int, problem: Problem }
+
+BadLine is Shown {
+  fn text(self) -> Text { "line {@line}: {@problem.message}" }
+}
+
+pub fn parse(text: Str) -> List<Reservation> {
+  var rows = csv.named_reader(text, csv.guess_separator(text))
+  rows.rename_columns(name => name.trim().lower_ascii())
+  if not ["apartment", "room", "date", "start", "end"].all(name => rows.names.has(name)) {
+    fail BadLine { line: 1, problem: :bad_header }
+  }
+
+  var list = List<Reservation>()
+  while rows.next() {
+    found = parse_row(rows) catch problem { fail BadLine { line: rows.line, problem } }
+    if found is some(reservation) { list.push(reservation) }
+  }
+
+  list
+}
+
+// Returns none for a slot that lies wholly in the hour that's skipped in the spring.
+fn parse_row(row: csv.Reader) -> Reservation? {
+  apartment = Apartment.of(cell(row, "apartment").upper_ascii()) else fail Problem.bad_apartment
+  room = Room.of(cell(row, "room")) else fail Problem.bad_room
+  date = time.Date.parse(cell(row, "date")) else fail Problem.bad_date
+  opens = parse_time(cell(row, "start"))
+  is_until_midnight = cell(row, "end") == "24:00"
+  closes = parse_time(if is_until_midnight { "00:00" } else { cell(row, "end") })
+  if closes == opens and not is_until_midnight { fail Problem.no_length }
+
+  end_date = if opens < closes { date } else { date.plus_days(1) else fail Problem.bad_date }
+  start = swedish_time.moment(zone.LocalTime { date, time: opens })
+  end = swedish_time.moment(zone.LocalTime { date: end_date, time: closes })
+  if start == end { return none }
+
+  Reservation { apartment, slot: Slot { room, start, end } }
+}
+
+fn cell(row: csv.Reader, column: Str) -> Str {
+  unicode.trim(row.get(column) else panic("the header has this column"))
+}
+
+// A calendar can't hold a fraction of a second.
+fn parse_time(text: Str) -> time.TimeOfDay {
+  time_of_day = time.TimeOfDay.parse(text) else fail Problem.bad_time
+  if time_of_day.ms != 0 { fail Problem.bad_time }
+  time_of_day
+}

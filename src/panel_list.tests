@@ -1,0 +1,60 @@
+import ./samples { slot }
+
+const header = "apartment;room;date;start;end\n"
+
+fn slots(rows: Str) -> List<Slot> { parse(header + rows).map(row => row.slot) }
+
+test "a row is a reservation in Swedish time" {
+  expect parse(header + "12b-0901;Tvättstuga 1;2027-01-06;07:00;10:00\n")
+    == [Reservation { apartment: "12B-0901", slot: slot(6, 9, "Tvättstuga 1") }]
+}
+
+test "the separator, the order of the columns and other columns don't matter" {
+  text =
+    "\u{feff}Name;End; Start ;DATE;Room;Apartment\r\n\"Ek; Åsa\";10:00; 07:00;2027-01-06;A;1\r\n"
+  expect parse(text.replace(";", each(";", ",", "\t")))
+    == [Reservation { apartment: "1", slot: slot(6, 9) }]
+}
+
+test "a slot may end at midnight or after it" {
+  expect slots("1;A;2027-01-06;22:00;{each("24:00", "00:00")}") == [slot(21, 23)]
+  expect slots("1;A;2027-01-06;22:00;01:00") == [slot(21, 24)]
+  expect slots("1;A;2027-01-06;00:00;24:00") == [slot(-1, 23)]
+}
+
+test "a slot loses the hour that's skipped in the spring" {
+  expect slots("1;A;2027-03-28;01:00;04:00").map(slot => slot.end - slot.start) == [2h]
+  expect slots("1;A;2027-03-28;02:00;03:00") == []
+}
+
+test "a list may be empty, but has to have its header" {
+  expect parse(header) == []
+  expect parse(
+    each("", "apartment;room;date;start\n", "1;A;2027-01-06;07:00;10:00\n")
+  ) fails BadLine { line: 1, problem: :bad_header }
+}
+
+test "a bad row is refused, with its line" {
+  (row, problem) = each(
+    (";A;2027-01-06;07:00;10:00", Problem.bad_apartment),
+    ("../1;A;2027-01-06;07:00;10:00", Problem.bad_apartment),
+    ("1; ;2027-01-06;07:00;10:00", Problem.bad_room),
+    ("1;\"A\nB\";2027-01-06;07:00;10:00", Problem.bad_room),
+    ("1;A;2027-02-29;07:00;10:00", Problem.bad_date),
+    ("1;A;9999-12-31;22:00;01:00", Problem.bad_date),
+    ("1;A;2027-01-06;24:00;10:00", Problem.bad_time),
+    ("1;A;2027-01-06;07:00;10:0", Problem.bad_time),
+    ("1;A;2027-01-06;07:00;10:00:00.5", Problem.bad_time),
+    ("1;A;2027-01-06;07:00;07:00", Problem.no_length),
+  )
+  _ = slots("1;A;2027-01-06;07:00;10:00\n{row}") catch BadLine(bad) {
+    expect bad == BadLine { line: 3, problem }
+    return
+  }
+
+  panic("the row was accepted")
+}
+
+test "a row that's cut short is refused" {
+  expect slots("1;A;2027-01-06;07:00") fails csv.ParseError { line: 2, .. }
+}
