@@ -17,8 +17,15 @@ fn Slot.contains(self, other: Slot) -> Bool {
 
 // Slots that follow one another in one room, which a calendar shows as one event. It remembers
 // its slots, since the panel drops them from its list one at a time.
-pub data Booking { slots: List<Slot> }
-  where slots.size > 0 and every i in 1..slots.size { slots[i - 1].leads_to(slots[i]) }
+pub data Booking { slots: List<Slot> } where is_unbroken(slots)
+
+fn is_unbroken(slots: [Slot]) -> Bool {
+  slots.size > 0 and every i in 1..slots.size { slots[i - 1].leads_to(slots[i]) }
+}
+
+pub fn Booking.from_slots(slots: [Slot]) -> Booking? {
+  if is_unbroken(slots) { Booking { slots } } else { none }
+}
 
 pub fn Booking.room(self) -> Str { @slots[0].room }
 pub fn Booking.start(self) -> Moment { @slots[0].start }

@@ -1,7 +1,9 @@
-// A calendar as an iCalendar file (RFC 5545).
+// A calendar as an iCalendar file (RFC 5545). The file is also the only record of what has been
+// published, so all that a Calendar holds is written there and read back.
 import zone
-import ./calendars { Calendar }
-import ./content_lines { escape }
+import ./bookings { Booking, Room, Slot }
+import ./calendars { Apartment, Calendar }
+import ./content_lines { escape, unescape }
 import ./events { Event }
 import ./swedish_time
 
@@ -9,6 +11,8 @@ const product = "-//Laundry Calendar//Booking Publisher//EN"
 
 // Times are written in UTC, so the file needs no time zone rules.
 const time_pattern = "%Y%m%dT%H%M%SZ"
+
+const slot_property = "X-LAUNDRY-SLOT;VALUE=PERIOD"
 
 // The text depends on the calendar alone, so an event that's unchanged keeps its very bytes.
 pub fn write(calendar: Calendar) -> Text {
@@ -40,7 +44,7 @@ fn event_lines(event: Event) -> List<Text> {
     "DESCRIPTION:Slots: {escape(hours)}",
   ]
   for slot in booking.slots {
-    lines.push("X-LAUNDRY-SLOT;VALUE=PERIOD:{utc(slot.start)}/{utc(slot.end)}")
+    lines.push("{slot_property}:{utc(slot.start)}/{utc(slot.end)}")
   }
 
   if event.is_canceled {
@@ -61,3 +65,108 @@ fn reminder(trigger: Str, message: Str) -> List<Text> {
 }
 
 fn utc(moment: Moment) -> Text { zone.format(time_pattern, moment) }
+
+pub type Unreadable = not_ours | other_apartment | bad_layout | bad_property(Text)
+
+Unreadable is Shown {
+  fn text(self) -> Text {
+    match self {
+      :not_ours => "it wasn't published by this program"
+      :other_apartment => "it's another apartment's calendar"
+      :bad_layout => "it's damaged or cut short"
+      :bad_property(name) => "it has a missing, repeated or invalid {name}"
+    }
+  }
+}
+
+// Reads the file that `write` made for this apartment.
+pub fn parse(contents: [u8], apartment: Apartment) -> Calendar {
+  claim if succeeds { result.apartment == apartment }
+
+  lines = content_lines.parse(contents.utf8() else fail Unreadable.bad_layout)
+  if not lines.has("PRODID:{product}") { fail Unreadable.not_ours }
+
+  var rest = inside(lines, "VCALENDAR")
+  header = rest[..rest.find("BEGIN:VEVENT") else rest.size]
+  if value(header, "X-LAUNDRY-APARTMENT") != apartment { fail Unreadable.other_apartment }
+  if header.has("END:VEVENT") { fail Unreadable.bad_layout }
+  rest = rest[header.size..]
+
+  var events = List<Event>(), uids = Set<Text>()
+  while not rest.is_empty() {
+    end = rest.find("END:VEVENT") else fail Unreadable.bad_layout
+    event = parse_event(inside(rest[..end + 1], "VEVENT"))
+    if not uids.add(event.uid) { fail Unreadable.bad_property("UID") }
+    events.push(event)
+    rest = rest[end + 1..]
+  }
+
+  Calendar { apartment, events }
+}
+
+fn parse_event(lines: [Text]) -> Event {
+  room = property(lines, "LOCATION", text => Room.of(try unescape(text)))
+  slots = values(lines, slot_property)
+    .map(period => parse_slot(period, room) else fail Unreadable.bad_property(slot_property))
+  booking = Booking.from_slots(slots) else fail Unreadable.bad_property(slot_property)
+  if value(lines, "DTSTART") != utc(booking.start()) { fail Unreadable.bad_property("DTSTART") }
+  if value(lines, "DTEND") != utc(booking.end()) { fail Unreadable.bad_property("DTEND") }
+
+  Event {
+    uid: property(lines, "UID", unescape),
+    booking,
+    is_canceled: property(lines, "STATUS", parse_is_canceled),
+    revision: property(lines, "SEQUENCE", parse_revision),
+    revised_at: property(lines, "DTSTAMP", parse_utc),
+  }
+}
+
+fn parse_slot(period: Str, room: Room) -> Slot? {
+  (from, to) = period.cut('/')
+  start = try parse_utc(from)
+  end = try parse_utc(try to)
+  if start < end { Slot { room, start, end } } else { none }
+}
+
+fn parse_utc(text: Str) -> Moment? {
+  local = (try zone.parse(time_pattern, text)).local_time()
+  local.date.at(local.time)
+}
+
+table parse_is_canceled(status: Str) -> Bool? {
+  "CONFIRMED" => false
+  "CANCELLED" => true
+  else        => none
+}
+
+// iCalendar's integers have 32 bits, and there has to be room for one more revision.
+fn parse_revision(text: Str) -> Int? {
+  number = try text.to_int()
+  if 0 <= number < i32.max_value() { number } else { none }
+}
+
+// Returns the lines between a component's first and last.
+fn inside(lines: [Text], component: Str) -> [Text] {
+  if lines.size < 2
+      or lines[0] != "BEGIN:{component}"
+      or lines[lines.size - 1] != "END:{component}" {
+    fail Unreadable.bad_layout
+  }
+
+  lines[1..lines.size - 1]
+}
+
+fn property<T: Owned>(lines: [Text], name: Str, parse_value: fn(Str) -> T?) -> T {
+  parse_value(value(lines, name)) else fail Unreadable.bad_property(name)
+}
+
+// Returns the value of a property that has to be there exactly once.
+fn value(lines: [Text], name: Str) -> Text {
+  [only] = values(lines, name) else fail Unreadable.bad_property(name)
+  only
+}
+
+fn values(lines: [Text], name: Str) -> List<Text> {
+  prefix = "{name}:"
+  lines.filter_map(line => copy (try line.strip_prefix(prefix)))
+}

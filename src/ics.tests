@@ -1,5 +1,5 @@
-import ./bookings { Booking }
-import ./samples { event, slot }
+import ./bookings { join }
+import ./samples { SmallSlot, event, hour, slot }
 
 const room = "Tvättstugan i källaren, uppgång B; bredvid cykelförrådet på gården"
 
@@ -65,4 +65,73 @@ const sample_text = """
 
 test "a confirmed event has two reminders, and a canceled one has none" {
   expect write(sample()) == sample_text.replace("\n", "\r\n")
+}
+
+test "a calendar reads back, even if its line endings were changed" {
+  expect parse(sample_text.replace("\n", each("\r\n", "\n")), "1102") == sample()
+}
+
+test "any calendar reads back" (name: Room, entries: List<(List<SmallSlot>, Bool, u16)>) {
+  var calendar = Calendar { apartment: "1102" }
+  for (listed, is_canceled, revision) in entries {
+    for booking in join(listed.map(small => Slot { ..small.slot(), room: name })) {
+      uid = "{calendar.events.size};{name}"
+      calendar.events.push(Event {
+        uid,
+        booking,
+        is_canceled,
+        revision,
+        revised_at: hour(revision),
+      })
+    }
+  }
+
+  expect parse(write(calendar), "1102") == calendar
+}
+
+test "another program's calendar, or another apartment's, is refused" {
+  expect parse(sample_text.replace("Booking Publisher", "Other"), "1102") fails :not_ours
+  expect parse(sample_text, "1101") fails :other_apartment
+}
+
+test "a file that's cut short anywhere is refused" {
+  for size in 0..sample_text.trim_end().size {
+    expect parse(sample_text.bytes[..size], "1102") fails _
+  }
+}
+
+test "a file that has lost a line is refused, unless the line can be worked out again" {
+  lines = content_lines.parse(sample_text)
+  for at in 0..lines.size {
+    calendar = parse(content_lines.write(lines[..at] + lines[at + 1..]), "1102") catch _ {
+      continue
+    }
+
+    expect calendar == sample()
+  }
+}
+
+test "a property that makes no sense is named" {
+  (good, bad, name) = each(
+    ("SEQUENCE:2", "SEQUENCE:-1", "SEQUENCE"),
+    ("SEQUENCE:2", "SEQUENCE:2147483647", "SEQUENCE"),
+    ("SEQUENCE:2", "SEQUENCE:2\nSEQUENCE:3", "SEQUENCE"),
+    ("UID:A-30", "UID:A-6", "UID"),
+    ("STATUS:CANCELLED", "STATUS:TENTATIVE", "STATUS"),
+    ("DTEND:20270107T09", "DTEND:20270107T10", "DTEND"),
+    ("T060000Z/20270106T09", "T060000Z/20270106T08", slot_property),
+  )
+  _ = parse(sample_text.replace(good, bad), "1102") catch reason {
+    expect reason == :bad_property(name)
+    return
+  }
+
+  panic("the file was accepted")
+}
+
+test "a damaged byte never causes a panic, or loses an event" (at: u16, byte: u8) {
+  var contents = copy sample_text.bytes
+  contents[Int(at) % contents.size] = byte
+  calendar = parse(contents, "1102") catch _ { return }
+  expect calendar.events.size == 2
 }
