@@ -1,0 +1,33 @@
+// The folder of published calendars, which has a file such as 1102.ics for each apartment.
+import io
+import ./calendars { Apartment, Calendar, Reservation }
+import ./ics
+
+// Returns the apartments to publish, in order. One that's no longer on the list but has a file is
+// among them, since its last booking may have been canceled.
+pub fn apartments(folder: Path, list: [Reservation]) -> List<Apartment> {
+  with_files = io.list_names(folder).filter_map(name => Apartment.of(try name.strip_suffix(".ics")))
+  Set.of(with_files + list.map(row => row.apartment)).keys().sorted()
+}
+
+// Brings one apartment's file up to date. If this fails, the file still has a whole calendar.
+pub fn update(folder: Path, apartment: Apartment, list: [Reservation], now: Moment) {
+  before = load(folder, apartment)
+  after = before.updated(list, now)
+  if after != before { save(folder, after) }
+}
+
+// Only a missing file is an empty calendar. To treat any other as one would lose its events.
+fn load(folder: Path, apartment: Apartment) -> Calendar {
+  contents = io.read(path(folder, apartment)) catch io.Error { reason: :missing, .. } {
+    return Calendar { apartment }
+  }
+
+  ics.parse(contents, apartment)
+}
+
+fn save(folder: Path, calendar: Calendar) {
+  io.save(path(folder, calendar.apartment), ics.write(calendar))
+}
+
+fn path(folder: Path, apartment: Apartment) -> Path { "{folder}/{apartment}.ics" }
