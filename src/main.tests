@@ -111,6 +111,16 @@ test "a damaged or misplaced calendar is left alone, and the others are updated"
   })
 }
 
+test "a clock that has been set back doesn't cancel a booking that has passed" with scenarios {
+  after_monday(() => {
+    before = all_files()
+    outcome = run_command("tuesday.csv out --now 2000-01-01T00:00")
+    expect outcome.exit_code == 1
+    expect outcome.stderr.contains("1101.ics: it was changed at 2027-01-04 06:00, which is later")
+    expect all_files() == before
+  })
+}
+
 test "other files in the folder are ignored" with scenarios {
   after_monday(() => {
     write_file("out/holidays.ics", "not ours")

@@ -2,6 +2,16 @@
 import io
 import ./calendars { Apartment, Calendar, Reservation }
 import ./ics
+import ./swedish_time
+
+// The calendar was last changed at a time that's still to come.
+pub data ClockIsBehind { revised_at: Moment }
+
+ClockIsBehind is Shown {
+  fn text(self) -> Text {
+    "it was changed at {swedish_time.date_and_time(@revised_at)}, which is later than now"
+  }
+}
 
 // Returns the apartments to publish, in order. One that's no longer on the list but has a file is
 // among them, since its last booking may have been canceled.
@@ -13,6 +23,12 @@ pub fn apartments(folder: Path, list: [Reservation]) -> List<Apartment> {
 // Brings one apartment's file up to date. If this fails, the file still has a whole calendar.
 pub fn update(folder: Path, apartment: Apartment, list: [Reservation], now: Moment) {
   before = load(folder, apartment)
+
+  // If time could run backward, a booking that has passed would look like a canceled one.
+  if before.events.map(event => event.revised_at).max() is some(revised_at) and now < revised_at {
+    fail ClockIsBehind { revised_at }
+  }
+
   after = before.updated(list, now)
   if after != before { save(folder, after) }
 }
