@@ -1,5 +1,7 @@
 // These tests run the real main on a simulated machine.
-import server/scenarios { CommandResult, read_file, run_command, write_file }
+import server/scenarios {
+  CommandResult, check_all_or_nothing, check_concurrent, read_file, run_command, write_file,
+}
 
 const header = "apartment;room;date;start;end\n"
 
@@ -134,5 +136,33 @@ test "a wrong command line" with scenarios {
     expect run_command("x out")
       == CommandResult { exit_code: 2, stderr: "laundry-calendar: \"x\": no such file or folder\n" }
     expect run_command(each("monday.csv", "monday.csv out --now soon")).exit_code == 2
+  })
+}
+
+test "whatever fails, a calendar is the old one or the new one" with scenarios {
+  after_monday(() => {
+    write_file("tuesday.csv", monday.replace("2027-01-07", "2027-01-09"))
+    check_all_or_nothing(publish_tuesday)
+  })
+}
+
+test "a run that breaks off is finished by the next, and no revision rises twice" with scenarios {
+  after_monday(() => {
+    untouched = file("1101")
+    uids = values("1102", "UID") + values("1201", "UID")
+    _ = simulate(() => run_command(publish_tuesday))
+    expect run_command("tuesday.csv out --now 2027-01-05T07:00").exit_code == 0
+
+    expect file("1101") == untouched
+    expect values("1102", "UID") + values("1201", "UID") == uids
+    expect values("1102", "SEQUENCE") + values("1201", "SEQUENCE") == ["1", "1"]
+    expect values("1102", "STATUS") + values("1201", "STATUS") == ["CONFIRMED", "CANCELLED"]
+  })
+}
+
+test "two runs at once act as if one ran after the other" with scenarios {
+  after_monday(() => {
+    write_file("other.csv", monday.replace("2027-01-07", "2027-01-06"))
+    check_concurrent(publish_tuesday, each(publish_tuesday, "other.csv out --now 2027-01-05T06:00"))
   })
 }
