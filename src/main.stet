@@ -3,7 +3,6 @@ import cli
 import io
 import system
 import zone
-import ./calendars { Reservation }
 import ./panel_list
 import ./published
 import ./swedish_time
@@ -17,18 +16,23 @@ data Options {
 
 Options is cli.Cli { list as "LIST", folder as "FOLDER", now as "--now TIME" }
 
+data Outcome { changes: List<Text> = [], problems: List<Text> = [] }
+
 fn main() -> u8 {
   options = cli.read<Options>("laundry-calendar") catch e { return cli.report(e) }
-  is_complete = run(options) catch e {
+  outcome = publish(options) catch e {
     complain("{e}")
     return 2
   }
 
-  if is_complete { 0 } else { 1 }
+  // Nothing is printed until the work is done, so that a closed pipe can't cut it short.
+  for problem in outcome.problems { complain(problem) }
+  for change in outcome.changes { Console.print(change) }
+  if outcome.problems.is_empty() { 0 } else { 1 }
 }
 
-// Returns false if some calendars couldn't be updated.
-fn run(options: Options) -> Bool {
+// If this fails, no calendar has been changed.
+fn publish(options: Options) -> Outcome {
   folder = options.folder.path()
   io.make_folders(folder)
 
@@ -38,24 +42,21 @@ fn run(options: Options) -> Bool {
   list = panel_list.parse(io.read_text(options.list.path()))
   now = (options.now.map(swedish_time.moment) else Clock.now()).round_down(1s)
 
-  is_complete = update_all(folder, list, now)
-
-  // An earlier run may have been killed after it replaced a file, but before that was durable.
-  io.sync(folder)
-  is_complete
-}
-
-// One apartment's trouble doesn't hold up the others.
-fn update_all(folder: Path, list: [Reservation], now: Moment) -> Bool {
-  var is_complete = true
+  // One apartment's trouble doesn't hold up the others.
+  var outcome = Outcome {}
   for apartment in published.apartments(folder, list) {
-    published.update(folder, apartment, list, now) catch e {
-      complain("couldn't update {apartment}.ics: {e}")
-      is_complete = false
+    outcome.changes += published.update(folder, apartment, list, now) catch e {
+      outcome.problems.push("couldn't update {apartment}.ics: {e}")
+      continue
     }
   }
 
-  is_complete
+  // An earlier run may have been killed after it replaced a file, but before that was durable.
+  io.sync(folder) catch e {
+    outcome.problems.push("the calendars may not be on the disk yet: {e}")
+  }
+
+  outcome
 }
 
 fn complain(message: Str) {

@@ -55,7 +55,10 @@ test "the next list moves one booking, cancels one, and leaves one that has pass
   after_monday(() => {
     untouched = file("1101")
     uids = values("1102", "UID") + values("1201", "UID")
-    expect run_command(publish_tuesday) == CommandResult {}
+    expect run_command(publish_tuesday) == CommandResult {
+      stdout: "1102 moved: Room 1, 2027-01-09 10:00–13:00 (was Room 2, 2027-01-07 16:00–19:00)\n"
+        + "1201 canceled: Room 1, 2027-01-08 19:00–22:00\n",
+    }
 
     expect file("1101") == untouched
     expect values("1102", "UID") + values("1201", "UID") == uids
@@ -77,7 +80,7 @@ test "publishing a list again changes nothing" with scenarios {
 
 test "without --now, the clock says what has passed" with scenarios {
   after_monday(() => {
-    today = swedish_time.date_and_time(Clock.now()).first_bytes(10)
+    today = swedish_time.date(Clock.now())
     write_file("list", header + "7;A;1999-01-01;07:00;10:00\n7;A;{today};00:00;24:00\n")
     expect run_command("list new").exit_code == 0
     expect read_file("new/7.ics").map(text => text.count("BEGIN:VEVENT")) == 1

@@ -2,6 +2,7 @@
 import io
 import ./calendars { Apartment, Calendar, Reservation }
 import ./ics
+import ./report
 import ./swedish_time
 
 // The calendar was last changed at a time that's still to come.
@@ -20,8 +21,9 @@ pub fn apartments(folder: Path, list: [Reservation]) -> List<Apartment> {
   Set.of(with_files + list.map(row => row.apartment)).keys().sorted()
 }
 
-// Brings one apartment's file up to date. If this fails, the file still has a whole calendar.
-pub fn update(folder: Path, apartment: Apartment, list: [Reservation], now: Moment) {
+// Brings one apartment's file up to date, and returns a line for each change. If this fails, the
+// file still has a whole calendar.
+pub fn update(folder: Path, apartment: Apartment, list: [Reservation], now: Moment) -> List<Text> {
   before = load(folder, apartment)
 
   // If time could run backward, a booking that has passed would look like a canceled one.
@@ -31,6 +33,7 @@ pub fn update(folder: Path, apartment: Apartment, list: [Reservation], now: Mome
 
   after = before.updated(list, now)
   if after != before { save(folder, after) }
+  report.changes(before, after)
 }
 
 // Only a missing file is an empty calendar. To treat any other as one would lose its events.

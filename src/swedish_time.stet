@@ -13,6 +13,8 @@ pub fn moment(local: zone.LocalTime) -> Moment {
   }
 }
 
+pub fn date(moment: Moment) -> Text { sweden.format("%F", moment) }
+
 // Returns a text such as "2027-01-08 07:00".
 pub fn date_and_time(moment: Moment) -> Text { sweden.format("%F %R", moment) }
 

@@ -1,0 +1,28 @@
+// Tells whoever runs the command what it decided. None of this goes to the residents.
+import ./bookings { Booking }
+import ./calendars { Calendar }
+import ./events { Event }
+import ./swedish_time
+
+// Returns a line for each event that differs between a calendar and the one that follows it.
+pub fn changes(before: Calendar, after: Calendar) -> List<Text> {
+  var lines = List<Text>()
+  for at, event in after.events {
+    if change(before.events.get(at), event) is some(text) { lines.push("{after.apartment} {text}") }
+  }
+
+  lines
+}
+
+fn change(before: Event?, after: Event) -> Text? {
+  was = before else return "added: {describe(after.booking)}"
+  if was == after { return none }
+  if after.is_canceled { return "canceled: {describe(after.booking)}" }
+  if was.is_canceled { return "booked again: {describe(after.booking)}" }
+  "moved: {describe(after.booking)} (was {describe(was.booking)})"
+}
+
+fn describe(booking: Booking) -> Text {
+  start = booking.start()
+  "{booking.room()}, {swedish_time.date(start)} {swedish_time.hours(start, booking.end())}"
+}

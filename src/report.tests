@@ -1,0 +1,27 @@
+import ./samples { booking, event, hour }
+
+test "each kind of change has a line, and an unchanged event has none" {
+  was_canceled = event(15, 18).revised(none, hour(0))
+  before = Calendar {
+    apartment: "7",
+    events: [event(3, 4), event(6, 9), event(12, 13), was_canceled],
+  }
+
+  after = Calendar {
+    apartment: "7",
+    events: [
+      event(3, 4),
+      event(6, 9).revised(booking(30, 33, "B"), hour(1)),
+      event(12, 13).revised(none, hour(1)),
+      was_canceled.revised(booking(15, 18), hour(1)),
+      event(23, 24),
+    ],
+  }
+
+  expect changes(before, after) == [
+    "7 moved: B, 2027-01-07 07:00–10:00 (was A, 2027-01-06 07:00–10:00)",
+    "7 canceled: A, 2027-01-06 13:00–14:00",
+    "7 booked again: A, 2027-01-06 16:00–19:00",
+    "7 added: A, 2027-01-07 00:00–01:00",
+  ]
+}
