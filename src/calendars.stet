@@ -1,6 +1,6 @@
 // An apartment's calendar, and how today's list changes it.
 import ./bookings { Booking, Slot, join }
-import ./events { Event }
+import ./events { Event, is_next_version }
 import ./matching { match_bookings }
 
 // An apartment's number names its file. Letters are capitals, so that no two apartments can share
@@ -14,10 +14,44 @@ pub data Reservation { apartment: Apartment, slot: Slot }
 // It has every event that was ever published for the apartment, in the order that they first were.
 pub data Calendar { apartment: Apartment, events: List<Event> = [] }
 
+// Whether `after` keeps faith with the residents who already have the events of `before`.
+pub spec fn keeps_history(before: Calendar, after: Calendar, now: Moment) -> Bool {
+  after.apartment == before.apartment
+    and after.events.size >= before.events.size
+    and (every at, was in before.events { is_fair_change(was, after.events[at], now) })
+    and every at in before.events.size..after.events.size {
+      after.events[at].revision == 0 and not after.events[at].is_canceled
+    }
+}
+
+// An event that's over never changes, and one that has begun is never canceled.
+spec fn is_fair_change(before: Event, after: Event, now: Moment) -> Bool {
+  is_next_version(before, after)
+    and (now < before.booking.end() or after == before)
+    and (now < before.booking.start() or before.is_canceled or not after.is_canceled)
+}
+
 // Returns the calendar that follows this one, given the whole building's list.
 pub fn Calendar.updated(self, list: [Reservation], now: Moment) -> Calendar {
+  claim keeps_history(self, result, now)
+
   own = list.filter(row => row.apartment == @apartment).map(row => row.slot)
   @with_bookings(join(@current_slots(own, now)), now)
+}
+
+// An apartment's calendar is the same whatever the list says about the other apartments.
+pub proof fn neighbors_make_no_difference(
+  calendar: Calendar,
+  list: [Reservation],
+  other_list: [Reservation],
+  now: Moment,
+) {
+  require list.filter(row => row.apartment == calendar.apartment)
+    == other_list.filter(row => row.apartment == calendar.apartment)
+
+  claim if calendar.updated(list, now) returns one {
+    if calendar.updated(other_list, now) returns other { one == other }
+  }
 }
 
 // Returns the slots of the bookings that aren't over. A booking that's under way keeps the slots
@@ -30,6 +64,8 @@ fn Calendar.current_slots(self, listed: [Slot], now: Moment) -> List<Slot> {
 }
 
 fn Calendar.with_bookings(self, bookings: [Booking], now: Moment) -> Calendar {
+  claim keeps_history(self, result, now)
+
   matching = match_bookings(@events, bookings, now)
   var events = List.filled_by(@events.size, at => @events[at].revised(matching.listed[at], now))
   for booking in matching.added {

@@ -3,9 +3,18 @@ import cli
 import io
 import system
 import zone
+import ./calendars
 import ./panel_list
 import ./published
 import ./swedish_time
+
+// A file is saved only as the update of what was just read from it, and nothing else writes one.
+claim before published.save(folder, after) {
+  last published.load(folder, after.apartment) returned was
+    and last calendars.Calendar.updated(was, _, _) returned after
+}
+
+claim never uses files except [files.read, io.make_folders, io.lock, io.sync, published.save]
 
 // Publishes the laundry panel's list as one iCalendar file for each apartment.
 data Options {

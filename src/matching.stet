@@ -43,6 +43,22 @@ data Candidate { event_at: Size, booking_at: Size, rank: (Int, Duration, Bool) }
 pub data Matching { listed: List<Booking?>, added: List<Booking> }
 
 pub fn match_bookings(events: [Event], bookings: [Booking], now: Moment) -> Matching {
+  claim result.listed.size == events.size
+
+  // No booking is lost or made up.
+  claim every booking in bookings { result.listed.has(booking) or result.added.has(booking) }
+  claim every booking in result.added { bookings.has(booking) }
+  claim every at, event in events {
+    if result.listed[at] is some(booking) { bookings.has(booking) and now < event.booking.end() }
+  }
+
+  // A booking that hasn't changed keeps its event.
+  claim every at, event in events {
+    if not event.is_canceled and now < event.booking.end() and bookings.has(event.booking) {
+      result.listed[at] == event.booking
+    }
+  }
+
   var listed = events.map(event => still_listed(event, bookings, now))
   changed = bookings.filter(booking => not listed.has(booking))
 
@@ -72,6 +88,12 @@ fn ranked_candidates(
   now: Moment,
 ) -> List<Candidate> {
   require listed.size == events.size
+
+  claim every pair in result {
+    pair.event_at < events.size and pair.booking_at < bookings.size
+  }
+
+  claim every pair in result { now < events[pair.event_at].booking.end() }
 
   var candidates = List<Candidate>()
   for event_at, event in events {
