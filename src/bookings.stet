@@ -17,26 +17,54 @@ fn Slot.contains(self, other: Slot) -> Bool {
 
 // Slots that follow one another in one room, which a calendar shows as one event. It remembers
 // its slots, since the panel drops them from its list one at a time.
-pub data Booking { slots: List<Slot> } where is_unbroken(slots)
+pub type Booking { pub readonly slots: List<Slot> } where slots.size > 0
+  claim every i in 1..@slots.size { @slots[i - 1].leads_to(@slots[i]) }
+  claim every slot in @slots { @slots[0].start <= slot.start }
+  claim every slot in @slots { slot.end <= @slots[@slots.size - 1].end }
 
-fn is_unbroken(slots: [Slot]) -> Bool {
-  slots.size > 0 and every i in 1..slots.size { slots[i - 1].leads_to(slots[i]) }
-}
-
+// Returns none unless each slot leads to the next.
 pub fn Booking.from_slots(slots: [Slot]) -> Booking? {
-  if is_unbroken(slots) { Booking { slots } } else { none }
+  var booking = Booking { slots: [try slots.first()] }
+  for slot in slots[1..] {
+    if not booking.last_slot().leads_to(slot) { return none }
+    booking.slots.push(slot)
+  }
+
+  booking
 }
 
 pub fn Booking.room(self) -> Str { @slots[0].room }
 pub fn Booking.start(self) -> Moment { @slots[0].start }
-pub fn Booking.end(self) -> Moment { @slots[@slots.size - 1].end }
+pub fn Booking.end(self) -> Moment { @last_slot().end }
+fn Booking.last_slot(self) -> read Slot { @slots[@slots.size - 1] }
+
+// Whether all of this slot's time is part of the booking.
+pub spec fn Booking.covers(self, slot: Slot) -> Bool {
+  any own in @slots {
+    own.room == slot.room and own.start <= slot.start and slot.end <= own.end
+  }
+}
+
+pub spec fn is_covered(slot: Slot, bookings: [Booking]) -> Bool {
+  any booking in bookings { booking.covers(slot) }
+}
 
 // Joins one apartment's slots, which may come in any order, into bookings sorted by room and time.
 pub fn join(slots: [Slot]) -> List<Booking> {
+  // No slot is lost or made up.
+  claim every slot in slots { is_covered(slot, result) }
+
+  claim every booking in result {
+    every slot in booking.slots { slots.has(slot) }
+  }
+
   var bookings = List<Booking>()
 
   // Of the slots that start together the longest comes first, so that it contains the others.
-  for slot in slots.sorted_by(slot => (slot.room[..], slot.start, -slot.end.micros())) {
+  in_order = slots.sorted_by(slot => (slot.room[..], slot.start, -slot.end.micros()))
+  for at, slot in in_order {
+    invariant every done in in_order[..at] { is_covered(done, bookings) }
+
     add_slot(edit bookings, slot)
   }
 
@@ -44,8 +72,13 @@ pub fn join(slots: [Slot]) -> List<Booking> {
 }
 
 fn add_slot(edit bookings: List<Booking>, slot: Slot) {
+  claim is_covered(slot, bookings)
+  claim every other: Slot {
+    if is_covered(other, old bookings) { is_covered(other, bookings) }
+  }
+
   if edit bookings.last() is some(booking) {
-    last = booking.slots[booking.slots.size - 1]
+    last = booking.last_slot()
     if last.contains(slot) { return }
     if last.leads_to(slot) { return booking.slots.push(slot) }
   }

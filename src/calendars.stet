@@ -35,8 +35,35 @@ spec fn is_fair_change(before: Event, after: Event, now: Moment) -> Bool {
 pub fn Calendar.updated(self, list: [Reservation], now: Moment) -> Calendar {
   claim keeps_history(self, result, now)
 
+  // Every slot that the apartment holds, and that isn't over, is in a confirmed event.
+  claim every row in list {
+    if row.apartment == @apartment and now < row.slot.end {
+      any event in result.events { not event.is_canceled and event.booking.covers(row.slot) }
+    }
+  }
+
+  // A confirmed event that's still to come has only slots that the apartment holds.
+  claim every event in result.events {
+    if not event.is_canceled and now < event.booking.start() {
+      every slot in event.booking.slots {
+        any row in list { row.apartment == @apartment and row.slot == slot }
+      }
+    }
+  }
+
   own = list.filter(row => row.apartment == @apartment).map(row => row.slot)
-  @with_bookings(join(@current_slots(own, now)), now)
+  bookings = join(@current_slots(own, now))
+  prove every booking in bookings {
+    if now < booking.start() {
+      every slot in booking.slots { own.has(slot) }
+    }
+  }
+
+  prove every slot in own {
+    any row in list { row.apartment == @apartment and row.slot == slot }
+  }
+
+  @with_bookings(bookings, now)
 }
 
 // An apartment's calendar is the same whatever the list says about the other apartments.
@@ -57,6 +84,8 @@ pub proof fn neighbors_make_no_difference(
 // Returns the slots of the bookings that aren't over. A booking that's under way keeps the slots
 // that have begun, so it doesn't seem to move or shrink when the panel drops them.
 fn Calendar.current_slots(self, listed: [Slot], now: Moment) -> List<Slot> {
+  claim every slot in result { slot.start <= now or listed.has(slot) }
+
   begun = @events
     .filter(event => not event.is_canceled and not event.has_ended(now))
     .flat_map(event => event.booking.slots.filter(slot => slot.start <= now))
@@ -65,6 +94,18 @@ fn Calendar.current_slots(self, listed: [Slot], now: Moment) -> List<Slot> {
 
 fn Calendar.with_bookings(self, bookings: [Booking], now: Moment) -> Calendar {
   claim keeps_history(self, result, now)
+  claim every booking in bookings {
+    any event in result.events { event.confirms(booking) }
+  }
+
+  claim every event in result.events {
+    event.is_canceled or event.has_begun(now) or bookings.has(event.booking)
+  }
+
+  // An event that's still on the list as it was published isn't touched.
+  claim every at, was in @events {
+    if not was.is_canceled and bookings.has(was.booking) { result.events[at] == was }
+  }
 
   matching = match_bookings(@events, bookings, now)
   var events = List.filled_by(@events.size, at => @events[at].revised(matching.listed[at], now))

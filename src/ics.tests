@@ -1,16 +1,13 @@
 import ./bookings { join }
-import ./samples { SmallSlot, event, hour, slot }
+import ./samples { SmallSlot, event, hour, joined, slot }
 
 const room = "Tvättstugan i källaren, uppgång B; bredvid cykelförrådet på gården"
 
 fn sample() -> Calendar {
-  joined = Event {
-    ..event(6, 9),
-    booking: Booking { slots: [slot(6, 9, room), slot(9, 12, room)] },
-  }
+  confirmed = Event { ..event(6, 9), booking: joined([slot(6, 9, room), slot(9, 12, room)]) }
 
   canceled = Event { ..event(30, 33), is_canceled: true, revision: 2 }
-  Calendar { apartment: "1102", events: [joined, canceled] }
+  Calendar { apartment: "1102", events: [confirmed, canceled] }
 }
 
 const sample_text = """

@@ -8,9 +8,13 @@ pub fn slot(start: Int, end: Int, room: Room = "A") -> Slot {
   Slot { room, start: hour(start), end: hour(end) }
 }
 
+pub fn joined(slots: [Slot]) -> Booking {
+  Booking.from_slots(slots) else panic("the slots are back to back")
+}
+
 // A booking of a single slot.
 pub fn booking(start: Int, end: Int, room: Room = "A") -> Booking {
-  Booking { slots: [slot(start, end, room)] }
+  joined([slot(start, end, room)])
 }
 
 // An event of a single slot, as it was first published at hour 0.
