@@ -1,7 +1,7 @@
 # Notes
 
 ## Open questions
-- What does the panel's export look like? The spec says only "a flat list". It's taken to be UTF-8 CSV with the columns apartment, room, date, start and end, and to hold every slot that hasn't begun. If the panel exports only the next few days, a booking that leaves that window is canceled.
+- What does the panel's export look like? The spec says only "a flat list". It's taken to be UTF-8 CSV with the columns apartment, room, date, start and end, and to hold every slot that hasn't begun. A list that's cut short between two rows can't be told from a true one, so the bookings that it lacks are canceled until a whole list brings them back.
 - When is a booking moved, and not canceled and replaced? With no booking numbers it's a guess. One that vanishes is taken to have moved if the same apartment gains one within a week of it.
 - Should the calendars be in Swedish? They're in English, as the spec is.
 - How do the files reach the residents? Their names are easy to guess, so whatever serves or sends them has to give each resident only their own.
@@ -11,5 +11,19 @@
 2. Once my booking's time has come, it's never marked canceled, whether or not it's still on the list.
 3. My file reveals nothing about another apartment's bookings.
 4. An event keeps its identity for good: it never leaves my file, and its UID never changes.
-5. My calendar shows every slot that I hold, and no coming slot that I've given up.
-6. A bad list, a damaged calendar or a crash never cancels my bookings or starts their history again.
+5. My calendar shows every slot that I still hold, and no coming slot that I've given up.
+6. An unreadable list, a damaged calendar or a crash never cancels my bookings or starts their history again.
+
+## Other rules
+- One bad row refuses the whole list. A list with only its header is valid, and cancels every booking that hasn't begun.
+- An apartment's number has digits, A to Z and hyphens. Small letters count as capitals, and leading zeros matter. Rooms are compared exactly, apart from spaces around them.
+- A slot may end at 24:00, and one whose end is before its start ends the next day.
+- A time that the clocks repeat is the first of the two. One that they skip is the moment that they jump, so a slot that lies wholly in the skipped hour is left out.
+- Slots are joined only within one room. Repeated and overlapping slots are joined too.
+- A slot that's already over is never added to a calendar, and a new slot isn't joined to an event that's over.
+- A booking that's under way keeps the slots that have begun, and can still gain or lose later ones. What has begun goes by this program's clock, so the panel's mustn't be ahead of it.
+- A booking is matched to an event by the first of these that fits: it's unchanged; it continues one that's under way; it overlaps one in the same room; it has a canceled one's room and time, which then comes back; it starts within 169 hours (a week, and a clock change) of one that vanished before it began.
+- Among equal matches the nearest start wins, then the same room, and then the event that was published first.
+- When a booking is split, one part keeps the event and the other is new. When two are merged, one keeps its event and the other is canceled.
+- Past and canceled events stay in the file for good, and a canceled one has no reminders. Deleting a file starts that apartment afresh with new UIDs, as for a new tenant.
+- An apartment has no file until it has an event, and a file is rewritten only when an event changes. Files in the folder that aren't named like 1102.ics are ignored.
