@@ -1,4 +1,5 @@
 // The slots that the panel lists, and the bookings that they add up to.
+part proofs/bookings
 
 // A room's name ends up in calendars and on the terminal, so it can't have control characters.
 pub type Room = Text where not it.is_empty() and it.char_list().all(c => not c.is_unsafe_to_print())
@@ -19,6 +20,7 @@ fn Slot.contains(self, other: Slot) -> Bool {
 // its slots, since the panel drops them from its list one at a time.
 pub type Booking { pub readonly slots: List<Slot> } where slots.size > 0
   claim every i in 1..@slots.size { @slots[i - 1].leads_to(@slots[i]) }
+  claim every slot in @slots { slot.room == @slots[0].room }
   claim every slot in @slots { @slots[0].start <= slot.start }
   claim every slot in @slots { slot.end <= @slots[@slots.size - 1].end }
 
@@ -49,6 +51,28 @@ pub spec fn is_covered(slot: Slot, bookings: [Booking]) -> Bool {
   any booking in bookings { booking.covers(slot) }
 }
 
+// Whether two bookings are in different rooms, or have a gap between them.
+pub spec fn Booking.is_apart_from(self, other: Booking) -> Bool {
+  @room() != other.room() or @end() < other.start() or other.end() < @start()
+}
+
+pub spec fn are_apart(bookings: [Booking]) -> Bool {
+  every j in 0..bookings.size {
+    every i in 0..j { bookings[i].is_apart_from(bookings[j]) }
+  }
+}
+
+// Whether this slot overlaps the booking, or is back to back with it.
+pub spec fn Booking.touches(self, slot: Slot) -> Bool {
+  slot.room == @room() and @start() <= slot.end and slot.start <= @end()
+}
+
+// Whether `slots` has all of the booking's slots, and no other that touches it.
+pub spec fn Booking.is_intact_in(self, slots: [Slot]) -> Bool {
+  (every slot in @slots { slots.has(slot) })
+    and every slot in slots { @slots.has(slot) or not @touches(slot) }
+}
+
 // Joins one apartment's slots, which may come in any order, into bookings sorted by room and time.
 pub fn join(slots: [Slot]) -> List<Booking> {
   // No slot is lost or made up.
@@ -58,20 +82,42 @@ pub fn join(slots: [Slot]) -> List<Booking> {
     every slot in booking.slots { slots.has(slot) }
   }
 
+  // Nothing is left to join, and no time is in two bookings.
+  claim are_apart(result)
+
+  // The same slots make the same booking, whatever else comes and goes.
+  claim every booking: Booking {
+    if booking.is_intact_in(slots) { result.has(booking) }
+  }
+
   var bookings = List<Booking>()
 
   // Of the slots that start together the longest comes first, so that it contains the others.
   in_order = slots.sorted_by(slot => (slot.room[..], slot.start, -slot.end.micros()))
   for at, slot in in_order {
     invariant every done in in_order[..at] { is_covered(done, bookings) }
+    invariant are_in_order(bookings)
+    invariant if bookings.last() is some(booking) { in_order[..at].has(booking.last_slot()) }
 
     add_slot(edit bookings, slot)
+  }
+
+  prove every booking: Booking {
+    if booking.is_intact_in(slots) { bookings.has(booking) }
+  } by {
+    intact_booking_is_found(booking, slots, bookings)
   }
 
   bookings
 }
 
 fn add_slot(edit bookings: List<Booking>, slot: Slot) {
+  proved require are_in_order(bookings)
+  proved require if bookings.last() is some(booking) { booking.last_slot().sorts_before(slot) }
+
+  claim are_in_order(bookings)
+  claim bookings.size > 0
+  claim bookings == old bookings or bookings[bookings.size - 1].last_slot() == slot
   claim is_covered(slot, bookings)
   claim every other: Slot {
     if is_covered(other, old bookings) { is_covered(other, bookings) }
