@@ -15,6 +15,23 @@ pub fn Event.has_ended(self, now: Moment) -> Bool { @booking.end() <= now }
 // Whether residents have this booking in their calendars, and are reminded of it.
 pub fn Event.confirms(self, booking: Booking) -> Bool { not @is_canceled and @booking == booking }
 
+// Whether it's confirmed, and is under way or still to come.
+pub spec fn Event.is_current(self, now: Moment) -> Bool {
+  not @is_canceled and now < @booking.end()
+}
+
+// Whether no two current events overlap or are back to back in one room. Then no time is shown
+// twice, and no booking is shown in parts.
+pub spec fn are_joined(events: [Event], now: Moment) -> Bool {
+  every j in 0..events.size {
+    every i in 0..j {
+      if events[i].is_current(now) and events[j].is_current(now) {
+        events[i].booking.is_apart_from(events[j].booking)
+      }
+    }
+  }
+}
+
 // Whether `after` is a fair next version of an event. It's the same event, and either nothing in
 // it differs, or its booking or its status does and its revision is one higher.
 pub spec fn is_next_version(before: Event, after: Event) -> Bool {

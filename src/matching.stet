@@ -1,7 +1,7 @@
 // Decides which published event each of today's bookings is. The panel gives no booking numbers,
 // so this goes by how alike they are.
-import ./bookings { Booking }
-import ./events { Event }
+import ./bookings { Booking, are_apart }
+import ./events { Event, are_joined }
 
 // A week, with an hour to spare for the week in which the clocks go back.
 const longest_move = 169h
@@ -59,19 +59,93 @@ pub fn match_bookings(events: [Event], bookings: [Booking], now: Moment) -> Matc
     }
   }
 
+  // No booking gets two events.
+  claim every booking in result.added { not result.listed.has(booking) }
+  claim if are_apart(bookings) { are_apart(result.added) }
+  claim if are_apart(bookings) and are_joined(events, now) { has_no_repeats(result.listed) }
+
+  // An event goes without only if each booking that it's like went to one that's as like it.
+  claim every at, event in events {
+    every booking in bookings {
+      if result.listed[at] is none and likeness(event, booking, now) is some(reason) {
+        is_spoken_for(booking, Int(reason), events, result.listed, now)
+      }
+    }
+  }
+
   var listed = events.map(event => still_listed(event, bookings, now))
   changed = bookings.filter(booking => not listed.has(booking))
+  spec unchanged = listed
 
   var is_taken = List.filled(changed.size, false)
-  for pair in ranked_candidates(events, listed, changed, now) {
+  candidates = ranked_candidates(events, listed, changed, now)
+  for done, pair in candidates {
+    invariant listed.size == events.size and is_taken.size == changed.size
+    invariant every at in 0..events.size { unchanged[at] is none or listed[at] == unchanged[at] }
+    invariant if are_apart(bookings) {
+      every k, booking in changed { is_taken[k] or not listed.has(booking) }
+    }
+
+    invariant if are_apart(bookings) and are_joined(events, now) { has_no_repeats(listed) }
+    invariant every k, booking in changed {
+      if is_taken[k] {
+        any earlier in candidates[..done] {
+          earlier.booking_at == k and listed[earlier.event_at] == booking
+        }
+      }
+    }
+
+    invariant every earlier in candidates[..done] {
+      listed[earlier.event_at] is not none
+        or is_spoken_for(changed[earlier.booking_at], earlier.rank.0, events, listed, now)
+    }
+
     if listed[pair.event_at] is none and not is_taken[pair.booking_at] {
       listed[pair.event_at] = changed[pair.booking_at]
       is_taken[pair.booking_at] = true
     }
   }
 
+  prove every at, event in events {
+    every booking in bookings {
+      if listed[at] is none and likeness(event, booking, now) is some(reason) {
+        is_spoken_for(booking, Int(reason), events, listed, now)
+      }
+    }
+  } by {
+    if unchanged.find(booking) is some(holder) {
+      prove events[holder].booking == booking and events[holder].is_current(now)
+      prove likeness(events[holder], booking, now)
+        == if booking.start() <= now { Likeness.under_way } else { Likeness.overlapping }
+      prove listed[holder] == booking
+    } else if changed.find(booking) is some(k) {
+      prove has_pair(candidates, at, k)
+    }
+  }
+
   added = changed.filter(booking => not listed.has(booking))
   Matching { listed, added }
+}
+
+pub spec fn has_no_repeats(listed: [Booking?]) -> Bool {
+  every j in 0..listed.size {
+    every i in 0..j { listed[i] is none or listed[i] != listed[j] }
+  }
+}
+
+// Whether the booking went to an event for a reason of this rank, or for a stronger one.
+spec fn is_spoken_for(
+  booking: Booking,
+  rank: Int,
+  events: [Event],
+  listed: [Booking?],
+  now: Moment,
+) -> Bool {
+  any at, event in events {
+    listed.get(at) == some(some(booking))
+      and likeness(event, booking, now) is some(reason)
+      and Int(reason) <= rank
+  }
 }
 
 fn still_listed(event: Event, bookings: [Booking], now: Moment) -> Booking? {
@@ -94,6 +168,22 @@ fn ranked_candidates(
   }
 
   claim every pair in result { now < events[pair.event_at].booking.end() }
+  claim every pair in result {
+    likeness(events[pair.event_at], bookings[pair.booking_at], now) is some(reason)
+      and Int(reason) == pair.rank.0
+  }
+
+  claim every j in 0..result.size {
+    every i in 0..j { result[i].rank.0 <= result[j].rank.0 }
+  }
+
+  claim every event_at, event in events {
+    every booking_at, booking in bookings {
+      if listed[event_at] is none and likeness(event, booking, now) is not none {
+        has_pair(result, event_at, booking_at)
+      }
+    }
+  }
 
   var candidates = List<Candidate>()
   for event_at, event in events {
@@ -107,4 +197,8 @@ fn ranked_candidates(
   }
 
   candidates.sorted_by(pair => pair.rank)
+}
+
+spec fn has_pair(candidates: [Candidate], event_at: Int, booking_at: Int) -> Bool {
+  any pair in candidates { pair.event_at == event_at and pair.booking_at == booking_at }
 }
