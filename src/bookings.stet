@@ -62,6 +62,11 @@ pub spec fn are_apart(bookings: [Booking]) -> Bool {
   }
 }
 
+// The week has an hour to spare, for when the clocks go back.
+pub spec fn Booking.is_within_a_week_of(self, other: Booking) -> Bool {
+  @start() - other.start() <= 169h and other.start() - @start() <= 169h
+}
+
 // Whether this slot overlaps the booking, or is back to back with it.
 pub spec fn Booking.touches(self, slot: Slot) -> Bool {
   slot.room == @room() and @start() <= slot.end and slot.start <= @end()

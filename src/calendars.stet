@@ -1,6 +1,6 @@
 // An apartment's calendar, and how today's list changes it.
-import ./bookings { Booking, Slot, join }
-import ./events { Event, is_next_version }
+import ./bookings { Booking, Slot, are_apart, is_covered, join }
+import ./events { Event, are_joined, is_next_version }
 import ./matching { match_bookings }
 
 // An apartment's number names its file. Letters are capitals, so that no two apartments can share
@@ -31,6 +31,37 @@ spec fn is_fair_change(before: Event, after: Event, now: Moment) -> Bool {
     and (now < before.booking.start() or before.is_canceled or not after.is_canceled)
 }
 
+spec fn is_held(list: [Reservation], apartment: Apartment, slot: Slot) -> Bool {
+  any row in list { row.apartment == apartment and row.slot == slot }
+}
+
+// Whether the apartment still holds each of the booking's slots that hasn't begun, and has gained
+// none that touches it.
+spec fn is_unchanged(
+  booking: Booking,
+  list: [Reservation],
+  apartment: Apartment,
+  now: Moment,
+) -> Bool {
+  (every slot in booking.slots { slot.start <= now or is_held(list, apartment, slot) })
+    and every row in list {
+      if row.apartment == apartment and now < row.slot.end and booking.touches(row.slot) {
+        booking.slots.has(row.slot)
+      }
+    }
+}
+
+// Whether no event was canceled while another was added within a week of it.
+spec fn misses_no_move(before: Calendar, after: Calendar) -> Bool {
+  every at, was in before.events {
+    if not was.is_canceled and after.events.get(at) is some(event) and event.is_canceled {
+      every added_at in before.events.size..after.events.size {
+        not after.events[added_at].booking.is_within_a_week_of(was.booking)
+      }
+    }
+  }
+}
+
 // Returns the calendar that follows this one, given the whole building's list.
 pub fn Calendar.updated(self, list: [Reservation], now: Moment) -> Calendar {
   claim keeps_history(self, result, now)
@@ -45,22 +76,52 @@ pub fn Calendar.updated(self, list: [Reservation], now: Moment) -> Calendar {
   // A confirmed event that's still to come has only slots that the apartment holds.
   claim every event in result.events {
     if not event.is_canceled and now < event.booking.start() {
-      every slot in event.booking.slots {
-        any row in list { row.apartment == @apartment and row.slot == slot }
-      }
+      every slot in event.booking.slots { is_held(list, @apartment, slot) }
+    }
+  }
+
+  // A booking that has moved isn't canceled and added anew.
+  claim misses_no_move(self, result)
+
+  // The rest hold if this calendar is joined, as an empty one is and each that follows it.
+  spec is_joined = are_joined(@events, now)
+  claim if is_joined { are_joined(result.events, now) }
+
+  // A booking that hasn't changed keeps its event just as it was.
+  claim every at, was in @events {
+    if is_joined and was.is_current(now) and is_unchanged(was.booking, list, @apartment, now) {
+      result.events[at] == was
+    }
+  }
+
+  // An event that's under way also loses the later slots that have been given up.
+  claim every event in result.events {
+    if is_joined and not event.is_canceled {
+      every slot in event.booking.slots { slot.start <= now or is_held(list, @apartment, slot) }
     }
   }
 
   own = list.filter(row => row.apartment == @apartment).map(row => row.slot)
-  bookings = join(@current_slots(own, now))
-  prove every booking in bookings {
-    if now < booking.start() {
-      every slot in booking.slots { own.has(slot) }
-    }
+  slots = @current_slots(own, now)
+  bookings = join(slots)
+  prove every slot in own { is_held(list, @apartment, slot) }
+  prove every row in list { row.apartment != @apartment or own.has(row.slot) }
+  prove every row in list {
+    if row.apartment == @apartment and now < row.slot.end { is_covered(row.slot, bookings) }
   }
 
-  prove every slot in own {
-    any row in list { row.apartment == @apartment and row.slot == slot }
+  prove every booking in bookings {
+    every slot in booking.slots { slot.start <= now or is_held(list, @apartment, slot) }
+  }
+
+  prove every event in @events {
+    if event.is_under_way(now) { is_covered(event.booking.slots[0], bookings) }
+  }
+
+  prove every was in @events {
+    if is_joined and was.is_current(now) and is_unchanged(was.booking, list, @apartment, now) {
+      was.booking.is_intact_in(slots)
+    }
   }
 
   @with_bookings(bookings, now)
@@ -84,11 +145,25 @@ pub proof fn neighbors_make_no_difference(
 // Returns the slots of the bookings that aren't over. A booking that's under way keeps the slots
 // that have begun, so it doesn't seem to move or shrink when the panel drops them.
 fn Calendar.current_slots(self, listed: [Slot], now: Moment) -> List<Slot> {
-  claim every slot in result { slot.start <= now or listed.has(slot) }
+  claim every slot in listed { slot.end <= now or result.has(slot) }
+  claim every event in @events {
+    if event.is_current(now) {
+      every slot in event.booking.slots { now < slot.start or result.has(slot) }
+    }
+  }
 
-  begun = @events
-    .filter(event => not event.is_canceled and not event.has_ended(now))
-    .flat_map(event => event.booking.slots.filter(slot => slot.start <= now))
+  claim every slot in result {
+    listed.has(slot) and now < slot.end
+      or slot.start <= now
+        and any event in @events { event.is_current(now) and event.booking.slots.has(slot) }
+  }
+
+  current = @events.filter(event => not event.is_canceled and not event.has_ended(now))
+  begun = current.flat_map(event => event.booking.slots.filter(slot => slot.start <= now))
+  prove every event in current {
+    every slot in event.booking.slots.filter(slot => slot.start <= now) { begun.has(slot) }
+  }
+
   begun + listed.filter(slot => now < slot.end)
 }
 
@@ -107,9 +182,38 @@ fn Calendar.with_bookings(self, bookings: [Booking], now: Moment) -> Calendar {
     if not was.is_canceled and bookings.has(was.booking) { result.events[at] == was }
   }
 
+  claim misses_no_move(self, result)
+
+  spec is_joined = are_joined(@events, now) and are_apart(bookings) and every event in @events {
+    if event.is_under_way(now) { is_covered(event.booking.slots[0], bookings) }
+  }
+
+  claim if is_joined { are_joined(result.events, now) }
+  claim every event in result.events {
+    if is_joined and event.is_current(now) { bookings.has(event.booking) }
+  }
+
   matching = match_bookings(@events, bookings, now)
   var events = List.filled_by(@events.size, at => @events[at].revised(matching.listed[at], now))
-  for booking in matching.added {
+  spec revised = events
+  prove every at, event in revised {
+    if is_joined and event.is_current(now) { matching.listed[at] == event.booking }
+  }
+
+  prove if is_joined { are_joined(revised, now) }
+  for done, booking in matching.added {
+    invariant events.size == revised.size + done
+    invariant every at in 0..revised.size { events[at] == revised[at] }
+    invariant every at in revised.size..events.size {
+      events[at].confirms(matching.added[at - revised.size]) and events[at].revision == 0
+    }
+
+    invariant if is_joined { are_joined(events, now) }
+
+    prove every event in events {
+      if is_joined and event.is_current(now) { event.booking.is_apart_from(booking) }
+    }
+
     events.push(Event { uid: new_uid(@apartment, events.size + 1, now), booking, revised_at: now })
   }
 

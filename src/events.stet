@@ -20,6 +20,10 @@ pub spec fn Event.is_current(self, now: Moment) -> Bool {
   not @is_canceled and now < @booking.end()
 }
 
+pub spec fn Event.is_under_way(self, now: Moment) -> Bool {
+  @is_current(now) and @booking.start() <= now
+}
+
 // Whether no two current events overlap or are back to back in one room. Then no time is shown
 // twice, and no booking is shown in parts.
 pub spec fn are_joined(events: [Event], now: Moment) -> Bool {

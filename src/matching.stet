@@ -1,6 +1,6 @@
 // Decides which published event each of today's bookings is. The panel gives no booking numbers,
 // so this goes by how alike they are.
-import ./bookings { Booking, are_apart }
+import ./bookings { Booking, are_apart, is_covered }
 import ./events { Event, are_joined }
 
 // A week, with an hour to spare for the week in which the clocks go back.
@@ -70,6 +70,22 @@ pub fn match_bookings(events: [Event], bookings: [Booking], now: Moment) -> Matc
       if result.listed[at] is none and likeness(event, booking, now) is some(reason) {
         is_spoken_for(booking, Int(reason), events, result.listed, now)
       }
+    }
+  }
+
+  // So an event that's under way follows the booking that has its first slot.
+  claim every at, event in events {
+    if are_joined(events, now)
+        and event.is_under_way(now)
+        and is_covered(event.booking.slots[0], bookings) {
+      result.listed[at] is not none
+    }
+  }
+
+  // And one that's still to come isn't left without while a booking near it is taken for new.
+  claim every at, event in events {
+    if result.listed[at] is none and not event.is_canceled and now < event.booking.start() {
+      every booking in result.added { not booking.is_within_a_week_of(event.booking) }
     }
   }
 
