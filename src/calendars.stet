@@ -14,6 +14,8 @@ pub data Reservation { apartment: Apartment, slot: Slot }
 // It has every event that was ever published for the apartment, in the order that they first were.
 pub data Calendar { apartment: Apartment, events: List<Event> = [] }
 
+pub spec fn Calendar.has_distinct_uids(self) -> Bool { @events.all_distinct(event => event.uid) }
+
 // Whether `after` keeps faith with the residents who already have the events of `before`.
 pub spec fn keeps_history(before: Calendar, after: Calendar, now: Moment) -> Bool {
   after.apartment == before.apartment
@@ -65,6 +67,7 @@ spec fn misses_no_move(before: Calendar, after: Calendar) -> Bool {
 // Returns the calendar that follows this one, given the whole building's list.
 pub fn Calendar.updated(self, list: [Reservation], now: Moment) -> Calendar {
   claim keeps_history(self, result, now)
+  claim if @has_distinct_uids() { result.has_distinct_uids() }
 
   // Every slot that the apartment holds, and that isn't over, is in a confirmed event.
   claim every row in list {
@@ -169,6 +172,7 @@ fn Calendar.current_slots(self, listed: [Slot], now: Moment) -> List<Slot> {
 
 fn Calendar.with_bookings(self, bookings: [Booking], now: Moment) -> Calendar {
   claim keeps_history(self, result, now)
+  claim if @has_distinct_uids() { result.has_distinct_uids() }
   claim every booking in bookings {
     any event in result.events { event.confirms(booking) }
   }
@@ -195,6 +199,7 @@ fn Calendar.with_bookings(self, bookings: [Booking], now: Moment) -> Calendar {
 
   matching = match_bookings(@events, bookings, now)
   var events = List.filled_by(@events.size, at => @events[at].revised(matching.listed[at], now))
+  var uids = Set.of(@events.map(event => event.uid))
   spec revised = events
   prove every at, event in revised {
     if is_joined and event.is_current(now) { matching.listed[at] == event.booking }
@@ -209,12 +214,16 @@ fn Calendar.with_bookings(self, bookings: [Booking], now: Moment) -> Calendar {
     }
 
     invariant if is_joined { are_joined(events, now) }
+    invariant every event in events { uids.has(event.uid) }
+    invariant if @has_distinct_uids() { events.all_distinct(event => event.uid) }
 
     prove every event in events {
       if is_joined and event.is_current(now) { event.booking.is_apart_from(booking) }
     }
 
-    events.push(Event { uid: new_uid(@apartment, events.size + 1, now), booking, revised_at: now })
+    uid = new_uid(@apartment, uids, now)
+    uids.add(uid)
+    events.push(Event { uid, booking, revised_at: now })
   }
 
   Calendar { apartment: @apartment, events }
@@ -222,6 +231,14 @@ fn Calendar.with_bookings(self, bookings: [Booking], now: Moment) -> Calendar {
 
 // Events are numbered within their own calendar, since a count for the whole building would tell
 // of the neighbors' bookings. The time keeps a UID from being used again if the file is deleted.
-fn new_uid(apartment: Apartment, number: Int, now: Moment) -> Text {
-  "{apartment}-{number}-{now.seconds()}@laundry-calendar"
+fn new_uid(apartment: Apartment, taken: Set<Text>, now: Moment) -> Text {
+  claim not taken.has(result)
+
+  // The next number can be taken only if someone has removed an event from the file.
+  var number = taken.size + 1
+  loop {
+    uid = "{apartment}-{number}-{now.seconds()}@laundry-calendar"
+    if not taken.has(uid) { return uid }
+    number += 1
+  }
 }

@@ -26,6 +26,13 @@ test "each new booking gets a UID of its own" {
   ]
 }
 
+test "a UID isn't used twice, even if an event was taken out of the file by hand" {
+  slots = [slot(7, 10), slot(16, 19)]
+  calendar = Calendar { apartment: "1102", events: published(slots).events[1..] }
+  expect calendar.after(slots, 0).events.map(event => event.uid)
+    == ["1102-2-1799193600@laundry-calendar", "1102-3-1799193600@laundry-calendar"]
+}
+
 test "a slot that's booked again after a move is a new event" {
   calendar = published([slot(7, 10)]).after([slot(16, 19)], 1).after([slot(7, 10), slot(16, 19)], 2)
   expect calendar.events.map(event => (event.booking, event.revision))

@@ -81,7 +81,7 @@ Unreadable is Shown {
 
 // Reads the file that `write` made for this apartment.
 pub fn parse(contents: [u8], apartment: Apartment) -> Calendar {
-  claim if succeeds { result.apartment == apartment }
+  claim if succeeds { result.apartment == apartment and result.has_distinct_uids() }
 
   lines = content_lines.parse(contents.utf8() else fail Unreadable.bad_layout)
   if not lines.has("PRODID:{product}") { fail Unreadable.not_ours }
