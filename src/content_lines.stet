@@ -117,14 +117,59 @@ pub fn parse(text: Str) -> List<Text> {
   lines
 }
 
+// A text as a property's value.
+pub spec fn escaped(text: [u8]) -> List<u8> {
+  claim not result.has('\n')
+
+  text.flat_map(byte => match byte {
+    '\\' | ';' | ',' => ['\\', byte]
+    '\n' => ['\\', 'n']
+    else => [byte]
+  })
+}
+
 pub fn escape(text: Str) -> Text {
+  claim result == escaped(text)
+
+  proof replacing_escapes(text)
   text.replace(`\`, `\\`).replace(";", `\;`).replace(",", `\,`).replace("\n", `\n`)
 }
 
 // Returns none if a backslash is followed by something that it can't escape.
 pub fn unescape(value: Str) -> Text? {
+  claim every original: Text {
+    if value == escaped(original) { result == original }
+  }
+
   var text = "", is_escaped = false
   for c in value.chars {
+    invariant every original: Text {
+      if value == escaped(original) { is_partway(original, text, is_escaped, _rest) }
+    }
+
+    prove every original: Text {
+      if value == escaped(original) {
+        if is_escaped {
+          c is '\\' | ';' | ',' | 'n'
+            and is_partway(
+              original,
+              text + if c == 'n' { "\n".bytes } else { utf8_of(Int(c)) },
+              false,
+              _rest,
+            )
+        } else if c == '\\' {
+          is_partway(original, text, true, _rest)
+        } else {
+          is_partway(original, text + utf8_of(Int(c)), false, _rest)
+        }
+      }
+    } by {
+      first_byte_escaped(original.bytes[text.size..])
+      if not is_escaped and c != '\\' {
+        plain_bytes_read_back(original.bytes[text.size..], utf8_of(Int(c)), _rest)
+      }
+    }
+
     match (is_escaped, c) {
       (false, '\\') => {}
       (false, _) | (true, '\\' | ';' | ',') => text.push_char(c)

@@ -19,3 +19,78 @@ proof fn lines_end_there(pieces: [[u8]]) {
     prove with_endings(pieces).find_or_end('\n') == pieces[0].size + 1
   }
 }
+
+proof fn replace_in_parts(first: u8, rest: [u8], part: u8, by: [u8]) {
+  claim ([first] + rest).replace([part], by)
+    == (if first == part { by } else { [first] }) + rest.replace([part], by)
+
+  text = [first] + rest
+  prove every i in 0..rest.size {
+    appears_at(text, [part], i + 1) == appears_at(rest, [part], i)
+  }
+
+  prove appears_at(text, [part], 0) == (first == part)
+  if first != part and rest.find(part) is some(at) {
+    prove text.find(part) == at + 1
+    prove text[at + 2..] == rest[at + 1..]
+  }
+}
+
+spec fn swapped(text: [u8], part: u8, by: [u8]) -> List<u8> {
+  text.flat_map(byte => if byte == part { by } else { [byte] })
+}
+
+proof fn replace_swaps(text: [u8], part: u8, by: [u8]) {
+  claim text.replace([part], by) == swapped(text, part, by)
+
+  if text.size > 0 {
+    replace_swaps(text[1..], part, by)
+    replace_in_parts(text[0], text[1..], part, by)
+  }
+}
+
+proof fn swapping_escapes(text: [u8]) {
+  claim swapped(swapped(swapped(swapped(text, '\\', `\\`), ';', `\;`), ',', `\,`), '\n', `\n`)
+    == escaped(text)
+
+  if text.size > 0 { swapping_escapes(text[..text.size - 1]) }
+}
+
+proof fn replacing_escapes(text: [u8]) {
+  claim text.replace(`\`, `\\`).replace(";", `\;`).replace(",", `\,`).replace("\n", `\n`)
+    == escaped(text)
+
+  swapping_escapes(text)
+  replace_swaps(text, '\\', `\\`)
+  first = swapped(text, '\\', `\\`)
+  replace_swaps(first, ';', `\;`)
+  second = swapped(first, ';', `\;`)
+  replace_swaps(second, ',', `\,`)
+  replace_swaps(swapped(second, ',', `\,`), '\n', `\n`)
+}
+
+// Whether `done` is the start of the original, and what's left to read stands for the rest of it.
+spec fn is_partway(original: [u8], done: [u8], is_escaped: Bool, rest: [u8]) -> Bool {
+  original.starts_with(done)
+    and escaped(original[done.size..]) == if is_escaped { `\` + rest } else { rest }
+}
+
+// Bytes with no backslash stand for themselves.
+proof fn plain_bytes_read_back(original: [u8], plain: [u8], rest: [u8]) {
+  require escaped(original) == plain + rest, not plain.has('\\')
+
+  claim original.starts_with(plain) and escaped(original[plain.size..]) == rest
+
+  if plain.size > 0 {
+    first_byte_escaped(original)
+    plain_bytes_read_back(original[1..], plain[1..], rest)
+  }
+}
+
+proof fn first_byte_escaped(text: [u8]) {
+  claim if text.size == 0 {
+    escaped(text) == []
+  } else {
+    escaped(text) == escaped([text[0]]) + escaped(text[1..])
+  }
+}
