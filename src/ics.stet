@@ -1,16 +1,13 @@
 // A calendar as an iCalendar file (RFC 5545). The file is also the only record of what has been
 // published, so all that a Calendar holds is written there and read back.
-import zone
 import ./bookings { Booking, Room, Slot }
 import ./calendars { Apartment, Calendar }
 import ./content_lines { escape, unescape }
 import ./events { Event }
 import ./swedish_time
+import ./utc
 
 const product = "-//Laundry Calendar//Booking Publisher//EN"
-
-// Times are written in UTC, so the file needs no time zone rules.
-const time_pattern = "%Y%m%dT%H%M%SZ"
 
 const slot_property = "X-LAUNDRY-SLOT;VALUE=PERIOD"
 
@@ -28,6 +25,7 @@ pub fn write(calendar: Calendar) -> Text {
   content_lines.write(lines)
 }
 
+// Times are written in UTC, so the file needs no time zone rules.
 fn event_lines(event: Event) -> List<Text> {
   booking = event.booking
   room = escape(booking.room())
@@ -36,15 +34,15 @@ fn event_lines(event: Event) -> List<Text> {
     "BEGIN:VEVENT",
     "UID:{escape(event.uid)}",
     "SEQUENCE:{event.revision}",
-    "DTSTAMP:{utc(event.revised_at)}",
-    "LAST-MODIFIED:{utc(event.revised_at)}",
-    "DTSTART:{utc(booking.start())}",
-    "DTEND:{utc(booking.end())}",
+    "DTSTAMP:{utc.format(event.revised_at)}",
+    "LAST-MODIFIED:{utc.format(event.revised_at)}",
+    "DTSTART:{utc.format(booking.start())}",
+    "DTEND:{utc.format(booking.end())}",
     "LOCATION:{room}",
     "DESCRIPTION:Slots: {escape(hours)}",
   ]
   for slot in booking.slots {
-    lines.push("{slot_property}:{utc(slot.start)}/{utc(slot.end)}")
+    lines.push("{slot_property}:{utc.format(slot.start)}/{utc.format(slot.end)}")
   }
 
   if event.is_canceled {
@@ -63,8 +61,6 @@ fn event_lines(event: Event) -> List<Text> {
 fn reminder(trigger: Str, message: Str) -> List<Text> {
   ["BEGIN:VALARM", "ACTION:DISPLAY", trigger, "DESCRIPTION:{escape(message)}", "END:VALARM"]
 }
-
-fn utc(moment: Moment) -> Text { zone.format(time_pattern, moment) }
 
 pub type Unreadable = not_ours | other_apartment | bad_layout | bad_property(Text)
 
@@ -109,28 +105,26 @@ fn parse_event(lines: [Text]) -> Event {
   slots = values(lines, slot_property)
     .map(period => parse_slot(period, room) else fail Unreadable.bad_property(slot_property))
   booking = Booking.from_slots(slots) else fail Unreadable.bad_property(slot_property)
-  if value(lines, "DTSTART") != utc(booking.start()) { fail Unreadable.bad_property("DTSTART") }
-  if value(lines, "DTEND") != utc(booking.end()) { fail Unreadable.bad_property("DTEND") }
+  if value(lines, "DTSTART") != utc.format(booking.start()) {
+    fail Unreadable.bad_property("DTSTART")
+  }
+
+  if value(lines, "DTEND") != utc.format(booking.end()) { fail Unreadable.bad_property("DTEND") }
 
   Event {
     uid: property(lines, "UID", unescape),
     booking,
     is_canceled: property(lines, "STATUS", parse_is_canceled),
     revision: property(lines, "SEQUENCE", parse_revision),
-    revised_at: property(lines, "DTSTAMP", parse_utc),
+    revised_at: property(lines, "DTSTAMP", text => utc.parse(text)),
   }
 }
 
 fn parse_slot(period: Str, room: Room) -> Slot? {
   (from, to) = period.cut('/')
-  start = try parse_utc(from)
-  end = try parse_utc(try to)
+  start = try utc.parse(from)
+  end = try utc.parse(try to)
   if start < end { Slot { room, start, end } } else { none }
-}
-
-fn parse_utc(text: Str) -> Moment? {
-  local = (try zone.parse(time_pattern, text)).local_time()
-  local.date.at(local.time)
 }
 
 table parse_is_canceled(status: Str) -> Bool? {
