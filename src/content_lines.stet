@@ -94,6 +94,7 @@ pub fn write(lines: [Text]) -> Text {
   }
 
   proof if are_lines(lines) { lines_end_there(written) }
+  proof first_piece_starts_line(written)
 
   text
 }

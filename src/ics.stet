@@ -1,8 +1,10 @@
 // A calendar as an iCalendar file (RFC 5545). The file is also the only record of what has been
 // published, so all that a Calendar holds is written there and read back.
+part ics_format, proofs/ics
+
 import ./bookings { Booking, Room, Slot }
 import ./calendars { Apartment, Calendar }
-import ./content_lines { escape, unescape }
+import ./content_lines { are_lines, escape, escaped, is_folded, unescape, unfolded }
 import ./events { Event }
 import ./swedish_time
 import ./utc
@@ -13,6 +15,9 @@ const slot_property = "X-LAUNDRY-SLOT;VALUE=PERIOD"
 
 // The text depends on the calendar alone, so an event that's unchanged keeps its very bytes.
 pub fn write(calendar: Calendar) -> Text {
+  claim is_folded(result)
+  claim spells(result, calendar)
+
   var lines: List<Text> = [
     "BEGIN:VCALENDAR",
     "VERSION:2.0",
@@ -20,18 +25,52 @@ pub fn write(calendar: Calendar) -> Text {
     "X-WR-CALNAME:Laundry for apartment {calendar.apartment}",
     "X-LAUNDRY-APARTMENT:{calendar.apartment}",
   ]
-  for event in calendar.events { lines += event_lines(event) }
+  spec header = lines[1..]
+  spec var body: List<List<u8>> = []
+  prove are_lines(lines)
+  prove is_header(header, calendar.apartment) and not header.has("BEGIN:VEVENT")
+  for at, event in calendar.events {
+    invariant lines == ["BEGIN:VCALENDAR"] + header + body and are_lines(lines)
+    invariant are_events(body, calendar.events[..at])
+
+    more = event_lines(event)
+    proof one_more_event(body, calendar.events[..at], more, event)
+    spec body = body + more
+    lines += more
+  }
+
   lines.push("END:VCALENDAR")
+  proof header_and_events(lines, header, body, calendar)
+  prove not lines[0].starts_with("\u{feff}")
   content_lines.write(lines)
 }
 
-// Times are written in UTC, so the file needs no time zone rules.
 fn event_lines(event: Event) -> List<Text> {
+  claim are_lines(result) and is_event(result, event)
+
+  room = escape(event.booking.room())
+  properties =
+    detail_lines(event, room) + slot_lines(event.booking) + status_lines(event.is_canceled, room)
+  spec inner = properties
+  prove are_properties(inner, event) by { unfold are_properties(inner, event) }
+
+  var lines: List<Text> = ["BEGIN:VEVENT"]
+  lines += properties
+  lines.push("END:VEVENT")
+  prove lines[1..lines.size - 1] == inner
+  lines
+}
+
+// Times are written in UTC, so the file needs no time zone rules.
+fn detail_lines(event: Event, room: Str) -> List<Text> {
+  proved require room == escaped(event.booking.room())
+
+  claim are_lines(result) and not result.has("END:VEVENT") and has_details(result, event)
+  claim values_of(result, slot_property) == [] and values_of(result, "STATUS") == []
+
   booking = event.booking
-  room = escape(booking.room())
   hours = booking.slots.map(slot => swedish_time.hours(slot.start, slot.end)).join(", ")
-  var lines: List<Text> = [
-    "BEGIN:VEVENT",
+  [
     "UID:{escape(event.uid)}",
     "SEQUENCE:{event.revision}",
     "DTSTAMP:{utc.format(event.revised_at)}",
@@ -41,20 +80,37 @@ fn event_lines(event: Event) -> List<Text> {
     "LOCATION:{room}",
     "DESCRIPTION:Slots: {escape(hours)}",
   ]
-  for slot in booking.slots {
+}
+
+fn slot_lines(booking: Booking) -> List<Text> {
+  claim are_lines(result) and has_no_details(result) and values_of(result, "STATUS") == []
+  claim values_of(result, slot_property) == booking.slots.map(period)
+
+  var lines = List<Text>()
+  for at, slot in booking.slots {
+    invariant are_lines(lines) and has_no_details(lines) and values_of(lines, "STATUS") == []
+    invariant values_of(lines, slot_property) == booking.slots[..at].map(period)
+
     lines.push("{slot_property}:{utc.format(slot.start)}/{utc.format(slot.end)}")
   }
 
-  if event.is_canceled {
+  lines
+}
+
+fn status_lines(is_canceled: Bool, room: Str) -> List<Text> {
+  proved require not room.bytes.has('\n')
+
+  claim are_lines(result) and has_no_details(result) and values_of(result, slot_property) == []
+  claim values_of(result, "STATUS") == [if is_canceled { "CANCELLED" } else { "CONFIRMED" }]
+
+  if is_canceled {
     // The title says so too, since some calendar apps ignore the status.
-    lines += ["SUMMARY:Canceled: Laundry ({room})", "STATUS:CANCELLED", "TRANSP:TRANSPARENT"]
-  } else {
-    lines += ["SUMMARY:Laundry ({room})", "STATUS:CONFIRMED"]
-    lines += reminder("TRIGGER:-PT1H", "Your laundry time starts in an hour")
-    lines += reminder("TRIGGER;RELATED=END:-PT15M", "Your laundry time ends in 15 minutes")
+    return ["SUMMARY:Canceled: Laundry ({room})", "STATUS:CANCELLED", "TRANSP:TRANSPARENT"]
   }
 
-  lines.push("END:VEVENT")
+  var lines: List<Text> = ["SUMMARY:Laundry ({room})", "STATUS:CONFIRMED"]
+  lines += reminder("TRIGGER:-PT1H", "Your laundry time starts in an hour")
+  lines += reminder("TRIGGER;RELATED=END:-PT15M", "Your laundry time ends in 15 minutes")
   lines
 }
 

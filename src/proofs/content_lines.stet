@@ -94,3 +94,9 @@ proof fn first_byte_escaped(text: [u8]) {
     escaped(text) == escaped([text[0]]) + escaped(text[1..])
   }
 }
+
+proof fn first_piece_starts_line(pieces: [[u8]]) {
+  claim if pieces.size > 0 { unfolded(pieces)[0].starts_with(pieces[0]) }
+
+  if pieces.size > 1 { first_piece_starts_line(pieces[..pieces.size - 1]) }
+}

@@ -1,0 +1,39 @@
+part of ics
+
+proof fn one_more_event(lines: [[u8]], events: [Event], more: [[u8]], event: Event) {
+  require are_events(lines, events), is_event(more, event)
+
+  claim are_events(lines + more, events + [event])
+
+  if events.size > 0 and lines.find("END:VEVENT") is some(end) {
+    one_more_event(lines[end + 1..], events[1..], more, event)
+    prove (lines + more).find("END:VEVENT") == end
+    prove (lines + more)[..end + 1] == lines[..end + 1]
+    prove (lines + more)[end + 1..] == lines[end + 1..] + more
+    prove (events + [event])[1..] == events[1..] + [event]
+  }
+}
+
+proof fn header_and_events(lines: [[u8]], header: [[u8]], body: [[u8]], calendar: Calendar) {
+  require lines == ["BEGIN:VCALENDAR"] + header + body + ["END:VCALENDAR"]
+  require is_header(header, calendar.apartment), not header.has("BEGIN:VEVENT")
+  require are_events(body, calendar.events)
+
+  claim is_calendar(lines, calendar)
+
+  prove lines[1..lines.size - 1] == header + body
+  prove body.size == 0 or body[0] == "BEGIN:VEVENT"
+  prove ((header + body).find("BEGIN:VEVENT") else header.size + body.size) == header.size
+  prove (header + body)[..header.size] == header and (header + body)[header.size..] == body
+}
+
+// Whether these lines neither end the event nor repeat one of its first properties.
+spec fn has_no_details(lines: [[u8]]) -> Bool {
+  not lines.has("END:VEVENT")
+    and values_of(lines, "UID") == []
+    and values_of(lines, "SEQUENCE") == []
+    and values_of(lines, "DTSTAMP") == []
+    and values_of(lines, "DTSTART") == []
+    and values_of(lines, "DTEND") == []
+    and values_of(lines, "LOCATION") == []
+}
