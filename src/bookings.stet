@@ -26,8 +26,14 @@ pub type Booking { pub readonly slots: List<Slot> } where slots.size > 0
 
 // Returns none unless each slot leads to the next.
 pub fn Booking.from_slots(slots: [Slot]) -> Booking? {
+  claim if result is some(booking) { booking.slots == slots }
+  claim (result is not none)
+    == (slots.size > 0 and every i in 1..slots.size { slots[i - 1].leads_to(slots[i]) })
+
   var booking = Booking { slots: [try slots.first()] }
-  for slot in slots[1..] {
+  for at, slot in slots[1..] {
+    invariant booking.slots == slots[..at + 1]
+
     if not booking.last_slot().leads_to(slot) { return none }
     booking.slots.push(slot)
   }

@@ -13,6 +13,25 @@ const product = "-//Laundry Calendar//Booking Publisher//EN"
 
 const slot_property = "X-LAUNDRY-SLOT;VALUE=PERIOD"
 
+// What a run publishes is just what the next one starts from.
+pub proof fn reads_back(calendar: Calendar) {
+  require can_hold(calendar), calendar.has_distinct_uids()
+
+  claim parse(write(calendar), calendar.apartment) == calendar
+}
+
+// Whether a file has room for this calendar's times and revisions.
+pub fn can_hold(calendar: Calendar) -> Bool { calendar.events.all(fits) }
+
+fn fits(event: Event) -> Bool {
+  is_revision(event.revision)
+    and utc.fits(event.revised_at)
+    and event.booking.slots.all(slot => utc.fits(slot.start) and utc.fits(slot.end))
+}
+
+// iCalendar's integers have 32 bits, and there has to be room for one more revision.
+fn is_revision(number: Int) -> Bool { 0 <= number < i32.max_value() }
+
 // The text depends on the calendar alone, so an event that's unchanged keeps its very bytes.
 pub fn write(calendar: Calendar) -> Text {
   claim is_folded(result)
@@ -134,6 +153,9 @@ Unreadable is Shown {
 // Reads the file that `write` made for this apartment.
 pub fn parse(contents: [u8], apartment: Apartment) -> Calendar {
   claim if succeeds { result.apartment == apartment and result.has_distinct_uids() }
+  claim every calendar: Calendar {
+    if is_file_of(contents, apartment, calendar) { succeeds and result == calendar }
+  }
 
   lines = content_lines.parse(contents.utf8() else fail Unreadable.bad_layout)
   if not lines.has("PRODID:{product}") { fail Unreadable.not_ours }
@@ -146,6 +168,17 @@ pub fn parse(contents: [u8], apartment: Apartment) -> Calendar {
 
   var events = List<Event>(), uids = Set<Text>()
   while not rest.is_empty() {
+    invariant every uid: Text {
+      uids.has(uid) == any event in events { event.uid == uid }
+    }
+
+    invariant events.all_distinct(event => event.uid)
+    invariant every calendar: Calendar {
+      if is_file_of(contents, apartment, calendar) {
+        events.is_prefix_of(calendar.events) and are_events(rest, calendar.events[events.size..])
+      }
+    }
+
     end = rest.find("END:VEVENT") else fail Unreadable.bad_layout
     event = parse_event(inside(rest[..end + 1], "VEVENT"))
     if not uids.add(event.uid) { fail Unreadable.bad_property("UID") }
@@ -157,10 +190,24 @@ pub fn parse(contents: [u8], apartment: Apartment) -> Calendar {
 }
 
 fn parse_event(lines: [Text]) -> Event {
-  room = property(lines, "LOCATION", text => Room.of(try unescape(text)))
-  slots = values(lines, slot_property)
-    .map(period => parse_slot(period, room) else fail Unreadable.bad_property(slot_property))
-  booking = Booking.from_slots(slots) else fail Unreadable.bad_property(slot_property)
+  claim every event: Event {
+    if fits(event) and are_properties(lines, event) { succeeds and result == event }
+  }
+
+  prove every event: Event {
+    if are_properties(lines, event) {
+      has_details(lines, event)
+        and values_of(lines, slot_property) == event.booking.slots.map(period)
+        and values_of(lines, "STATUS")
+          == [if event.is_canceled { "CANCELLED" } else { "CONFIRMED" }]
+    }
+  } by {
+    unfold are_properties(lines, event)
+  }
+
+  room = property(lines, "LOCATION", parse_room)
+  booking = parse_booking(values(lines, slot_property), room)
+    else fail Unreadable.bad_property(slot_property)
   if value(lines, "DTSTART") != utc.format(booking.start()) {
     fail Unreadable.bad_property("DTSTART")
   }
@@ -176,8 +223,45 @@ fn parse_event(lines: [Text]) -> Event {
   }
 }
 
-fn parse_slot(period: Str, room: Room) -> Slot? {
-  (from, to) = period.cut('/')
+fn parse_room(text: Str) -> Room? {
+  claim every room: Room {
+    if text == escaped(room) { result == room }
+  }
+
+  Room.of(try unescape(text))
+}
+
+fn parse_booking(periods: [Text], room: Room) -> Booking? {
+  claim every event: Event {
+    if fits(event) and periods == event.booking.slots.map(period) and room == event.booking.room() {
+      result == event.booking
+    }
+  }
+
+  var slots = List<Slot>()
+  for at, text in periods {
+    invariant every event: Event {
+      if fits(event)
+          and periods == event.booking.slots.map(period)
+          and room == event.booking.room() {
+        slots == event.booking.slots[..at]
+      }
+    }
+
+    slots.push(try parse_slot(text, room))
+  }
+
+  Booking.from_slots(slots)
+}
+
+fn parse_slot(text: Str, room: Room) -> Slot? {
+  claim every slot: Slot {
+    if utc.fits(slot.start) and utc.fits(slot.end) and text == period(slot) and room == slot.room {
+      result == slot
+    }
+  }
+
+  (from, to) = text.cut('/')
   start = try utc.parse(from)
   end = try utc.parse(try to)
   if start < end { Slot { room, start, end } } else { none }
@@ -189,10 +273,13 @@ table parse_is_canceled(status: Str) -> Bool? {
   else        => none
 }
 
-// iCalendar's integers have 32 bits, and there has to be room for one more revision.
 fn parse_revision(text: Str) -> Int? {
+  claim every number: Int {
+    if is_revision(number) and text == signed_decimal(number) { result == number }
+  }
+
   number = try text.to_int()
-  if 0 <= number < i32.max_value() { number } else { none }
+  if is_revision(number) { number } else { none }
 }
 
 // Returns the lines between a component's first and last.
@@ -212,11 +299,15 @@ fn property<T: Owned>(lines: [Text], name: Str, parse_value: fn(Str) -> T?) -> T
 
 // Returns the value of a property that has to be there exactly once.
 fn value(lines: [Text], name: Str) -> Text {
+  claim if values_of(lines, name).size == 1 { succeeds and result == values_of(lines, name)[0] }
+
   [only] = values(lines, name) else fail Unreadable.bad_property(name)
   only
 }
 
 fn values(lines: [Text], name: Str) -> List<Text> {
+  claim result == values_of(lines, name)
+
   prefix = "{name}:"
   lines.filter_map(line => copy (try line.strip_prefix(prefix)))
 }

@@ -86,6 +86,22 @@ test "any calendar reads back" (name: Room, entries: List<(List<SmallSlot>, Bool
   expect parse(write(calendar), "1102") == calendar
 }
 
+test "the earliest and latest times, and the highest revision, fit and read back" {
+  (start, end) = (Moment.from_seconds(-62_167_219_200), Moment.from_seconds(253_402_300_799))
+  booking = joined([Slot { room, start, end }])
+  extreme = Event { uid: " \r\n\\n", booking, revision: 2_147_483_646, revised_at: end }
+  calendar = Calendar { apartment: "1102", events: [extreme] }
+  expect can_hold(calendar) and parse(write(calendar), "1102") == calendar
+
+  beyond = each(
+    Event { ..extreme, revision: 2_147_483_647 },
+    Event { ..extreme, revised_at: end + 1s },
+    Event { ..extreme, booking: joined([Slot { room, start: start - 1s, end }]) },
+    Event { ..extreme, booking: joined([Slot { room, start, end: end + 1s }]) },
+  )
+  expect not can_hold(Calendar { apartment: "1102", events: [beyond] })
+}
+
 test "another program's calendar, or another apartment's, is refused" {
   expect parse(sample_text.replace("Booking Publisher", "Other"), "1102") fails :not_ours
   expect parse(sample_text, "1101") fails :other_apartment

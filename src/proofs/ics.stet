@@ -37,3 +37,12 @@ spec fn has_no_details(lines: [[u8]]) -> Bool {
     and values_of(lines, "DTEND") == []
     and values_of(lines, "LOCATION") == []
 }
+
+// Whether these bytes are a file that `write` may have made of this calendar.
+spec fn is_file_of(contents: [u8], apartment: Apartment, calendar: Calendar) -> Bool {
+  calendar.apartment == apartment
+    and can_hold(calendar)
+    and calendar.has_distinct_uids()
+    and contents.utf8() is some(file)
+    and spells(file, calendar)
+}
