@@ -27,3 +27,4 @@
 - When a booking is split, one part keeps the event and the other is new. When two are merged, one keeps its event and the other is canceled.
 - Past and canceled events stay in the file for good, and a canceled one has no reminders. Deleting a file starts that apartment afresh with new UIDs, as for a new tenant.
 - An apartment has no file until it has an event, and a file is rewritten only when an event changes. Files in the folder that aren't named like 1102.ics are ignored.
+- A change isn't saved if it would take a time outside the years 0 to 9999 in UTC, or a revision above 2,147,483,646, since the file couldn't be read again. The run exits with 1.

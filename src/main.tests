@@ -21,6 +21,7 @@ const tuesday = header + """
 
 const publish_monday = "monday.csv out --now 2027-01-04T06:00"
 const publish_tuesday = "tuesday.csv out --now 2027-01-05T06:00"
+const out_of_range = "it would have a time or a revision that a calendar's file can't hold"
 
 // Runs a test's commands on a machine where Monday's list has been published.
 fn after_monday(scene: fn()) {
@@ -123,6 +124,30 @@ test "a clock that has been set back doesn't cancel a booking that has passed" w
     expect outcome.exit_code == 1
     expect outcome.stderr.contains("1101.ics: it was changed at 2027-01-04 06:00, which is later")
     expect all_files() == before
+  })
+}
+
+test "a time that a file can't hold isn't saved" with scenarios {
+  after_monday(() => {
+    // In UTC, this is in the year before 0.
+    write_file("list", header + "7;A;0000-01-01;00:00;00:30\n")
+    expect run_command("list new --now 0000-01-01T00:00") == CommandResult {
+      exit_code: 1,
+      stderr: "laundry-calendar: couldn't update 7.ics: {out_of_range}\n",
+    }
+
+    expect read_file("new/7.ics") == none
+  })
+}
+
+test "a revision that a file can't hold isn't saved" with scenarios {
+  after_monday(() => {
+    contents = file("1102").replace("SEQUENCE:0", "SEQUENCE:2147483646")
+    write_file("out/1102.ics", contents)
+    outcome = run_command(publish_tuesday)
+    expect outcome.exit_code == 1
+    expect outcome.stderr == "laundry-calendar: couldn't update 1102.ics: {out_of_range}\n"
+    expect file("1102") == contents
   })
 }
 

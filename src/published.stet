@@ -14,6 +14,15 @@ ClockIsBehind is Shown {
   }
 }
 
+// The calendar wouldn't read back from its file.
+pub data OutOfRange {}
+
+OutOfRange is Shown {
+  fn text(self) -> Text {
+    "it would have a time or a revision that a calendar's file can't hold"
+  }
+}
+
 // Returns the apartments to publish, in order. One that's no longer on the list but has a file is
 // among them, since its last booking may have been canceled.
 pub fn apartments(folder: Path, list: [Reservation]) -> List<Apartment> {
@@ -46,6 +55,7 @@ fn load(folder: Path, apartment: Apartment) -> Calendar {
 }
 
 fn save(folder: Path, calendar: Calendar) {
+  if not ics.can_hold(calendar) { fail OutOfRange {} }
   io.save(path(folder, calendar.apartment), ics.write(calendar))
 }
 
