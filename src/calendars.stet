@@ -16,6 +16,11 @@ pub data Calendar { apartment: Apartment, events: List<Event> = [] }
 
 pub spec fn Calendar.has_distinct_uids(self) -> Bool { @events.all_distinct(event => event.uid) }
 
+// Whether it was last changed at a time that's still to come.
+pub spec fn Calendar.is_ahead_of(self, now: Moment) -> Bool {
+  any event in @events { now < event.revised_at }
+}
+
 // Whether `after` keeps faith with the residents who already have the events of `before`.
 pub spec fn keeps_history(before: Calendar, after: Calendar, now: Moment) -> Bool {
   after.apartment == before.apartment

@@ -157,6 +157,15 @@ pub fn parse(contents: [u8], apartment: Apartment) -> Calendar {
     if is_file_of(contents, apartment, calendar) { succeeds and result == calendar }
   }
 
+  // So a file that's misplaced can't bring a neighbor's events into this calendar.
+  claim every calendar: Calendar {
+    if contents.utf8() is some(file)
+        and spells(file, calendar)
+        and calendar.apartment != apartment {
+      fails
+    }
+  }
+
   lines = content_lines.parse(contents.utf8() else fail Unreadable.bad_layout)
   if not lines.has("PRODID:{product}") { fail Unreadable.not_ours }
 

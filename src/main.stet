@@ -3,18 +3,27 @@ import cli
 import io
 import system
 import zone
-import ./calendars
 import ./panel_list
 import ./published
 import ./swedish_time
 
-// A file is saved only as the update of what was just read from it, and nothing else writes one.
-claim before published.save(folder, after) {
-  last published.load(folder, after.apartment) returned was
-    and last calendars.Calendar.updated(was, _, _) returned after
+// Each calendar is updated in the folder that the command names, from all of the list that it
+// names, and for the time that it gives or else the clock's.
+claim before published.update(folder, _, list, now) {
+  any cli.read<Options>(_, _, _, _, _) returned options {
+    folder == options.folder.path()
+      and last io.read_text(options.list.path(), _) returned text
+      and last panel_list.parse(text) returned list
+      and match options.now {
+        some(given) => now == swedish_time.moment(given).round_down(1s)
+        none => last Clock.now returned clock and now == clock.round_down(1s)
+      }
+  }
 }
 
-claim never uses files except [files.read, io.make_folders, io.lock, io.sync, published.save]
+// Nothing else writes a file, so the claims on `update` cover all that's ever saved.
+claim never uses files except [files.read, io.make_folders, io.lock, io.sync, io.save]
+claim never uses io.save except [published.update]
 
 // Publishes the laundry panel's list as one iCalendar file for each apartment.
 data Options {
@@ -42,6 +51,16 @@ fn main() -> u8 {
 
 // If this fails, no calendar has been changed.
 fn publish(options: Options) -> Outcome {
+  claim if fails { published.update never called }
+
+  // No apartment is left out, and no failure goes unreported.
+  claim if succeeds {
+    last published.apartments(_, _) returned apartments
+      and every apartment in apartments { published.update(_, apartment, _, _) called }
+  }
+
+  claim if succeeds and result.problems.is_empty() { published.update never failed }
+
   folder = options.folder.path()
   io.make_folders(folder)
 

@@ -2,6 +2,7 @@
 import server/scenarios {
   CommandResult, check_all_or_nothing, check_concurrent, read_file, run_command, write_file,
 }
+import ./samples { SmallSlot }
 
 const header = "apartment;room;date;start;end\n"
 
@@ -66,6 +67,33 @@ test "the next list moves one booking, cancels one, and leaves one that has pass
     expect values("1102", "DTSTART") == ["20270109T090000Z"]
     expect values("1201", "STATUS") == ["CANCELLED"]
     expect values("1102", "SEQUENCE") + values("1201", "SEQUENCE") == ["1", "1"]
+  })
+}
+
+type Rows = List<SmallSlot> where it.size <= 6
+
+fn rows(apartment: Str, slots: [SmallSlot]) -> Text {
+  slots
+    .map(small => {
+      room = if small.is_in_b { "B" } else { "A" }
+      "{apartment};{room};2027-01-06;{small.start.zero_pad(2)}:00;{(small.start + small.length).zero_pad(2)}:00\n"
+    })
+    .join("")
+}
+
+test "a file has the same bytes with neighbors as without" (days: [(Rows, Rows); 3])
+    with scenarios {
+  scenarios.run(main, autostart: false, () => {
+    for at, (own, other) in days {
+      write_file("alone.csv", header + rows("901", own))
+      write_file("all.csv", header + rows("0901", other) + rows("901", own) + rows("9010", other))
+      for name in ["alone", "all"] {
+        expect run_command("{name}.csv {name} --now 2027-01-06T0{at * 2}:00").exit_code == 0
+      }
+
+      expect read_file("all/901.ics") == read_file("alone/901.ics")
+      if at == 0 { expect (read_file("all/901.ics") is none) == own.is_empty() }
+    }
   })
 }
 

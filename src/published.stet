@@ -26,6 +26,16 @@ OutOfRange is Shown {
 // Returns the apartments to publish, in order. One that's no longer on the list but has a file is
 // among them, since its last booking may have been canceled.
 pub fn apartments(folder: Path, list: [Reservation]) -> List<Apartment> {
+  claim if succeeds {
+    every row in list { result.has(row.apartment) }
+  }
+
+  claim if succeeds {
+    last io.list_names(folder) returned names and every apartment: Apartment {
+      if names.has(apartment + ".ics") { result.has(apartment) }
+    }
+  }
+
   with_files = io.list_names(folder).filter_map(name => Apartment.of(try name.strip_suffix(".ics")))
   Set.of(with_files + list.map(row => row.apartment)).keys().sorted()
 }
@@ -33,6 +43,26 @@ pub fn apartments(folder: Path, list: [Reservation]) -> List<Apartment> {
 // Brings one apartment's file up to date, and returns a line for each change. If this fails, the
 // file still has a whole calendar.
 pub fn update(folder: Path, apartment: Apartment, list: [Reservation], now: Moment) -> List<Text> {
+  // What's saved is the update of this apartment's calendar, by this list and for this time. It
+  // goes to the apartment's own file, and meets the conditions of `ics.reads_back`.
+  claim before io.save(file, contents, _) {
+    last load(folder, apartment) returned was
+      and last Calendar.updated(was, list, now) returned next
+      and next.apartment == apartment
+      and file == path(folder, apartment)
+      and contents == ics.write(next)
+      and ics.can_hold(next)
+      and next.has_distinct_uids()
+      and not was.is_ahead_of(now)
+  }
+
+  // A change is always saved, and a file with no change is left alone.
+  claim if succeeds {
+    last load(folder, apartment) returned was
+      and last Calendar.updated(was, list, now) returned next
+      and if next == was { io.save never called } else { io.save returned _ }
+  }
+
   before = load(folder, apartment)
 
   // If time could run backward, a booking that has passed would look like a canceled one.
@@ -47,6 +77,12 @@ pub fn update(folder: Path, apartment: Apartment, list: [Reservation], now: Mome
 
 // Only a missing file is an empty calendar. To treat any other as one would lose its events.
 fn load(folder: Path, apartment: Apartment) -> Calendar {
+  claim before io.read(file, _) { file == path(folder, apartment) }
+  claim if succeeds {
+    (last io.read returned contents and result == ics.parse(contents, apartment))
+      or (io.read failed io.Error { reason: :missing, .. } and result == Calendar { apartment })
+  }
+
   contents = io.read(path(folder, apartment)) catch io.Error { reason: :missing, .. } {
     return Calendar { apartment }
   }
