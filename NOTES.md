@@ -2,13 +2,14 @@
 
 ## Open questions
 - What does the panel's export look like? The spec says only "a flat list". It's taken to be UTF-8 CSV with the columns apartment, room, date, start and end, and to hold every slot that hasn't begun. A list that's cut short between two rows can't be told from a true one, so the bookings that it lacks are canceled until a whole list brings them back.
+- Should a run remember its time even when it changes nothing? Today a calendar knows only when it last changed, which is why rule 2 stops where it does. To go further would take a file beside the calendars, or rewriting them on each run.
 - When is a booking moved, and not canceled and replaced? With no booking numbers it's a guess. One that vanishes is taken to have moved if the same apartment gains one within a week of it.
 - Should the calendars be in Swedish? They're in English, as the spec is.
 - How do the files reach the residents? Their names are easy to guess, so whatever serves or sends them has to give each resident only their own.
 
 ## Rules that must always hold
 1. My event's revision number rises by one when the event changes, and at no other time.
-2. Once my booking's time has come, it's never marked canceled, whether or not it's still on the list.
+2. Once my booking's time has come, it's never marked canceled, whether or not it's still on the list. That stops at a clock or a `--now` that's set back: a booking that had begun by my calendar's last change is safe whatever the time, but one that began after it can be canceled by a run whose time is between that change and its start.
 3. My file reveals nothing about another apartment's bookings.
 4. An event keeps its identity for good: it never leaves my file, and its UID never changes.
 5. My calendar shows every slot that I still hold, and no coming slot that I've given up.

@@ -10,7 +10,9 @@ bookings are unchanged, moved or canceled, so that events update properly in res
 
 `stet build` builds it, as tmp/main. Run it on each new export, always with the same FOLDER, since the
 files there are its only memory. `--now` gives a Swedish time to use in place of the clock's. It
-mustn't be earlier than the export, or bookings that have passed will look canceled.
+mustn't be earlier than the export, or bookings that have passed will look canceled. The same goes for
+a clock that's set back. That's noticed only if it's set to before a calendar's last change, since a
+run that changes nothing leaves no record.
 
     cat > monday.csv <<END
     apartment;room;date;start;end

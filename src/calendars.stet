@@ -27,13 +27,17 @@ pub spec fn keeps_history(before: Calendar, after: Calendar, now: Moment) -> Boo
     and after.events.size >= before.events.size
     and (every at, was in before.events { is_fair_change(was, after.events[at], now) })
     and every at in before.events.size..after.events.size {
-      after.events[at].revision == 0 and not after.events[at].is_canceled
+      after.events[at].revision == 0
+        and not after.events[at].is_canceled
+        and after.events[at].revised_at == now
     }
 }
 
-// An event that's over never changes, and one that has begun is never canceled.
+// A change is dated now. An event that's over never changes, and one that has begun is never
+// canceled.
 spec fn is_fair_change(before: Event, after: Event, now: Moment) -> Bool {
   is_next_version(before, after)
+    and (after == before or after.revised_at == now)
     and (now < before.booking.end() or after == before)
     and (now < before.booking.start() or before.is_canceled or not after.is_canceled)
 }
@@ -150,6 +154,30 @@ pub proof fn neighbors_make_no_difference(
   }
 }
 
+// However the clock is set, a booking that had begun by the calendar's last change isn't canceled.
+// A run that's behind that change saves nothing, as `published.update` claims.
+pub proof fn what_had_begun_stays(calendar: Calendar, list: [Reservation], now: Moment) {
+  require not calendar.is_ahead_of(now)
+
+  claim if calendar.updated(list, now) returns next {
+    every at, was in calendar.events {
+      if not was.is_canceled
+          and any event in calendar.events { was.booking.start() <= event.revised_at } {
+        not next.events[at].is_canceled
+      }
+    }
+  }
+}
+
+// A calendar that a run saves is still joined for each later run that isn't behind it.
+pub proof fn stays_joined(calendar: Calendar, list: [Reservation], now: Moment, later: Moment) {
+  require are_joined(calendar.events, now)
+
+  claim if calendar.updated(list, now) returns next {
+    if next != calendar and not next.is_ahead_of(later) { are_joined(next.events, later) }
+  }
+}
+
 // Returns the slots of the bookings that aren't over. A booking that's under way keeps the slots
 // that have begun, so it doesn't seem to move or shrink when the panel drops them.
 fn Calendar.current_slots(self, listed: [Slot], now: Moment) -> List<Slot> {
@@ -215,7 +243,9 @@ fn Calendar.with_bookings(self, bookings: [Booking], now: Moment) -> Calendar {
     invariant events.size == revised.size + done
     invariant every at in 0..revised.size { events[at] == revised[at] }
     invariant every at in revised.size..events.size {
-      events[at].confirms(matching.added[at - revised.size]) and events[at].revision == 0
+      events[at].confirms(matching.added[at - revised.size])
+        and events[at].revision == 0
+        and events[at].revised_at == now
     }
 
     invariant if is_joined { are_joined(events, now) }

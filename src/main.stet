@@ -51,6 +51,8 @@ fn main() -> u8 {
 
 // If this fails, no calendar has been changed.
 fn publish(options: Options) -> Outcome {
+  claim before io.read_text(_, _) { io.lock returned _ }
+  claim before Clock.now { io.read_text returned _ }
   claim if fails { published.update never called }
 
   // No apartment is left out, and no failure goes unreported.

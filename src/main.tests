@@ -145,13 +145,25 @@ test "a damaged or misplaced calendar is left alone, and the others are updated"
   })
 }
 
-test "a clock that has been set back doesn't cancel a booking that has passed" with scenarios {
+test "a calendar is left alone if the clock is set back to before its last change" with scenarios {
   after_monday(() => {
     before = all_files()
-    outcome = run_command("tuesday.csv out --now 2000-01-01T00:00")
+    outcome = run_command("tuesday.csv out --now {each("2000-01-01T00:00", "2027-01-04T05:59:59")}")
     expect outcome.exit_code == 1
     expect outcome.stderr.contains("1101.ics: it was changed at 2027-01-04 06:00, which is later")
     expect all_files() == before
+  })
+}
+
+// This is where rule 2 in NOTES.md stops. A run that changes nothing leaves no record of its time.
+test "a clock that's set back, but not past the last change, is believed" with scenarios {
+  after_monday(() => {
+    write_file("one.csv", header + "7;A;2027-01-05;07:00;10:00\n")
+    write_file("none.csv", header)
+    expect run_command("one.csv new --now 2027-01-04T06:00").exit_code == 0
+    expect run_command("none.csv new --now 2027-01-07T06:00") == CommandResult {}
+    expect run_command("none.csv new --now 2027-01-04T{each("06:00", "07:00")}")
+      == CommandResult { stdout: "7 canceled: A, 2027-01-05 07:00–10:00\n" }
   })
 }
 
