@@ -20,6 +20,8 @@ fn Slot.contains(self, other: Slot) -> Bool {
 // its slots, since the panel drops them from its list one at a time.
 pub type Booking { pub readonly slots: List<Slot> } where slots.size > 0
   claim every i in 1..@slots.size { @slots[i - 1].leads_to(@slots[i]) }
+  // It has no gap, and is in one room.
+  claim every i in 1..@slots.size { @slots[i].start <= @slots[i - 1].end }
   claim every slot in @slots { slot.room == @slots[0].room }
   claim every slot in @slots { @slots[0].start <= slot.start }
   claim every slot in @slots { slot.end <= @slots[@slots.size - 1].end }
@@ -39,6 +41,16 @@ pub fn Booking.from_slots(slots: [Slot]) -> Booking? {
   }
 
   booking
+}
+
+// The other claims speak of a booking's room, start and end, so a slip in those would change them.
+pub proof fn spans_its_slots(booking: Booking) {
+  claim every slot in booking.slots {
+    slot.room == booking.room() and booking.start() <= slot.start and slot.end <= booking.end()
+  }
+
+  claim any slot in booking.slots { slot.start == booking.start() }
+  claim any slot in booking.slots { slot.end == booking.end() }
 }
 
 pub fn Booking.room(self) -> Str { @slots[0].room }
