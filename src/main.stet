@@ -57,7 +57,8 @@ fn publish(options: Options) -> Outcome {
 
   // No apartment is left out, and no failure goes unreported.
   claim if succeeds {
-    last published.apartments(_, _) returned apartments
+    last panel_list.parse returned list
+      and last published.apartments(options.folder.path(), list) returned apartments
       and every apartment in apartments { published.update(_, apartment, _, _) called }
   }
 

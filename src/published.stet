@@ -63,6 +63,14 @@ pub fn update(folder: Path, apartment: Apartment, list: [Reservation], now: Mome
       and if next == was { io.save never called } else { io.save returned _ }
   }
 
+  // It's refused for no other reasons than these.
+  claim if fails {
+    load failed _
+      or io.save failed _
+      or (last load returned was and was.is_ahead_of(now))
+      or (last Calendar.updated returned next and not ics.can_hold(next))
+  }
+
   before = load(folder, apartment)
 
   // If time could run backward, a booking that has passed would look like a canceled one.
