@@ -33,9 +33,7 @@ pub fn Booking.from_slots(slots: [Slot]) -> Booking? {
     == (slots.size > 0 and every i in 1..slots.size { slots[i - 1].leads_to(slots[i]) })
 
   var booking = Booking { slots: [try slots.first()] }
-  for at, slot in slots[1..] {
-    invariant booking.slots == slots[..at + 1]
-
+  for slot in slots[1..] {
     if not booking.last_slot().leads_to(slot) { return none }
     booking.slots.push(slot)
   }
@@ -118,7 +116,7 @@ pub fn join(slots: [Slot]) -> List<Booking> {
   // Of the slots that start together the longest comes first, so that it contains the others.
   in_order = slots.sorted_by(slot => (slot.room[..], slot.start, -slot.end.micros()))
   for at, slot in in_order {
-    invariant every done in in_order[..at] { is_covered(done, bookings) }
+    // The slots come in order, so only the last booking can touch the next one.
     invariant are_in_order(bookings)
     invariant if bookings.last() is some(booking) { in_order[..at].has(booking.last_slot()) }
 

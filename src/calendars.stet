@@ -248,9 +248,7 @@ fn Calendar.with_bookings(self, bookings: [Booking], now: Moment) -> Calendar {
         and events[at].revised_at == now
     }
 
-    invariant if is_joined { are_joined(events, now) }
     invariant every event in events { uids.has(event.uid) }
-    invariant if @has_distinct_uids() { events.all_distinct(event => event.uid) }
 
     prove every event in events {
       if is_joined and event.is_current(now) { event.booking.is_apart_from(booking) }

@@ -40,11 +40,6 @@ fn fold(line: Str) -> List<Text> {
   for c in line.chars {
     invariant _rest.size <= line.size and _rest.bytes == line.bytes[line.size - _rest.size..]
     invariant unfolded(pieces + [piece]) == [line.bytes[..line.size - _rest.size]]
-    invariant if pieces.size == 0 {
-      piece.bytes == line.bytes[..line.size - _rest.size]
-    } else {
-      is_continuation(piece)
-    }
 
     invariant if is_line(line) {
       not piece.bytes.has('\n')
@@ -105,9 +100,7 @@ pub fn parse(text: Str) -> List<Text> {
 
   var lines = List<Text>()
   pieces = text.lines()
-  for at, piece in pieces {
-    invariant lines == unfolded(pieces[..at])
-
+  for piece in pieces {
     if piece.get(0) is some(' ' | '\t') and edit lines.last() is some(line) {
       line.add(piece[1..])
     } else {

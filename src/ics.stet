@@ -46,10 +46,11 @@ pub fn write(calendar: Calendar) -> Text {
   ]
   spec header = lines[1..]
   spec var body: List<List<u8>> = []
-  prove are_lines(lines)
   prove is_header(header, calendar.apartment) and not header.has("BEGIN:VEVENT")
   for at, event in calendar.events {
     invariant lines == ["BEGIN:VCALENDAR"] + header + body and are_lines(lines)
+
+    // The lines after the header are those of the events so far.
     invariant are_events(body, calendar.events[..at])
 
     more = event_lines(event)
@@ -60,7 +61,6 @@ pub fn write(calendar: Calendar) -> Text {
 
   lines.push("END:VCALENDAR")
   proof header_and_events(lines, header, body, calendar)
-  prove not lines[0].starts_with("\u{feff}")
   content_lines.write(lines)
 }
 
@@ -71,12 +71,11 @@ fn event_lines(event: Event) -> List<Text> {
   properties =
     detail_lines(event, room) + slot_lines(event.booking) + status_lines(event.is_canceled, room)
   spec inner = properties
-  prove are_properties(inner, event) by { unfold are_properties(inner, event) }
+  prove are_properties(inner, event)
 
   var lines: List<Text> = ["BEGIN:VEVENT"]
   lines += properties
   lines.push("END:VEVENT")
-  prove lines[1..lines.size - 1] == inner
   lines
 }
 
@@ -201,17 +200,6 @@ pub fn parse(contents: [u8], apartment: Apartment) -> Calendar {
 fn parse_event(lines: [Text]) -> Event {
   claim every event: Event {
     if fits(event) and are_properties(lines, event) { succeeds and result == event }
-  }
-
-  prove every event: Event {
-    if are_properties(lines, event) {
-      has_details(lines, event)
-        and values_of(lines, slot_property) == event.booking.slots.map(period)
-        and values_of(lines, "STATUS")
-          == [if event.is_canceled { "CANCELLED" } else { "CONFIRMED" }]
-    }
-  } by {
-    unfold are_properties(lines, event)
   }
 
   room = property(lines, "LOCATION", parse_room)

@@ -143,7 +143,7 @@ pub fn match_bookings(events: [Event], bookings: [Booking], now: Moment) -> Matc
   Matching { listed, added }
 }
 
-pub spec fn has_no_repeats(listed: [Booking?]) -> Bool {
+spec fn has_no_repeats(listed: [Booking?]) -> Bool {
   every j in 0..listed.size {
     every i in 0..j { listed[i] is none or listed[i] != listed[j] }
   }

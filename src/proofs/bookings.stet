@@ -1,3 +1,4 @@
+// The terms and lemmas behind the claims on `join`.
 part of bookings
 
 spec fn are_in_order(bookings: [Booking]) -> Bool {
@@ -36,43 +37,12 @@ proof fn intact_booking_is_found(booking: Booking, slots: [Slot], bookings: [Boo
   slots_rise(booking)
   prove every slot in booking.slots {
     any other in bookings { other.slots.has(slot) }
-  } by {
-    if bookings.first_where(other => other.covers(slot)) is some(other) {
-      only_itself_covers(slot, booking, other, slots)
-    }
   }
 
   if bookings.first_where(other => other.slots.has(booking.slots[0])) is some(found) {
-    prove every k in 0..booking.slots.size { found.slots.has(booking.slots[k]) } by {
-      slots_stay_together(booking, found, bookings, k)
-    }
-
     slots_rise(found)
     prove every slot in found.slots { booking.slots.has(slot) or not booking.touches(slot) }
     prove found.slots[0] == booking.slots[0]
-    prove every k in 0..found.slots.size { booking.slots.has(found.slots[k]) }
     same_members_sorted(found.slots, booking.slots, (a, b) => a.start < b.start)
   }
-}
-
-proof fn only_itself_covers(slot: Slot, booking: Booking, other: Booking, slots: [Slot]) {
-  require booking.is_intact_in(slots), booking.slots.has(slot), other.covers(slot)
-  require every own in other.slots { slots.has(own) }
-
-  claim other.slots.has(slot)
-
-  slots_rise(booking)
-}
-
-proof fn slots_stay_together(booking: Booking, found: Booking, bookings: [Booking], k: Int) {
-  require 0 <= k < booking.slots.size, are_apart(bookings), bookings.has(found)
-  require every slot in booking.slots {
-    any other in bookings { other.slots.has(slot) }
-  }
-
-  require found.slots.has(booking.slots[0])
-
-  claim found.slots.has(booking.slots[k])
-
-  if k > 0 { slots_stay_together(booking, found, bookings, k - 1) }
 }

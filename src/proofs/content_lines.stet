@@ -1,3 +1,4 @@
+// The lemmas behind the claims on folding and escaping.
 part of content_lines
 
 proof fn unfolded_in_parts(first: [[u8]], second: [[u8]]) {
@@ -16,7 +17,6 @@ proof fn lines_end_there(pieces: [[u8]]) {
   if pieces.size > 0 {
     lines_end_there(pieces[1..])
     prove with_endings(pieces) == pieces[0] + "\r\n" + with_endings(pieces[1..])
-    prove with_endings(pieces).find_or_end('\n') == pieces[0].size + 1
   }
 }
 
@@ -61,6 +61,8 @@ proof fn replacing_escapes(text: [u8]) {
     == escaped(text)
 
   swapping_escapes(text)
+
+  // Each of the four replacements is one of those swaps.
   replace_swaps(text, '\\', `\\`)
   first = swapped(text, '\\', `\\`)
   replace_swaps(first, ';', `\;`)

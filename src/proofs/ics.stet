@@ -1,3 +1,4 @@
+// The terms and lemmas behind the claims on writing and reading a file.
 part of ics
 
 proof fn one_more_event(lines: [[u8]], events: [Event], more: [[u8]], event: Event) {
@@ -7,10 +8,6 @@ proof fn one_more_event(lines: [[u8]], events: [Event], more: [[u8]], event: Eve
 
   if events.size > 0 and lines.find("END:VEVENT") is some(end) {
     one_more_event(lines[end + 1..], events[1..], more, event)
-    prove (lines + more).find("END:VEVENT") == end
-    prove (lines + more)[..end + 1] == lines[..end + 1]
-    prove (lines + more)[end + 1..] == lines[end + 1..] + more
-    prove (events + [event])[1..] == events[1..] + [event]
   }
 }
 
@@ -20,11 +17,6 @@ proof fn header_and_events(lines: [[u8]], header: [[u8]], body: [[u8]], calendar
   require are_events(body, calendar.events)
 
   claim is_calendar(lines, calendar)
-
-  prove lines[1..lines.size - 1] == header + body
-  prove body.size == 0 or body[0] == "BEGIN:VEVENT"
-  prove ((header + body).find("BEGIN:VEVENT") else header.size + body.size) == header.size
-  prove (header + body)[..header.size] == header and (header + body)[header.size..] == body
 }
 
 // Whether these lines neither end the event nor repeat one of its first properties.
