@@ -49,29 +49,70 @@ Give each resident only their own file. NOTES.md has the finer rules.
 
 ## What's proved
 
-These hold for every list, calendar and time, of the step that turns an apartment's last calendar into
-its next one. Nothing but that step's result is ever saved.
+**From one calendar to the next,** for every list, calendar and time:
 
 - An event's revision rises by one if its room, slots or status change. Otherwise nothing in it changes.
   A new event starts at 0.
-- An event that has begun is never canceled, and one that's over never changes.
-- No event is removed, or has its UID changed.
+- An event that has begun by the run's time is never canceled, and one that's over never changes.
+- No event is removed or has its UID changed, and no two in a calendar have the same UID.
 - The result is the same whatever the list says about other apartments.
 - Each of the apartment's listed slots that isn't over is in a confirmed event, and a confirmed event
-  that hasn't begun has only slots that are listed for the apartment.
+  that hasn't begun has only slots that are listed for the apartment. An event is in one room, with no
+  gap.
+- No event is canceled while another is added that starts within a week of it.
 
-It's also proved that folding makes no line longer than 75 bytes.
+**Joining and identity,** for every calendar that this program has built up from an empty one. They may
+not hold for a file that was edited by hand so that its events overlap or touch, and no run checks that.
+
+- No two confirmed events that aren't over overlap or are back to back in one room. So a booking is one
+  event, and no time is shown twice.
+- An event stays just as it was if its slots that haven't begun are still listed, and the apartment has
+  gained none that touches it.
+- An event that's under way has no slot still to come that isn't listed.
+
+**The files:**
+
+- Every line of a file fits in 75 bytes, splits no character and ends with CR LF. Unfolding gives back
+  the lines that were written.
+- A saved calendar reads back exactly as it was, if nothing else has changed the file. Read as another
+  apartment's, it's refused.
+
+**A run:**
+
+- All that it saves to an apartment's file is the update of the calendar that it just read from there,
+  by the list that the command names, for the time of `--now` or the clock. Only a missing file counts
+  as an empty calendar.
+- It reads the list after it takes the lock, and the clock after the list.
+- If it reports no problem, it has saved every change, for each apartment that's on the list or has a
+  file. It rewrites no file whose calendar is unchanged.
+- It saves nothing to a calendar whose last change is later than the run's time. So a booking that had
+  begun by that change is never canceled, however the clock is set.
+
+That last rule is all that guards against a clock that's set back. Say that a booking for Tuesday is
+published on Monday at 06:00, and a run on Thursday finds it gone and changes nothing. If the clock is
+then set back to Monday at 07:00, the next run cancels the booking, though it had passed.
+
+The proofs say nothing of a run that panics or runs out of memory.
+
+## What's checked on each run
+
+A file is left alone if it's cut short, isn't this program's or that apartment's, or has a property
+that makes no sense. The same goes if its next version would have a time or a revision that the format
+can't hold. Damage that leaves a well-formed file, such as a changed digit in a revision or a whole
+event taken out, isn't noticed.
 
 ## What's only tested
 
-- Reading the list and the time, and writing each calendar to its own file and reading it back. The
-  proofs above reach residents only through these. The files are checked by a second parser, but haven't
-  been tried in a real calendar app.
-- That all back-to-back slots are joined, that no booking is shown twice, that UIDs differ, and which
-  event a changed booking is taken for.
+- Reading the command line and the list, and Swedish time. The proofs start from the rows that were
+  read, so privacy also depends on each row being read as its own apartment's.
+- That an apartment's file is named by its number. The proofs show that it's read and saved by one
+  name, but can't see what that name is.
+- Which event a changed booking is taken for, and that one that's under way keeps the slots that have
+  begun.
 - That publishing the same bookings again changes nothing, even as the panel drops their slots.
+- The titles, descriptions and reminders, what's printed, and the exit codes.
+- That others can read the files. They're checked by a second parser, but haven't been tried in a real
+  calendar app.
+- That ordinary times and revisions are accepted, and that a damaged file is refused.
 - That a crash, a failing disk or a second run at the same time leaves each file whole, and that the next
   run finishes the work.
-
-Each run checks that a calendar's file is whole and is that apartment's, and that the clock isn't behind
-its last change. If not, it leaves that file alone.
