@@ -66,8 +66,8 @@ not hold for a file that was edited by hand so that its events overlap or touch,
 
 - No two confirmed events that aren't over overlap or are back to back in one room. So a booking is one
   event, and no time is shown twice.
-- An event stays just as it was if its slots that haven't begun are still listed, and the apartment has
-  gained none that touches it.
+- A confirmed event stays just as it was if its slots that haven't begun are still listed, and the
+  apartment has gained none that touches it.
 - An event that's under way has no slot still to come that isn't listed.
 
 **The files:**

@@ -48,6 +48,7 @@ pub fn update(folder: Path, apartment: Apartment, list: [Reservation], now: Mome
   claim before io.save(file, contents, _) {
     last load(folder, apartment) returned was
       and last Calendar.updated(was, list, now) returned next
+      and next != was
       and next.apartment == apartment
       and file == path(folder, apartment)
       and contents == ics.write(next)
