@@ -155,6 +155,16 @@ test "a calendar is left alone if the clock is set back to before its last chang
   })
 }
 
+test "a passed booking is safe if a neighbor's calendar shows that the clock is behind"
+    with scenarios {
+  after_monday(() => {
+    expect run_command(publish_tuesday).exit_code == 0
+    before = all_files()
+    outcome = run_command("tuesday.csv out --now 2027-01-04T06:30")
+    expect outcome.stdout == "" and all_files() == before
+  })
+}
+
 // This is where rule 2 in NOTES.md stops. A run that changes nothing leaves no record of its time.
 test "a clock that's set back, but not past the last change, is believed" with scenarios {
   after_monday(() => {
