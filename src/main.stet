@@ -55,6 +55,13 @@ fn publish(options: Options) -> Outcome {
   claim before Clock.now { io.read_text returned _ }
   claim if fails { published.update never called }
 
+  // No calendar is updated for a time that any calendar in the folder shows to be past.
+  claim before published.update(_, _, _, now) {
+    last published.apartments returned apartments
+      and (every apartment in apartments { published.load(_, apartment) called })
+      and every published.load returned calendar { not calendar.is_ahead_of(now) }
+  }
+
   // No apartment is left out, and no failure goes unreported.
   claim if succeeds {
     last panel_list.parse returned list
