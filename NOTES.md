@@ -3,6 +3,7 @@
 ## Open questions
 - What does the panel's export look like? The spec says only "a flat list". It's taken to be UTF-8 CSV with the columns apartment, room, date, start and end, and to hold every slot that hasn't begun. A list that's cut short between two rows can't be told from a true one, so the bookings that it lacks are canceled until a whole list brings them back. If the apartment is the last column, one that's cut inside that cell gives the booking to the shorter number, such as 110 for 1102. Requiring a final line break would catch that, but would refuse every list from a panel that writes none.
 - Should a run remember its time even when it changes nothing? Today a calendar knows only when it last changed, which is why rule 2 stops where it does. To go further would take a file beside the calendars, or rewriting them on each run.
+- Should one calendar that's dated in the future stop the whole run? It does, since it can't be told from a clock that's set back, and to go on could cancel passed bookings for good. But after a run with a `--now` that's a week too late, nothing is published for that week, unless the files that it changed are restored or deleted.
 - When is a booking moved, and not canceled and replaced? With no booking numbers it's a guess. One that vanishes is taken to have moved if the same apartment gains one within a week of it.
 - Should a calendar carry a checksum? Without one, damage that leaves a well-formed file, such as a changed digit or a whole event taken out, is taken for what was published, and rule 6 can't cover it.
 - Should the calendars be in Swedish? They're in English, as the spec is.
@@ -10,7 +11,7 @@
 
 ## Rules that must always hold
 1. My event's revision number rises by one when the event changes, and at no other time.
-2. Once my booking's time has come, it's never marked canceled, whether or not it's still on the list. That stops at a clock or a `--now` that's set back: a booking that had begun by my calendar's last change is safe whatever the time, but one that began after it can be canceled by a run whose time is between that change and its start.
+2. Once my booking's time has come, it's never marked canceled, whether or not it's still on the list. That stops at a clock or a `--now` that's set back: a booking that had begun by the last change to any readable calendar is safe whatever the time, but one that began after it can be canceled by a run whose time is between that change and its start.
 3. My file reveals nothing about another apartment's bookings.
 4. An event keeps its identity for good: it never leaves my file, and its UID never changes or is given to another.
 5. My calendar shows every slot that I still hold, and no coming slot that I've given up.

@@ -11,8 +11,8 @@ bookings are unchanged, moved or canceled, so that events update properly in res
 `stet build` builds it, as tmp/main. Run it on each new export, always with the same FOLDER, since the
 files there are its only memory. `--now` gives a Swedish time to use in place of the clock's. It
 mustn't be earlier than the export, or bookings that have passed will look canceled. The same goes for
-a clock that's set back. That's noticed only if it's set to before a calendar's last change, since a
-run that changes nothing leaves no record.
+a clock that's set back. A run refuses a time that's before the last change to any calendar, but can't
+notice more than that, since a run that changes nothing leaves no record.
 
     cat > monday.csv <<END
     apartment;room;date;start;end
@@ -45,7 +45,7 @@ Give each resident only their own file. NOTES.md has the finer rules.
 |-|-|
 | 0 | Every calendar is up to date. |
 | 1 | Some calendars couldn't be updated, as when a file is damaged. The others were. |
-| 2 | The command line, the list or the folder couldn't be used, and no calendar was changed. |
+| 2 | The command line, the list, the folder or the time couldn't be used, and no calendar was changed. |
 
 ## What's proved
 
@@ -79,17 +79,17 @@ not hold for a file that was edited by hand so that its events overlap or touch,
 
 **A run:**
 
-- All that it saves to an apartment's file is the update of the calendar that it just read from there,
+- All that it saves to an apartment's file is the update of the calendar that it read from there,
   by the list that the command names, for the time of `--now` or the clock. Only a missing file counts
   as an empty calendar.
 - It reads the list after it takes the lock, and the clock after the list.
 - If it reports no problem, it has saved every change, for each apartment that's on the list or has a
   file. It rewrites no file whose calendar is unchanged.
-- It saves nothing to a calendar whose last change is later than the run's time. So a booking that had
-  begun by that change is never canceled, however the clock is set.
+- It tries to read every calendar first, and saves nothing if any that it read was changed later than
+  the run's time. So a booking that had begun by that change is never canceled, however the clock is set.
 
 That last rule is all that guards against a clock that's set back. Say that a booking for Tuesday is
-published on Monday at 06:00, and a run on Thursday finds it gone and changes nothing. If the clock is
+published on Monday at 06:00, and a run on Thursday finds it gone and changes no calendar. If the clock is
 then set back to Monday at 07:00, the next run cancels the booking, though it had passed.
 
 The proofs say nothing of a run that panics or runs out of memory.

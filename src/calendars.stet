@@ -155,7 +155,7 @@ pub proof fn neighbors_make_no_difference(
 }
 
 // However the clock is set, a booking that had begun by the calendar's last change isn't canceled.
-// A run that's behind that change saves nothing, as `published.update` claims.
+// A run that's behind that change saves nothing, as `published.update` requires.
 pub proof fn what_had_begun_stays(calendar: Calendar, list: [Reservation], now: Moment) {
   require not calendar.is_ahead_of(now)
 

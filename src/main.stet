@@ -3,6 +3,7 @@ import cli
 import io
 import system
 import zone
+import ./calendars { Calendar }
 import ./panel_list
 import ./published
 import ./swedish_time
@@ -55,6 +56,11 @@ fn publish(options: Options) -> Outcome {
   claim before Clock.now { io.read_text returned _ }
   claim if fails { published.update never called }
 
+  // What's updated is the calendar that was read from the apartment's file.
+  claim before published.update(folder, was, _, _) {
+    published.load(folder, was.apartment) returned was
+  }
+
   // No calendar is updated for a time that any calendar in the folder shows to be past.
   claim before published.update(_, _, _, now) {
     last published.apartments returned apartments
@@ -66,10 +72,16 @@ fn publish(options: Options) -> Outcome {
   claim if succeeds {
     last panel_list.parse returned list
       and last published.apartments(options.folder.path(), list) returned apartments
-      and every apartment in apartments { published.update(_, apartment, _, _) called }
+      and every apartment in apartments { published.load(_, apartment) called }
   }
 
-  claim if succeeds and result.problems.is_empty() { published.update never failed }
+  claim if succeeds {
+    after published.load returned calendar { published.update(_, calendar, _, _) called }
+  }
+
+  claim if succeeds and result.problems.is_empty() {
+    published.load never failed and published.update never failed
+  }
 
   folder = options.folder.path()
   io.make_folders(folder)
@@ -80,11 +92,28 @@ fn publish(options: Options) -> Outcome {
   list = panel_list.parse(io.read_text(options.list.path()))
   now = (options.now.map(swedish_time.moment) else Clock.now()).round_down(1s)
 
-  // One apartment's trouble doesn't hold up the others.
-  var outcome = Outcome {}
+  // One apartment's trouble doesn't hold up the others. But a clock that's behind for one calendar
+  // is behind for all, so they're all read before any is saved.
+  var outcome = Outcome {}, calendars = List<Calendar>()
   for apartment in published.apartments(folder, list) {
-    outcome.changes += published.update(folder, apartment, list, now) catch e {
+    invariant every published.load returned loaded { calendars.has(loaded) }
+
+    calendar = published.load(folder, apartment) catch e {
       outcome.problems.push("couldn't update {apartment}.ics: {e}")
+      continue
+    }
+
+    published.check_clock(calendar, now)
+    calendars.push(calendar)
+  }
+
+  for at, calendar in calendars {
+    invariant after published.load returned loaded {
+      calendars[at..].has(loaded) or published.update(_, loaded, _, _) called
+    }
+
+    outcome.changes += published.update(folder, calendar, list, now) catch e {
+      outcome.problems.push("couldn't update {calendar.apartment}.ics: {e}")
       continue
     }
   }

@@ -145,12 +145,12 @@ test "a damaged or misplaced calendar is left alone, and the others are updated"
   })
 }
 
-test "a calendar is left alone if the clock is set back to before its last change" with scenarios {
+test "nothing is saved if the clock is set back to before a calendar's last change" with scenarios {
   after_monday(() => {
     before = all_files()
     outcome = run_command("tuesday.csv out --now {each("2000-01-01T00:00", "2027-01-04T05:59:59")}")
-    expect outcome.exit_code == 1
-    expect outcome.stderr.contains("1101.ics: it was changed at 2027-01-04 06:00, which is later")
+    expect outcome.exit_code == 2
+    expect outcome.stderr.contains("1101.ics was changed at 2027-01-04 06:00, which is later")
     expect all_files() == before
   })
 }
@@ -160,8 +160,10 @@ test "a passed booking is safe if a neighbor's calendar shows that the clock is 
   after_monday(() => {
     expect run_command(publish_tuesday).exit_code == 0
     before = all_files()
-    outcome = run_command("tuesday.csv out --now 2027-01-04T06:30")
-    expect outcome.stdout == "" and all_files() == before
+    message = "1102.ics was changed at 2027-01-05 06:00, which is later than now"
+    expect run_command("tuesday.csv out --now 2027-01-04T06:30")
+      == CommandResult { exit_code: 2, stderr: "laundry-calendar: {message}\n" }
+    expect all_files() == before
   })
 }
 

@@ -5,12 +5,13 @@ import ./ics
 import ./report
 import ./swedish_time
 
-// The calendar was last changed at a time that's still to come.
-pub data ClockIsBehind { revised_at: Moment }
+// The apartment's calendar was last changed at a time that's still to come.
+pub data ClockIsBehind { apartment: Apartment, revised_at: Moment }
 
 ClockIsBehind is Shown {
   fn text(self) -> Text {
-    "it was changed at {swedish_time.date_and_time(@revised_at)}, which is later than now"
+    when = swedish_time.date_and_time(@revised_at)
+    "{@apartment}.ics was changed at {when}, which is later than now"
   }
 }
 
@@ -40,53 +41,10 @@ pub fn apartments(folder: Path, list: [Reservation]) -> List<Apartment> {
   Set.of(with_files + list.map(row => row.apartment)).keys().sorted()
 }
 
-// Brings one apartment's file up to date, and returns a line for each change. If this fails, the
-// file still has a whole calendar.
-pub fn update(folder: Path, apartment: Apartment, list: [Reservation], now: Moment) -> List<Text> {
-  // What's saved is the update of this apartment's calendar, by this list and for this time. It
-  // goes to the apartment's own file, and meets the conditions of `ics.reads_back`.
-  claim before io.save(file, contents, _) {
-    last load(folder, apartment) returned was
-      and last Calendar.updated(was, list, now) returned next
-      and next != was
-      and next.apartment == apartment
-      and file == path(folder, apartment)
-      and contents == ics.write(next)
-      and ics.can_hold(next)
-      and next.has_distinct_uids()
-      and not was.is_ahead_of(now)
-  }
-
-  // A change is always saved, and a file with no change is left alone.
-  claim if succeeds {
-    last load(folder, apartment) returned was
-      and last Calendar.updated(was, list, now) returned next
-      and if next == was { io.save never called } else { io.save returned _ }
-  }
-
-  // It's refused for no other reasons than these.
-  claim if fails {
-    load failed _
-      or io.save failed _
-      or (last load returned was and was.is_ahead_of(now))
-      or (last Calendar.updated returned next and not ics.can_hold(next))
-  }
-
-  before = load(folder, apartment)
-
-  // If time could run backward, a booking that has passed would look like a canceled one.
-  if before.events.map(event => event.revised_at).max() is some(revised_at) and now < revised_at {
-    fail ClockIsBehind { revised_at }
-  }
-
-  after = before.updated(list, now)
-  if after != before { save(folder, after) }
-  report.changes(before, after)
-}
-
 // Only a missing file is an empty calendar. To treat any other as one would lose its events.
-fn load(folder: Path, apartment: Apartment) -> Calendar {
+pub fn load(folder: Path, apartment: Apartment) -> Calendar {
   claim before io.read(file, _) { file == path(folder, apartment) }
+  claim if succeeds { result.apartment == apartment and result.has_distinct_uids() }
   claim if succeeds {
     (last io.read returned contents and result == ics.parse(contents, apartment))
       or (io.read failed io.Error { reason: :missing, .. } and result == Calendar { apartment })
@@ -97,6 +55,49 @@ fn load(folder: Path, apartment: Apartment) -> Calendar {
   }
 
   ics.parse(contents, apartment)
+}
+
+// If time could run backward, a booking that has passed would look like a canceled one.
+pub fn check_clock(calendar: Calendar, now: Moment) {
+  claim fails == calendar.is_ahead_of(now)
+
+  revised_at = calendar.events.map(event => event.revised_at).max() else return
+  if now < revised_at {
+    fail ClockIsBehind { apartment: calendar.apartment, revised_at }
+  }
+}
+
+// Brings the file that `was` came from up to date, and returns a line for each change. If this
+// fails, the file still has a whole calendar.
+pub fn update(folder: Path, was: Calendar, list: [Reservation], now: Moment) -> List<Text> {
+  proved require was.has_distinct_uids() and not was.is_ahead_of(now)
+
+  // What's saved is the update of this calendar, by this list and for this time. It goes to the
+  // apartment's own file, and meets the conditions of `ics.reads_back`.
+  claim before io.save(file, contents, _) {
+    last Calendar.updated(was, list, now) returned next
+      and next != was
+      and next.apartment == was.apartment
+      and file == path(folder, was.apartment)
+      and contents == ics.write(next)
+      and ics.can_hold(next)
+      and next.has_distinct_uids()
+  }
+
+  // A change is always saved, and a file with no change is left alone.
+  claim if succeeds {
+    last Calendar.updated(was, list, now) returned next
+      and if next == was { io.save never called } else { io.save returned _ }
+  }
+
+  // It's refused for no other reasons than these.
+  claim if fails {
+    io.save failed _ or (last Calendar.updated returned next and not ics.can_hold(next))
+  }
+
+  after = was.updated(list, now)
+  if after != was { save(folder, after) }
+  report.changes(was, after)
 }
 
 fn save(folder: Path, calendar: Calendar) {
