@@ -130,6 +130,16 @@ test "a bad list changes nothing" with scenarios {
   })
 }
 
+test "a list that's cut inside an apartment's number gives a neighbor nothing" with scenarios {
+  after_monday(() => {
+    write_file("list", "room;date;start;end;apartment\nRoom 2;2027-01-07;16:00;19:00;110")
+    before = all_files()
+    outcome = run_command("list out --now 2027-01-05T06:00")
+    expect read_file("out/110.ics") == none
+    expect outcome.exit_code == 2 and all_files() == before
+  })
+}
+
 test "a damaged or misplaced calendar is left alone, and the others are updated" with scenarios {
   after_monday(() => {
     (contents, message) = each(
