@@ -58,3 +58,22 @@ test "a bad row is refused, with its line" {
 test "a row that's cut short is refused" {
   expect slots("1;A;2027-01-06;07:00") fails csv.ParseError { line: 2, .. }
 }
+
+test "a list that's cut anywhere is refused, or gives only its first rows as they were" {
+  table_rows: List<List<Text>> = [
+    ["apartment", "room", "date", "start", "end", "name"],
+    ["1102", "Room 12", "2027-01-06", "07:00", "10:00", "Ek"],
+    ["12-1201", `"The ""B"" room"`, "2027-01-16", "10:00:00", "13:00:00", "Berg"],
+  ]
+
+  // Each column takes its turn as the last.
+  first = each(0..6)
+  ending = each("\n", "\r\n")
+  text = table_rows.map(cells => (cells[first..] + cells[..first]).join(";") + ending).join("")
+  whole = parse(text)
+  expect whole.size == 2
+  for size in 0..text.size {
+    list = parse(text.first_bytes(size)) catch _ { continue }
+    expect list == whole[..list.size]
+  }
+}
