@@ -1,7 +1,7 @@
 # Notes
 
 ## Open questions
-- What does the panel's export look like? The spec says only "a flat list". It's taken to be UTF-8 CSV with the columns apartment, room, date, start and end, and to hold every slot that hasn't begun. A list that's cut short between two rows can't be told from a true one, so the bookings that it lacks are canceled until a whole list brings them back. If the apartment is the last column, one that's cut inside that cell gives the booking to the shorter number, such as 110 for 1102. Requiring a final line break would catch that, but would refuse every list from a panel that writes none.
+- What does the panel's export look like? The spec says only "a flat list". It's taken to be UTF-8 CSV with the columns apartment, room, date, start and end, and to hold every slot that hasn't begun. A list that's cut short between two rows, or inside a last column that's ignored, can't be told from a true one. The bookings that it lacks are canceled, and come back only if a whole list has them before they're over.
 - Should a run remember its time even when it changes nothing? Today a calendar knows only when it last changed, which is why rule 2 stops where it does. To go further would take a file beside the calendars, or rewriting them on each run.
 - Should one calendar that's dated in the future stop the whole run? It does, since it can't be told from a clock that's set back, and to go on could cancel passed bookings for good. But after a run with a `--now` that's a week too late, nothing is published for that week, unless the files that it changed are restored or deleted.
 - When is a booking moved, and not canceled and replaced? With no booking numbers it's a guess. One that vanishes is taken to have moved if the same apartment gains one within a week of it.
@@ -21,6 +21,7 @@
 
 ## Other rules
 - One bad row refuses the whole list. A list with only its header is valid, and cancels every booking that hasn't begun.
+- If the last column is the apartment or the room, the last row has to end with a line break. Otherwise it may have been cut short, as 1102 to 110, and the list is refused.
 - An apartment's number has digits, A to Z and hyphens. Small letters count as capitals, and leading zeros matter. Rooms are compared exactly, apart from spaces around them.
 - A slot may end at 24:00, and one whose end is before its start ends the next day.
 - A time that the clocks repeat is the first of the two. One that they skip is the moment that they jump, so a slot that lies wholly in the skipped hour is left out.

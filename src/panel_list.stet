@@ -15,6 +15,7 @@ pub table Problem | message: Str {
   bad_date        | "expected a date such as 2027-01-31"
   bad_time        | "expected a time such as 07:00"
   no_length       | "the slot starts and ends at the same time"
+  no_line_break   | "the list may be cut short, since its last row has no line break"
 }
 
 pub data BadLine { line: Int, problem: Problem }
@@ -34,6 +35,12 @@ pub fn parse(text: Str) -> List<Reservation> {
   while rows.next() {
     found = parse_row(rows) catch problem { fail BadLine { line: rows.line, problem } }
     if found is some(reservation) { list.push(reservation) }
+  }
+
+  // A date or a time that's cut short is invalid, but 1102 would be read as apartment 110.
+  ends_with_name = rows.names.last() == "apartment" or rows.names.last() == "room"
+  if ends_with_name and not list.is_empty() and not text.ends_with("\n") {
+    fail BadLine { line: text.lines().size, problem: :no_line_break }
   }
 
   list

@@ -77,3 +77,18 @@ test "a list that's cut anywhere is refused, or gives only its first rows as the
     expect list == whole[..list.size]
   }
 }
+
+test "the last row needs a line break only if it ends with its apartment or room" {
+  unended = each(
+    "room;date;start;end;apartment\nA;2027-01-06;07:00;10:00;1",
+    "apartment;date;start;end;room\n1;2027-01-06;07:00;10:00;A",
+  )
+  expect parse(unended) fails BadLine { line: 2, problem: :no_line_break }
+
+  whole = each(
+    unended + "\n",
+    "apartment;room;start;end;date\n1;A;07:00;10:00;2027-01-06",
+    "apartment;room;date;start;end;name\n1;A;2027-01-06;07:00;10:00;Ek",
+  )
+  expect parse(whole) == [Reservation { apartment: "1", slot: slot(6, 9) }]
+}
