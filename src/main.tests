@@ -177,6 +177,17 @@ test "a passed booking is safe if a neighbor's calendar shows that the clock is 
   })
 }
 
+test "a --now with no time of day cancels nothing" with scenarios {
+  after_monday(() => {
+    // This is Tuesday's export, from after the booking had passed.
+    write_file("one.csv", header + "7;A;2027-01-05;07:00;10:00\n")
+    write_file("none.csv", header)
+    expect run_command("one.csv new --now 2027-01-04T06:00").exit_code == 0
+    outcome = run_command("none.csv new --now 2027-01-05")
+    expect outcome.stdout == "" and outcome.exit_code == 2
+  })
+}
+
 // This is where rule 2 in NOTES.md stops. A run that changes nothing leaves no record of its time.
 test "a clock that's set back, but not past the last change, is believed" with scenarios {
   after_monday(() => {
