@@ -188,6 +188,19 @@ test "a --now with no time of day cancels nothing" with scenarios {
   })
 }
 
+// Slots start on the minute, so a time that's right to the minute agrees on which have begun.
+test "a --now that leaves off its end is refused, or is right to the minute" with scenarios {
+  full = each("2027-01-05T07:31:45.5", "20270105T073145", "2027-W01-2T07:31", "2027-005T07:31")
+  scenarios.run(main, autostart: false, () => {
+    write_file("one.csv", header + "7;A;2027-01-05;07:31;10:00\n")
+    write_file("none.csv", header)
+    expect run_command("one.csv out --now 2027-01-04T06:00").exit_code == 0
+    for size in 1..=full.size {
+      expect run_command("none.csv out --now {full.first_bytes(size)}").stdout == ""
+    }
+  })
+}
+
 // This is where rule 2 in NOTES.md stops. A run that changes nothing leaves no record of its time.
 test "a clock that's set back, but not past the last change, is believed" with scenarios {
   after_monday(() => {
