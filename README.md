@@ -9,10 +9,10 @@ bookings are unchanged, moved or canceled, so that events update properly in res
     laundry-calendar LIST FOLDER [--now TIME]
 
 `stet build` builds it, as tmp/main. Run it on each new export, always with the same FOLDER, since the
-files there are its only memory. `--now` gives a Swedish time to use in place of the clock's. It
-mustn't be earlier than the export, or bookings that have passed will look canceled. The same goes for
-a clock that's set back. A run refuses a time that's before the last change to any calendar, but can't
-notice more than that, since a run that changes nothing leaves no record.
+files there are its only memory. `--now` gives a Swedish date and time, at least to the minute, to use
+in place of the clock's. It mustn't be earlier than the export, or bookings that have passed will look
+canceled. The same goes for a clock that's set back. A run refuses a time that's before the last change
+to any calendar, but can't notice more than that, since a run that changes nothing leaves no record.
 
     cat > monday.csv <<END
     apartment;room;date;start;end

@@ -2,11 +2,10 @@
 import cli
 import io
 import system
-import zone
 import ./calendars { Calendar }
 import ./panel_list
 import ./published
-import ./swedish_time
+import ./swedish_time { FullTime }
 
 // Each calendar is updated in the folder that the command names, from all of the list that it
 // names, and for the time that it gives or else the clock's.
@@ -16,7 +15,7 @@ claim before published.update(folder, _, list, now) {
       and last io.read_text(options.list.path(), _) returned text
       and last panel_list.parse(text) returned list
       and match options.now {
-        some(given) => now == swedish_time.moment(given).round_down(1s)
+        some(given) => now == swedish_time.moment(given.local).round_down(1s)
         none => last Clock.now returned clock and now == clock.round_down(1s)
       }
   }
@@ -28,9 +27,9 @@ claim never uses io.save except [published.update]
 
 // Publishes the laundry panel's list as one iCalendar file for each apartment.
 data Options {
-  list: cli.File,        // the panel's CSV, with the columns apartment, room, date, start and end
-  folder: cli.File,      // where the calendars were published last time, and are to be again
-  now: zone.LocalTime?,  // the Swedish time to use in place of the clock's, as 2027-01-06T06:00
+  list: cli.File,    // the panel's CSV, with the columns apartment, room, date, start and end
+  folder: cli.File,  // where the calendars were published last time, and are to be again
+  now: FullTime?,    // the Swedish time to use in place of the clock's, as 2027-01-06T06:00
 }
 
 Options is cli.Cli { list as "LIST", folder as "FOLDER", now as "--now TIME" }
@@ -90,7 +89,7 @@ fn publish(options: Options) -> Outcome {
   // The clock is read after the list, so that a slot that the panel has dropped has begun by then.
   _lock = io.lock("{folder}/")
   list = panel_list.parse(io.read_text(options.list.path()))
-  now = (options.now.map(swedish_time.moment) else Clock.now()).round_down(1s)
+  now = (options.now.map(given => swedish_time.moment(given.local)) else Clock.now()).round_down(1s)
 
   // One apartment's trouble doesn't hold up the others. But a clock that's behind for one calendar
   // is behind for all, so they're all read before any is saved.

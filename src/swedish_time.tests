@@ -21,3 +21,13 @@ test "times are shown as the panel shows them" {
   expect date_and_time(Moment.epoch()) == "1970-01-01 01:00"
   expect hours(Moment.epoch(), Moment.epoch() + 150m) == "01:00–03:30"
 }
+
+test "a full time has a date and at least hours and minutes" {
+  expected = zone.LocalTime.read("2027-01-08T07:30") else panic("that's a time")
+  text = "2027-01-08{each("T", " ")}07:30{each("", ":00", ":00.000")}"
+  expect FullTime.read(text) == FullTime { local: expected }
+}
+
+test "a time that's partial, or has a zone, isn't a full time" {
+  expect FullTime.read(each("2027-01-08", "2027-01-08T07", "07:30", "2027-01-08T07:30Z")) == none
+}
