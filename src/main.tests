@@ -97,6 +97,15 @@ test "a file has the same bytes with neighbors as without" (days: [(Rows, Rows);
   })
 }
 
+test "starting afresh with the same --now gives no old UID to another booking" with scenarios {
+  after_monday(() => {
+    write_file("monday.csv", monday.replace("2027-01-07", "2027-01-20"))
+    expect run_command("monday.csv afresh --now 2027-01-04T06:00").exit_code == 0
+    afresh = read_file("afresh/1102.ics") else panic("it was published")
+    expect not afresh.contains(values("1102", "UID")[0])
+  })
+}
+
 test "publishing a list again changes nothing" with scenarios {
   after_monday(() => {
     before = all_files()
