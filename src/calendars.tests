@@ -33,6 +33,16 @@ test "a UID isn't used twice, even if an event was taken out of the file by hand
     == ["1102-2-1799193600@laundry-calendar", "1102-3-1799193600@laundry-calendar"]
 }
 
+test "calendars that know nothing of each other never give one UID to two bookings" (
+  one: List<SmallSlot>,
+  other: List<SmallSlot>,
+) {
+  others = published(other.map(small => small.slot())).events
+  for event in published(one.map(small => small.slot())).events {
+    expect others.all(twin => twin.uid != event.uid or twin.booking == event.booking)
+  }
+}
+
 test "a slot that's booked again after a move is a new event" {
   calendar = published([slot(7, 10)]).after([slot(16, 19)], 1).after([slot(7, 10), slot(16, 19)], 2)
   expect calendar.events.map(event => (event.booking, event.revision))
