@@ -1,4 +1,5 @@
 // An apartment's calendar, and how today's list changes it.
+import fnv
 import ./bookings { Booking, Slot, are_apart, is_covered, join }
 import ./events { Event, are_joined, is_next_version }
 import ./matching { match_bookings }
@@ -254,7 +255,7 @@ fn Calendar.with_bookings(self, bookings: [Booking], now: Moment) -> Calendar {
       if is_joined and event.is_current(now) { event.booking.is_apart_from(booking) }
     }
 
-    uid = new_uid(@apartment, uids, now)
+    uid = new_uid(@apartment, booking, uids, now)
     uids.add(uid)
     events.push(Event { uid, booking, revised_at: now })
   }
@@ -263,14 +264,18 @@ fn Calendar.with_bookings(self, bookings: [Booking], now: Moment) -> Calendar {
 }
 
 // Events are numbered within their own calendar, since a count for the whole building would tell
-// of the neighbors' bookings. The time keeps a UID from being used again if the file is deleted.
-fn new_uid(apartment: Apartment, taken: Set<Text>, now: Moment) -> Text {
+// of the neighbors' bookings. If the file is deleted the numbers start again, so the time and a
+// hash of the booking keep an old UID from going to a different booking.
+fn new_uid(apartment: Apartment, booking: Booking, taken: Set<Text>, now: Moment) -> Text {
   claim not taken.has(result)
+
+  slots = booking.slots.map(slot => "{slot.room} {slot.start.seconds()} {slot.end.seconds()}")
+  hash = fnv.hash_64(slots.join("\n"))
 
   // The next number can be taken only if someone has removed an event from the file.
   var number = taken.size + 1
   loop {
-    uid = "{apartment}-{number}-{now.seconds()}@laundry-calendar"
+    uid = "{apartment}-{number}-{now.seconds()}-{hash.hex(16)}@laundry-calendar"
     if not taken.has(uid) { return uid }
     number += 1
   }

@@ -14,12 +14,12 @@ fn Calendar.confirmed_slots(self) -> List<Slot> {
 test "each new booking gets a UID of its own" {
   expect published([slot(7, 10)]).after([slot(7, 10), slot(16, 19)], 1).events == [
     Event {
-      uid: "1102-1-1799193600@laundry-calendar",
+      uid: "1102-1-1799193600-4472a78b33271010@laundry-calendar",
       booking: booking(7, 10),
       revised_at: hour(0),
     },
     Event {
-      uid: "1102-2-1799197200@laundry-calendar",
+      uid: "1102-2-1799197200-88cfd6b0b253d154@laundry-calendar",
       booking: booking(16, 19),
       revised_at: hour(1),
     },
@@ -27,10 +27,13 @@ test "each new booking gets a UID of its own" {
 }
 
 test "a UID isn't used twice, even if an event was taken out of the file by hand" {
-  slots = [slot(7, 10), slot(16, 19)]
-  calendar = Calendar { apartment: "1102", events: published(slots).events[1..] }
-  expect calendar.after(slots, 0).events.map(event => event.uid)
-    == ["1102-2-1799193600@laundry-calendar", "1102-3-1799193600@laundry-calendar"]
+  // The second event moves, and its old slot is booked again once the first has been taken out.
+  moved = published([slot(1, 2), slot(7, 10)]).after([slot(1, 2), slot(16, 19)], 0)
+  calendar = Calendar { apartment: "1102", events: moved.events[1..] }
+  expect calendar.after([slot(7, 10), slot(16, 19)], 0).events.map(event => event.uid) == [
+    "1102-2-1799193600-4472a78b33271010@laundry-calendar",
+    "1102-3-1799193600-4472a78b33271010@laundry-calendar",
+  ]
 }
 
 test "calendars that know nothing of each other never give one UID to two bookings" (
