@@ -17,7 +17,7 @@ test "the separator, the order of the columns and other columns don't matter" {
 }
 
 test "a slot may end at midnight or after it" {
-  expect slots("1;A;2027-01-06;22:00;{each("24:00", "00:00")}") == [slot(21, 23)]
+  expect slots("1;A;2027-01-06;22:00;{each("24:00", "24:00:00", "00:00")}") == [slot(21, 23)]
   expect slots("1;A;2027-01-06;22:00;01:00") == [slot(21, 24)]
   expect slots("1;A;2027-01-06;00:00;24:00") == [slot(-1, 23)]
 }
