@@ -22,6 +22,15 @@ test "a slot may end at midnight or after it" {
   expect slots("1;A;2027-01-06;00:00;24:00") == [slot(-1, 23)]
 }
 
+test "a time means the same with seconds as without" {
+  hours = each(0..=25).zero_pad(2)
+  minutes = each("00", "30")
+  row = each("1;A;2027-01-06;{hours}:{minutes}*;12:15", "1;A;2027-01-06;12:15;{hours}:{minutes}*")
+  without = some(slots(row.replace("*", ""))) catch _ { none }
+  with_seconds = some(slots(row.replace("*", each(":00", ":00.000")))) catch _ { none }
+  expect with_seconds == without
+}
+
 test "a slot loses the hour that's skipped in the spring" {
   expect slots("1;A;2027-03-28;01:00;04:00").map(slot => slot.end - slot.start) == [2h]
   expect slots("1;A;2027-03-28;02:00;03:00") == []
