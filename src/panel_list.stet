@@ -52,8 +52,10 @@ fn parse_row(row: csv.Reader) -> Reservation? {
   room = Room.of(cell(row, "room")) else fail Problem.bad_room
   date = time.Date.parse(cell(row, "date")) else fail Problem.bad_date
   opens = parse_time(cell(row, "start"))
-  is_until_midnight = cell(row, "end") == "24:00"
-  closes = parse_time(if is_until_midnight { "00:00" } else { cell(row, "end") })
+  end_text = cell(row, "end")
+  is_until_midnight = end_text.starts_with("24:")
+  closes = parse_time(if is_until_midnight { "00" + end_text.trim_prefix("24") } else { end_text })
+  if is_until_midnight and closes.ms_since_midnight() != 0 { fail Problem.bad_time }
   if closes == opens and not is_until_midnight { fail Problem.no_length }
 
   end_date = if opens < closes { date } else { date.plus_days(1) else fail Problem.bad_date }

@@ -52,6 +52,8 @@ test "a bad row is refused, with its line" {
     ("1;A;2027-02-29;07:00;10:00", Problem.bad_date),
     ("1;A;9999-12-31;22:00;01:00", Problem.bad_date),
     ("1;A;2027-01-06;24:00;10:00", Problem.bad_time),
+    ("1;A;2027-01-06;07:00;24:30", Problem.bad_time),
+    ("1;A;2027-01-06;07:00;24:00:01", Problem.bad_time),
     ("1;A;2027-01-06;07:00;10:0", Problem.bad_time),
     ("1;A;2027-01-06;07:00;10:00:00.5", Problem.bad_time),
     ("1;A;2027-01-06;07:00;07:00", Problem.no_length),
