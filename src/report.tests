@@ -1,4 +1,4 @@
-import ./samples { booking, event, hour }
+import ./samples { booking, event, hour, joined, slot }
 
 test "each kind of change has a line, and an unchanged event has none" {
   was_canceled = event(15, 18).revised(none, hour(0))
@@ -24,4 +24,14 @@ test "each kind of change has a line, and an unchanged event has none" {
     "7 booked again: A, 2027-01-06 16:00–19:00",
     "7 added: A, 2027-01-07 00:00–01:00",
   ]
+}
+
+test "a booking of a day or more is shown with the date on which it ends" {
+  expect describe(booking(6, 33)) == "A, 2027-01-06 07:00–2027-01-07 10:00"
+  expect describe(booking(21, 24)) == "A, 2027-01-06 22:00–01:00"
+}
+
+test "a booking that's only divided into other slots hasn't moved" {
+  divided = event(6, 12).revised(joined([slot(6, 9), slot(9, 12)]), hour(1))
+  expect change(event(6, 12), divided) == "slots changed: A, 2027-01-06 07:00–13:00"
 }
