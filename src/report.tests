@@ -35,3 +35,13 @@ test "a booking that's only divided into other slots hasn't moved" {
   divided = event(6, 12).revised(joined([slot(6, 9), slot(9, 12)]), hour(1))
   expect change(event(6, 12), divided) == "slots changed: A, 2027-01-06 07:00–13:00"
 }
+
+test "bookings that start together but end apart are never described alike" {
+  // These start on an ordinary day, and on the eve of each clock change.
+  start = each(0, 80, 297) * 24 + each(6, 21)
+  second_two_oclock = 298 * 24 + 1  // A list can only name the first.
+  var seen = Set<Text>()
+  for end in start + 1..start + 72 {
+    if end != second_two_oclock { expect seen.add(describe(booking(start, end))) }
+  }
+}
