@@ -31,6 +31,7 @@
 - A booking is matched to an event by the first of these that fits: it's unchanged; it continues one that's under way; it overlaps one in the same room; it has a canceled one's room and time, which then comes back; it starts within 169 hours (a week, and a clock change) of one that vanished before it began.
 - Among equal matches the nearest start wins, then the same room, and then the event that was published first.
 - When a booking is split, one part keeps the event and the other is new. When two are merged, one keeps its event and the other is canceled.
+- A booking whose slots change within the same room and time gets a new revision, since its description lists them. That's printed as "slots changed".
 - Past and canceled events stay in the file for good, and a canceled one has no reminders. Deleting a file starts that apartment afresh, as for a new tenant. An old UID then recurs only for the same booking, published with the same `--now`.
 - An apartment has no file until it has an event, and a file is rewritten only when an event changes. Files in the folder that aren't named like 1102.ics are ignored.
 - A change isn't saved if it would take a time outside the years 0 to 9999 in UTC, or a revision above 2,147,483,646, since the file couldn't be read again. The run exits with 1.

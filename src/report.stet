@@ -19,10 +19,20 @@ fn change(before: Event?, after: Event) -> Text? {
   if was == after { return none }
   if after.is_canceled { return "canceled: {describe(after.booking)}" }
   if was.is_canceled { return "booked again: {describe(after.booking)}" }
+  if describe(after.booking) == describe(was.booking) {
+    return "slots changed: {describe(after.booking)}"
+  }
+
   "moved: {describe(after.booking)} (was {describe(was.booking)})"
 }
 
 fn describe(booking: Booking) -> Text {
-  start = booking.start()
-  "{booking.room()}, {swedish_time.date(start)} {swedish_time.hours(start, booking.end())}"
+  (start, end) = (booking.start(), booking.end())
+
+  // Hours alone can't show a whole day, and the shortest day has 23.
+  if end - start >= 23h {
+    "{booking.room()}, {swedish_time.date_and_time(start)}–{swedish_time.date_and_time(end)}"
+  } else {
+    "{booking.room()}, {swedish_time.date(start)} {swedish_time.hours(start, end)}"
+  }
 }
