@@ -46,6 +46,8 @@ pub fn write(calendar: Calendar) -> Text {
   ]
   spec header = lines[1..]
   spec var body: List<List<u8>> = []
+
+  // A reader takes the header to end where the first event begins.
   prove is_header(header, calendar.apartment) and not header.has("BEGIN:VEVENT")
   for at, event in calendar.events {
     invariant lines == ["BEGIN:VCALENDAR"] + header + body and are_lines(lines)
