@@ -4,8 +4,10 @@
 - What does the panel's export look like? The spec says only "a flat list". It's taken to be UTF-8 CSV with the columns apartment, room, date, start and end, and to hold every slot that hasn't begun. A list that's cut short between two rows, or inside a last column that's ignored, can't be told from a true one. The bookings that it lacks are canceled, and come back only if a whole list has them before they're over.
 - Should a run remember its time even when it changes nothing? Today a calendar knows only when it last changed, which is why rule 2 stops where it does. To go further would take a file beside the calendars, or rewriting them on each run.
 - Should one calendar that's dated in the future stop the whole run? It does, since it can't be told from a clock that's set back, and to go on could cancel passed bookings for good. But after a run with a `--now` that's a week too late, nothing is published for that week, unless the files that it changed are restored or deleted.
+- Can the panel's clock be ahead of this program's? If it drops a 07:00 slot while this one says 06:59:58, the booking is canceled for good. Leaving bookings alone in their last few minutes would prevent that, but would miss a cancellation made in those minutes.
+- Can a resident end a slot early? A row that has begun keeps its length, so if 07:00–13:00 is relisted at 08:00 as 07:00–10:00, the calendar still shows it until 13:00. Later slots that are rows of their own can be given up.
 - When is a booking moved, and not canceled and replaced? With no booking numbers it's a guess. One that vanishes is taken to have moved if the same apartment gains one within a week of it.
-- Should a calendar carry a checksum? Without one, damage that leaves a well-formed file, such as a changed digit or a whole event taken out, is taken for what was published, and rule 6 can't cover it.
+- Should a calendar carry a checksum? Without one, damage that leaves a well-formed file, such as a changed digit or a whole event taken out, is taken for what was published, and rule 6 can't cover it. A revision can then be used twice, and events that were edited to coincide are both shown.
 - Should the calendars be in Swedish? They're in English, as the spec is.
 - How do the files reach the residents? Their names are easy to guess, so whatever serves or sends them has to give each resident only their own.
 
@@ -20,10 +22,10 @@
 8. A booking that I haven't changed keeps its event, and is never canceled and added anew.
 
 ## Other rules
-- One bad row refuses the whole list. A list with only its header is valid, and cancels every booking that hasn't begun.
+- One bad row refuses the whole list, and so do two columns with the same name, even if they'd be ignored. A list with only its header is valid, and cancels every booking that hasn't begun.
 - If the last column is the apartment or the room, the last row has to end with a line break. Otherwise it may have been cut short, as 1102 to 110, and the list is refused.
 - An apartment's number has digits, A to Z and hyphens. Small letters count as capitals, and leading zeros matter. Rooms are compared exactly, apart from spaces around them.
-- A slot may end at 24:00, and one whose end is before its start ends the next day.
+- A time in the list may have seconds. A slot may end at 24:00, and one whose end is before its start ends the next day.
 - A time that the clocks repeat is the first of the two. One that they skip is the moment that they jump, so a slot that lies wholly in the skipped hour is left out.
 - Slots are joined only within one room. Repeated and overlapping slots are joined too.
 - A slot that's already over is never added to a calendar, and a new slot isn't joined to an event that's over.

@@ -86,7 +86,8 @@ not hold for a file that was edited by hand so that its events overlap or touch,
 - If it reports no problem, it has saved every change, for each apartment that's on the list or has a
   file. It rewrites no file whose calendar is unchanged.
 - It tries to read every calendar first, and saves nothing if any that it read was changed later than
-  the run's time. So a booking that had begun by that change is never canceled, however the clock is set.
+  the run's time. So a booking that had begun by that change is never canceled, however the clock is
+  set.
 
 That last rule is all that guards against a clock that's set back. Say that a booking for Tuesday is
 published on Monday at 06:00, and a run on Thursday finds it gone and changes no calendar. If the clock is
@@ -108,7 +109,8 @@ event taken out, isn't noticed.
 - That an apartment's file is named by its number. The proofs show that it's read and saved by one
   name, but can't see what that name is.
 - Which event a changed booking is taken for, and that one that's under way keeps the slots that have
-  begun.
+  begun. The proofs keep it from being canceled, but not from being moved to another day.
+- That an apartment that's started afresh doesn't get an old UID for a different booking.
 - That publishing the same bookings again changes nothing, even as the panel drops their slots.
 - The titles, descriptions and reminders, what's printed, and the exit codes.
 - That others can read the files. They're checked by a second parser, but haven't been tried in a real
