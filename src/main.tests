@@ -125,6 +125,19 @@ test "without --now, the clock says what has passed" with scenarios {
   })
 }
 
+test "a booking that a fast panel drops early is neither canceled nor moved" with scenarios {
+  (later, stdout) =
+    each(("", ""), ("7;A;2027-01-10;07:00;10:00\n", "7 added: A, 2027-01-10 07:00–10:00\n"))
+  scenarios.run(main, autostart: false, () => {
+    write_file("list", header + "7;A;2027-01-04;07:00;10:00\n")
+    expect run_command("list out --now 2027-01-03T06:00").exit_code == 0
+    write_file("list", header + later)
+    expect run_command("list out --now 2027-01-04T{each("06:55:00", "06:58")}")
+      == CommandResult { stdout }
+    expect values("7", "STATUS")[0] == "CONFIRMED" and values("7", "SEQUENCE")[0] == "0"
+  })
+}
+
 test "a bad list changes nothing" with scenarios {
   (list, message) = each(
     (tuesday + "\n1201;Room 1;2027-01-08;19:00;2", "line 4: expected a time such as 07:00"),
