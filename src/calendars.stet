@@ -86,6 +86,15 @@ pub fn Calendar.updated(self, list: [Reservation], now: Moment) -> Calendar {
     }
   }
 
+  // From five minutes before a published slot starts, no list takes it from the calendar.
+  claim every was in @events {
+    every slot in was.booking.slots {
+      if not was.is_canceled and slot.start - now <= 5m {
+        any event in result.events { not event.is_canceled and event.booking.covers(slot) }
+      }
+    }
+  }
+
   // A confirmed event that's still to come has only slots that the apartment holds.
   claim every event in result.events {
     if not event.is_canceled and now < event.booking.start() {

@@ -100,7 +100,7 @@ test "the calendar follows a panel through its history" (steps: List<Step>, drop
       :publish => {
         listed = export(held, drops, now)
         next = calendar.after(listed, hours)
-        expect_fair_change(calendar, next, listed, hours)
+        expect_fair_change(calendar, next, listed, now, 1h)
 
         // Until a resident does something, no later run changes the calendar.
         for later in hours..15 {
@@ -113,23 +113,64 @@ test "the calendar follows a panel through its history" (steps: List<Step>, drop
   }
 }
 
-fn expect_fair_change(before: Calendar, after: Calendar, listed: [Slot], hours: Int) {
+// A list that may have any slots, and that's published some minutes after the last one.
+data Run { minutes_later: SmallWait, slots: List<SmallSlot> }
+type SmallWait = Int where 0 <= it <= 3
+
+// These slots last minutes, so that several of them count as begun at once.
+test "the calendar follows any lists that come just before their slots start" (runs: List<Run>) {
+  var calendar = published([]), now = hour(0) - 5m
+  for run in runs {
+    now += 1m * run.minutes_later
+    listed = run.slots.map(small => small.slot_in_minutes())
+    list = listed.map(slot => Reservation { apartment: calendar.apartment, slot })
+    next = calendar.updated(list, now)
+    expect_fair_change(calendar, next, listed, now, 1m)
+    expect next.updated(list, now) == next
+    calendar = next
+  }
+}
+
+// The slots and `now` are whole ticks from hour 0.
+fn expect_fair_change(
+  before: Calendar,
+  after: Calendar,
+  listed: [Slot],
+  now: Moment,
+  tick: Duration,
+) {
   expect Set.of(after.events.map(event => event.uid)).size == after.events.size
   for at, was in before.events {
     event = after.events[at]
     is_same = event.booking == was.booking and event.is_canceled == was.is_canceled
     expect event.uid == was.uid and event.revision == was.revision + if is_same { 0 } else { 1 }
-    if was.booking.start() <= hour(hours) { expect was.is_canceled or not event.is_canceled }
-  }
+    if was.booking.start() <= now { expect was.is_canceled or not event.is_canceled }
 
-  // Each hour to come is in exactly one event if it's held, and otherwise in none.
-  held = listed + before.confirmed_slots().filter(slot => slot.start <= hour(hours))
-  for room in ["A", "B"] {
-    for at in hours..15 {
-      showing = after.events.count(
-        event => not event.is_canceled and holds(event.booking.slots, room, hour(at))
-      )
-      expect showing == if holds(held, room, hour(at)) { 1 } else { 0 }
+    // An event that counts as begun stays where it is, unless an earlier one takes it in.
+    if not was.is_canceled and was.booking.start() <= now + 5m and not event.shows_start_of(was) {
+      expect event.is_canceled and event.booking == was.booking
+      heir = after.events.find_where(other => other.shows_start_of(was)) else panic("it's shown")
+      expect before.events[heir].booking.start() < was.booking.start()
     }
   }
+
+  // Each tick to come is in exactly one event if it's held, and otherwise in none.
+  held = listed + before.confirmed_slots().filter(slot => slot.start <= now + 5m)
+  var time = now
+  while time < hour(0) + tick * 15 {
+    for room in ["A", "B"] {
+      showing = after.events.count(event => event.shows(room, time))
+      expect showing == if holds(held, room, time) { 1 } else { 0 }
+    }
+
+    time += tick
+  }
+}
+
+fn Event.shows(self, room: Str, time: Moment) -> Bool {
+  not @is_canceled and holds(@booking.slots, room, time)
+}
+
+fn Event.shows_start_of(self, other: Event) -> Bool {
+  @shows(other.booking.room(), other.booking.start())
 }

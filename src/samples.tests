@@ -31,7 +31,13 @@ pub fn SmallSlot.slot(self) -> Slot {
   slot(@start, @start + @length, if @is_in_b { "B" } else { "A" })
 }
 
-// Whether one of the slots has the room for the hour that begins at `time`.
+// Counts the start and the length in minutes, and not in hours.
+pub fn SmallSlot.slot_in_minutes(self) -> Slot {
+  start = hour(0) + 1m * @start
+  Slot { room: @slot().room, start, end: start + 1m * @length }
+}
+
+// Whether one of the slots has the room at `time`.
 pub fn holds(slots: [Slot], room: Str, time: Moment) -> Bool {
   slots.any(slot => slot.room == room and slot.start <= time < slot.end)
 }
