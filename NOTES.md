@@ -4,7 +4,6 @@
 - What does the panel's export look like? The spec says only "a flat list". It's taken to be UTF-8 CSV with the columns apartment, room, date, start and end, and to hold every slot that hasn't begun. A list that's cut short between two rows, or inside a last column that's ignored, can't be told from a true one. The bookings that it lacks are canceled, and come back only if a whole list has them before they're over.
 - Should a run remember its time even when it changes nothing? Today a calendar knows only when it last changed, which is why rule 2 stops where it does. To go further would take a file beside the calendars, or rewriting them on each run.
 - Should one calendar that's dated in the future stop the whole run? It does, since it can't be told from a clock that's set back, and to go on could cancel passed bookings for good. But after a run with a `--now` that's a week too late, nothing is published for that week, unless the files that it changed are restored or deleted.
-- Can the panel's clock be ahead of this program's? If it drops a 07:00 slot while this one says 06:59:58, the booking is canceled for good. Leaving bookings alone in their last few minutes would prevent that, but would miss a cancellation made in those minutes.
 - Can a resident end a slot early? A row that has begun keeps its length, so if 07:00–13:00 is relisted at 08:00 as 07:00–10:00, the calendar still shows it until 13:00. Later slots that are rows of their own can be given up.
 - When is a booking moved, and not canceled and replaced? With no booking numbers it's a guess. One that vanishes is taken to have moved if the same apartment gains one within a week of it.
 - Should a calendar carry a checksum? Without one, damage that leaves a well-formed file, such as a changed digit or a whole event taken out, is taken for what was published, and rule 6 can't cover it. A revision can then be used twice, and events that were edited to coincide are both shown.
@@ -16,10 +15,11 @@
 2. Once my booking's time has come, it's never marked canceled, whether or not it's still on the list. That stops at a clock or a `--now` that's set back: a booking that had begun by the last change to any readable calendar is safe whatever the time, but one that began after it can be canceled by a run whose time is between that change and its start.
 3. My file reveals nothing about another apartment's bookings.
 4. An event keeps its identity for good: it never leaves my file, and its UID never changes or is given to another.
-5. My calendar shows every slot that I still hold, and no coming slot that I've given up.
+5. My calendar shows every slot that I still hold, and no coming slot that I've given up, apart from those that rule 9 keeps.
 6. An unreadable list, a damaged calendar or a crash never cancels my bookings or starts their history again.
 7. My back-to-back slots in one room are one event, and no time that's still to come is shown twice.
 8. A booking that I haven't changed keeps its event, and is never canceled and added anew.
+9. From five minutes before a published slot starts, no list takes it from my calendar: it stays confirmed, in its room and at its time.
 
 ## Other rules
 - One bad row refuses the whole list, and so do two columns with the same name, even if they'd be ignored. A list with only its header is valid, and cancels every booking that hasn't begun.
@@ -29,10 +29,11 @@
 - A time that the clocks repeat is the first of the two. One that they skip is the moment that they jump, so a slot that lies wholly in the skipped hour is left out.
 - Slots are joined only within one room. Repeated and overlapping slots are joined too.
 - A slot that's already over is never added to a calendar, and a new slot isn't joined to an event that's over.
-- A booking that's under way keeps the slots that have begun, and can still gain or lose later ones. What has begun goes by this program's clock, so the panel's mustn't be ahead of it.
+- A slot in a confirmed event counts as begun from five minutes before its start (06:55:00, for 07:00), and so does an event that starts with it. That's what "begun" and "under way" mean below. A slot that's new on the list gets no such margin, and when a slot is over goes by the clock.
+- A booking that's under way keeps the slots that have begun, and can still gain or lose later ones.
 - A booking is matched to an event by the first of these that fits: it's unchanged; it continues one that's under way; it overlaps one in the same room; it has a canceled one's room and time, which then comes back; it starts within 169 hours (a week, and a clock change) of one that vanished before it began.
 - Among equal matches the nearest start wins, then the same room, and then the event that was published first.
-- When a booking is split, one part keeps the event and the other is new. When two are merged, one keeps its event and the other is canceled.
+- When a booking is split, one part keeps the event and the other is new. When two are merged, one keeps its event and the other is canceled. If both have begun, the earlier keeps its event and takes in all the slots, and the later is canceled and never moved.
 - A booking whose slots change within the same room and time gets a new revision, since its description lists them. That's printed as "slots changed".
 - Past and canceled events stay in the file for good, and a canceled one has no reminders. Deleting a file starts that apartment afresh, as for a new tenant. An old UID then recurs only for the same booking, published with the same `--now`.
 - An apartment has no file until it has an event, and a file is rewritten only when an event changes. Files in the folder that aren't named like 1102.ics are ignored.

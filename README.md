@@ -41,6 +41,11 @@ The list is UTF-8 CSV, with semicolons, commas or tabs. Its times are Swedish, a
 ignored. Each event reminds the resident an hour before it starts, and 15 minutes before it ends.
 Give each resident only their own file. NOTES.md has the finer rules.
 
+The panel's clock may be a little fast, so a slot that's published in a confirmed event counts as begun
+from five minutes before its start, and then stays whatever the list says. That has two limits. A real
+cancellation or move in those five minutes is missed, and a panel that's more than five minutes fast can
+still cancel a booking.
+
 | Exit code | Meaning |
 |-|-|
 | 0 | Every calendar is up to date. |
@@ -53,22 +58,27 @@ Give each resident only their own file. NOTES.md has the finer rules.
 
 - An event's revision rises by one if its room, slots or status change. Otherwise nothing in it changes.
   A new event starts at 0.
-- An event that has begun by the run's time is never canceled, and one that's over never changes.
+- From five minutes before a confirmed slot starts, it stays in a confirmed event, in its room and at
+  its time.
+- An event whose start has come is never canceled, and one that's over never changes.
 - No event is removed or has its UID changed, and no two in a calendar have the same UID.
 - The result is the same whatever the list says about other apartments.
 - Each of the apartment's listed slots that isn't over is in a confirmed event, and a confirmed event
-  that hasn't begun has only slots that are listed for the apartment. An event is in one room, with no
-  gap.
-- No event is canceled while another is added that starts within a week of it.
+  whose start is still to come has only slots that are listed for the apartment or count as begun. An
+  event is in one room, with no gap.
+- No event that's more than five minutes off is canceled while another is added that starts within a
+  week of it.
 
 **Joining and identity,** for every calendar that this program has built up from an empty one. They may
 not hold for a file that was edited by hand so that its events overlap or touch, and no run checks that.
 
 - No two confirmed events that aren't over overlap or are back to back in one room. So a booking is one
   event, and no time is shown twice.
-- A confirmed event stays just as it was if its slots that haven't begun are still listed, and the
-  apartment has gained none that touches it.
-- An event that's under way has no slot still to come that isn't listed.
+- A confirmed event stays just as it was if its slots that don't count as begun are still listed, and
+  the apartment has gained none that touches it.
+- An event that counts as begun keeps its room, and still spans the time that it was to start at. It's
+  canceled only if it's merged into an earlier event.
+- An event that's under way has no slot still to come that isn't listed, unless that counts as begun.
 
 **The files:**
 
@@ -108,8 +118,7 @@ event taken out, isn't noticed.
   read, so privacy also depends on each row being read as its own apartment's.
 - That an apartment's file is named by its number. The proofs show that it's read and saved by one
   name, but can't see what that name is.
-- Which event a changed booking is taken for, and that one that's under way keeps the slots that have
-  begun. The proofs keep it from being canceled, but not from being moved to another day.
+- Which event a changed booking is taken for, if it doesn't count as begun.
 - That an apartment that's started afresh doesn't get an old UID for a different booking.
 - That publishing the same bookings again changes nothing, even as the panel drops their slots.
 - The titles, descriptions and reminders, what's printed, and the exit codes.

@@ -67,6 +67,11 @@ pub spec fn is_covered(slot: Slot, bookings: [Booking]) -> Bool {
   any booking in bookings { booking.covers(slot) }
 }
 
+// Whether it has the other's room at the time that the other starts.
+pub spec fn Booking.has_start_of(self, other: Booking) -> Bool {
+  @room() == other.room() and @start() <= other.start() < @end()
+}
+
 // Whether two bookings are in different rooms, or have a gap between them.
 pub spec fn Booking.is_apart_from(self, other: Booking) -> Bool {
   @room() != other.room() or @end() < other.start() or other.end() < @start()

@@ -34,8 +34,8 @@ pub spec fn keeps_history(before: Calendar, after: Calendar, now: Moment) -> Boo
     }
 }
 
-// A change is dated now. An event that's over never changes, and one that has begun is never
-// canceled.
+// A change is dated now. An event that's over never changes, and one that has begun by the clock
+// is never canceled.
 spec fn is_fair_change(before: Event, after: Event, now: Moment) -> Bool {
   is_next_version(before, after)
     and (after == before or after.revised_at == now)
@@ -47,15 +47,21 @@ spec fn is_held(list: [Reservation], apartment: Apartment, slot: Slot) -> Bool {
   any row in list { row.apartment == apartment and row.slot == slot }
 }
 
-// Whether the apartment still holds each of the booking's slots that hasn't begun, and has gained
-// none that touches it.
+// Whether the slot counts as begun: it's in a confirmed event, and starts within five minutes.
+spec fn Calendar.has_begun(self, slot: Slot, now: Moment) -> Bool {
+  slot.start - now <= 5m
+    and any event in @events { event.is_current(now) and event.booking.slots.has(slot) }
+}
+
+// Whether the apartment still holds each of the booking's slots that's more than five minutes off,
+// and has gained none that touches it.
 spec fn is_unchanged(
   booking: Booking,
   list: [Reservation],
   apartment: Apartment,
   now: Moment,
 ) -> Bool {
-  (every slot in booking.slots { slot.start <= now or is_held(list, apartment, slot) })
+  (every slot in booking.slots { slot.start - now <= 5m or is_held(list, apartment, slot) })
     and every row in list {
       if row.apartment == apartment and now < row.slot.end and booking.touches(row.slot) {
         booking.slots.has(row.slot)
@@ -63,13 +69,32 @@ spec fn is_unchanged(
     }
 }
 
-// Whether no event was canceled while another was added within a week of it.
-spec fn misses_no_move(before: Calendar, after: Calendar) -> Bool {
+// Whether no event that could still move was canceled while another was added within a week of it.
+spec fn misses_no_move(before: Calendar, after: Calendar, now: Moment) -> Bool {
   every at, was in before.events {
-    if not was.is_canceled and after.events.get(at) is some(event) and event.is_canceled {
+    could_move = not was.is_canceled and was.booking.start() - now > 5m
+    if could_move and after.events.get(at) is some(event) and event.is_canceled {
       every added_at in before.events.size..after.events.size {
         not after.events[added_at].booking.is_within_a_week_of(was.booking)
       }
+    }
+  }
+}
+
+// Whether each event that's under way stays where it is, or else is merged into an earlier one.
+spec fn keeps_events_in_place(before: Calendar, after: Calendar, now: Moment) -> Bool {
+  every at, was in before.events {
+    if was.is_under_way(now) and after.events.get(at) is some(event) {
+      event.booking.has_start_of(was.booking)
+        and if event.is_canceled {
+          any k, earlier in before.events {
+            earlier.is_current(now)
+              and earlier.booking.end() < was.booking.start()
+              and after.events.get(k) is some(merged)
+              and not merged.is_canceled
+              and merged.booking.has_start_of(was.booking)
+          }
+        }
     }
   }
 }
@@ -95,19 +120,22 @@ pub fn Calendar.updated(self, list: [Reservation], now: Moment) -> Calendar {
     }
   }
 
-  // A confirmed event that's still to come has only slots that the apartment holds.
+  // A confirmed event that's still to come has only slots that are held or count as begun.
   claim every event in result.events {
     if not event.is_canceled and now < event.booking.start() {
-      every slot in event.booking.slots { is_held(list, @apartment, slot) }
+      every slot in event.booking.slots { @has_begun(slot, now) or is_held(list, @apartment, slot) }
     }
   }
 
   // A booking that has moved isn't canceled and added anew.
-  claim misses_no_move(self, result)
+  claim misses_no_move(self, result, now)
 
   // The rest hold if this calendar is joined, as an empty one is and each that follows it.
   spec is_joined = are_joined(@events, now)
   claim if is_joined { are_joined(result.events, now) }
+
+  // From five minutes before it starts, an event isn't moved, and only a merge can cancel it.
+  claim if is_joined { keeps_events_in_place(self, result, now) }
 
   // A booking that hasn't changed keeps its event just as it was.
   claim every at, was in @events {
@@ -119,7 +147,9 @@ pub fn Calendar.updated(self, list: [Reservation], now: Moment) -> Calendar {
   // An event that's under way also loses the later slots that have been given up.
   claim every event in result.events {
     if is_joined and not event.is_canceled {
-      every slot in event.booking.slots { slot.start <= now or is_held(list, @apartment, slot) }
+      every slot in event.booking.slots {
+        slot.start <= now or @has_begun(slot, now) or is_held(list, @apartment, slot)
+      }
     }
   }
 
@@ -133,7 +163,7 @@ pub fn Calendar.updated(self, list: [Reservation], now: Moment) -> Calendar {
   }
 
   prove every booking in bookings {
-    every slot in booking.slots { slot.start <= now or is_held(list, @apartment, slot) }
+    every slot in booking.slots { @has_begun(slot, now) or is_held(list, @apartment, slot) }
   }
 
   prove every event in @events {
@@ -188,26 +218,22 @@ pub proof fn stays_joined(calendar: Calendar, list: [Reservation], now: Moment, 
   }
 }
 
-// Returns the slots of the bookings that aren't over. A booking that's under way keeps the slots
-// that have begun, so it doesn't seem to move or shrink when the panel drops them.
+// Returns the slots of the bookings that aren't over. A booking keeps the slots that count as
+// begun, so it doesn't seem to vanish, move or shrink when the panel drops them.
 fn Calendar.current_slots(self, listed: [Slot], now: Moment) -> List<Slot> {
   claim every slot in listed { slot.end <= now or result.has(slot) }
   claim every event in @events {
     if event.is_current(now) {
-      every slot in event.booking.slots { now < slot.start or result.has(slot) }
+      every slot in event.booking.slots { slot.start - now > 5m or result.has(slot) }
     }
   }
 
-  claim every slot in result {
-    listed.has(slot) and now < slot.end
-      or slot.start <= now
-        and any event in @events { event.is_current(now) and event.booking.slots.has(slot) }
-  }
+  claim every slot in result { listed.has(slot) and now < slot.end or @has_begun(slot, now) }
 
   current = @events.filter(event => not event.is_canceled and not event.has_ended(now))
-  begun = current.flat_map(event => event.booking.slots.filter(slot => slot.start <= now))
+  begun = current.flat_map(event => event.begun_slots(now))
   prove every event in current {
-    every slot in event.booking.slots.filter(slot => slot.start <= now) { begun.has(slot) }
+    every slot in event.begun_slots(now) { begun.has(slot) }
   }
 
   begun + listed.filter(slot => now < slot.end)
@@ -221,7 +247,7 @@ fn Calendar.with_bookings(self, bookings: [Booking], now: Moment) -> Calendar {
   }
 
   claim every event in result.events {
-    event.is_canceled or event.has_begun(now) or bookings.has(event.booking)
+    event.is_canceled or event.booking.start() <= now or bookings.has(event.booking)
   }
 
   // An event that's still on the list as it was published isn't touched.
@@ -229,13 +255,14 @@ fn Calendar.with_bookings(self, bookings: [Booking], now: Moment) -> Calendar {
     if not was.is_canceled and bookings.has(was.booking) { result.events[at] == was }
   }
 
-  claim misses_no_move(self, result)
+  claim misses_no_move(self, result, now)
 
   spec is_joined = are_joined(@events, now) and are_apart(bookings) and every event in @events {
     if event.is_under_way(now) { is_covered(event.booking.slots[0], bookings) }
   }
 
   claim if is_joined { are_joined(result.events, now) }
+  claim if is_joined { keeps_events_in_place(self, result, now) }
   claim every event in result.events {
     if is_joined and event.is_current(now) { bookings.has(event.booking) }
   }

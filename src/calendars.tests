@@ -1,9 +1,11 @@
 import ./samples { SmallSlot, booking, holds, hour, slot }
 
 // Publishes a list that has only this calendar's slots.
-fn Calendar.after(self, slots: [Slot], hours: Int) -> Calendar {
-  @updated(slots.map(slot => Reservation { apartment: @apartment, slot }), hour(hours))
+fn Calendar.after_at(self, slots: [Slot], now: Moment) -> Calendar {
+  @updated(slots.map(slot => Reservation { apartment: @apartment, slot }), now)
 }
+
+fn Calendar.after(self, slots: [Slot], hours: Int) -> Calendar { @after_at(slots, hour(hours)) }
 
 fn published(slots: [Slot]) -> Calendar { Calendar { apartment: "1102" }.after(slots, 0) }
 
@@ -66,6 +68,45 @@ test "a booking that's under way can lose or gain a later slot" {
     == [[slot(7, 10), slot(10, 13), slot(13, 16)]]
 }
 
+test "a published slot counts as begun from five minutes before it starts" {
+  calendar = published([slot(7, 10), slot(10, 13)])
+  expect calendar.after_at([], hour(7) - 5m - 1s).confirmed_slots() == []
+  expect calendar.after_at([], hour(7) - 5m).confirmed_slots() == [slot(7, 10)]
+  expect calendar.after_at([], hour(10) - 5m - 1s).confirmed_slots() == [slot(7, 10)]
+  expect calendar.after_at([], hour(10) - 5m) == calendar
+}
+
+test "a booking isn't over until the clock says so" {
+  calendar = published([slot(7, 10)]).after_at([slot(10, 13)], hour(10) - 1s)
+  expect calendar.events.map(event => event.booking.slots) == [[slot(7, 10), slot(10, 13)]]
+}
+
+test "a slot that isn't in a confirmed event doesn't count as begun" {
+  soon = hour(7) - 2m
+  canceled = published([slot(7, 10)]).after([], 1)
+  expect canceled.after_at([], soon) == canceled
+
+  // It can be booked again, or be where another booking has moved to.
+  calendar = each(canceled, published([slot(16, 19)])).after_at([slot(7, 10)], soon)
+  expect calendar.events.map(event => event.confirms(booking(7, 10))) == [true]
+}
+
+test "a slot that bridges two events that count as begun merges them into the earlier" {
+  now = hour(7) - 4m
+  first = Slot { room: "A", start: each(hour(4), now + 1m), end: now + 2m }
+  bridge = Slot { room: "A", start: first.end, end: hour(7) }
+
+  // The later one was published first, and isn't taken to have moved to the next day's booking.
+  calendar = published([slot(7, 10)]).after([slot(7, 10), first], 1)
+  expect calendar.after_at([bridge, slot(31, 34)], now).events
+      .map(event => (event.booking.slots, event.is_canceled, event.revision))
+    == [
+      ([slot(7, 10)], true, 1),
+      ([first, bridge, slot(7, 10)], false, 1),
+      ([slot(31, 34)], false, 0),
+    ]
+}
+
 test "a slot that's over when it's first seen isn't published" {
   expect published([]).after([slot(7, 10)], 10).events == []
 }
@@ -123,10 +164,9 @@ test "the calendar follows any lists that come just before their slots start" (r
   for run in runs {
     now += 1m * run.minutes_later
     listed = run.slots.map(small => small.slot_in_minutes())
-    list = listed.map(slot => Reservation { apartment: calendar.apartment, slot })
-    next = calendar.updated(list, now)
+    next = calendar.after_at(listed, now)
     expect_fair_change(calendar, next, listed, now, 1m)
-    expect next.updated(list, now) == next
+    expect next.after_at(listed, now) == next
     calendar = next
   }
 }

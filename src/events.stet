@@ -1,5 +1,5 @@
 // A booking as it's published, and the ways in which it may change afterward.
-import ./bookings { Booking }
+import ./bookings { Booking, Slot }
 
 pub data Event {
   uid: Text,
@@ -9,8 +9,18 @@ pub data Event {
   revised_at: Moment,
 }
 
-pub fn Event.has_begun(self, now: Moment) -> Bool { @booking.start() <= now }
+// A panel may drop a slot as soon as it begins by the panel's own clock, which may be this fast.
+const panel_lead = 5m
+
+// Whether a published slot that starts then may have left the list without being given up.
+fn counts_as_begun(start: Moment, now: Moment) -> Bool { start - now <= panel_lead }
+
+pub fn Event.has_begun(self, now: Moment) -> Bool { counts_as_begun(@booking.start(), now) }
 pub fn Event.has_ended(self, now: Moment) -> Bool { @booking.end() <= now }
+
+pub fn Event.begun_slots(self, now: Moment) -> List<Slot> {
+  @booking.slots.filter(slot => counts_as_begun(slot.start, now))
+}
 
 // Whether residents have this booking in their calendars, and are reminded of it.
 pub fn Event.confirms(self, booking: Booking) -> Bool { not @is_canceled and @booking == booking }
@@ -20,8 +30,9 @@ pub spec fn Event.is_current(self, now: Moment) -> Bool {
   not @is_canceled and now < @booking.end()
 }
 
+// Whether it's confirmed and isn't over, and has started or will within five minutes.
 pub spec fn Event.is_under_way(self, now: Moment) -> Bool {
-  @is_current(now) and @booking.start() <= now
+  @is_current(now) and @booking.start() - now <= 5m
 }
 
 // Whether no two current events overlap or are back to back in one room. Then no time is shown
@@ -55,8 +66,9 @@ pub fn Event.revised(self, listed: Booking?, now: Moment) -> Event {
     result.booking == @booking and result.is_canceled == (@is_canceled or now < @booking.start())
   }
 
-  // A panel may drop a slot as soon as it begins, so from then on its absence means nothing.
-  if listed is none and @has_begun(now) { return self }
+  // This goes by the clock. An event that only counts as begun keeps its first slot, so nothing
+  // stands for it only if an earlier event has taken it in, and then it mustn't be shown as well.
+  if listed is none and @booking.start() <= now { return self }
 
   booking = listed else @booking
   is_canceled = listed is none

@@ -23,7 +23,7 @@ fn likeness(event: Event, booking: Booking, now: Moment) -> Likeness? {
 
   overlaps = is_same_room and was.start() < booking.end() and booking.start() < was.end()
   if event.has_begun(now) {
-    return if overlaps and booking.start() <= now { :under_way } else { none }
+    return if overlaps and booking.start() <= was.start() { :under_way } else { none }
   }
 
   if overlaps { return :overlapping }
@@ -64,27 +64,48 @@ pub fn match_bookings(events: [Event], bookings: [Booking], now: Moment) -> Matc
   claim if are_apart(bookings) { are_apart(result.added) }
   claim if are_apart(bookings) and are_joined(events, now) { has_no_repeats(result.listed) }
 
-  // An event goes without only if each booking that it's like went to one that's as like it.
+  // An event goes without only if each booking that it's like went to one that's likelier, or as
+  // like it and as near.
   claim every at, event in events {
     every booking in bookings {
       if result.listed[at] is none and likeness(event, booking, now) is some(reason) {
-        is_spoken_for(booking, Int(reason), events, result.listed, now)
+        is_spoken_for(
+          booking,
+          Int(reason),
+          distance(event.booking, booking),
+          events,
+          result.listed,
+          now,
+        )
       }
     }
   }
 
-  // So an event that's under way follows the booking that has its first slot.
+  // So an event that's under way follows the booking that has its first slot, unless an earlier
+  // one that's under way does.
+  claim every at, event in events {
+    if event.is_under_way(now) and result.listed[at] is some(booking) {
+      booking.has_start_of(event.booking)
+    }
+  }
+
   claim every at, event in events {
     if are_joined(events, now)
         and event.is_under_way(now)
-        and is_covered(event.booking.slots[0], bookings) {
-      result.listed[at] is not none
+        and is_covered(event.booking.slots[0], bookings)
+        and result.listed[at] is none {
+      any k, earlier in events {
+        earlier.is_current(now)
+          and earlier.booking.end() < event.booking.start()
+          and result.listed[k] is some(booking)
+          and booking.has_start_of(event.booking)
+      }
     }
   }
 
   // And one that's still to come isn't left without while a booking near it is taken for new.
   claim every at, event in events {
-    if result.listed[at] is none and not event.is_canceled and now < event.booking.start() {
+    if result.listed[at] is none and not event.is_canceled and not event.has_begun(now) {
       every booking in result.added { not booking.is_within_a_week_of(event.booking) }
     }
   }
@@ -113,7 +134,14 @@ pub fn match_bookings(events: [Event], bookings: [Booking], now: Moment) -> Matc
 
     invariant every earlier in candidates[..done] {
       listed[earlier.event_at] is not none
-        or is_spoken_for(changed[earlier.booking_at], earlier.rank.0, events, listed, now)
+        or is_spoken_for(
+          changed[earlier.booking_at],
+          earlier.rank.0,
+          earlier.rank.1,
+          events,
+          listed,
+          now,
+        )
     }
 
     if listed[pair.event_at] is none and not is_taken[pair.booking_at] {
@@ -125,14 +153,14 @@ pub fn match_bookings(events: [Event], bookings: [Booking], now: Moment) -> Matc
   prove every at, event in events {
     every booking in bookings {
       if listed[at] is none and likeness(event, booking, now) is some(reason) {
-        is_spoken_for(booking, Int(reason), events, listed, now)
+        is_spoken_for(booking, Int(reason), distance(event.booking, booking), events, listed, now)
       }
     }
   } by {
     if unchanged.find(booking) is some(holder) {
       prove events[holder].booking == booking and events[holder].is_current(now)
       prove likeness(events[holder], booking, now)
-        == if booking.start() <= now { Likeness.under_way } else { Likeness.overlapping }
+        == if events[holder].has_begun(now) { Likeness.under_way } else { Likeness.overlapping }
       prove listed[holder] == booking
     } else if changed.find(booking) is some(k) {
       prove has_pair(candidates, at, k)
@@ -149,10 +177,12 @@ spec fn has_no_repeats(listed: [Booking?]) -> Bool {
   }
 }
 
-// Whether the booking went to an event for a reason of this rank, or for a stronger one.
+// Whether the booking went to an event for a stronger reason than this rank's, or for the same
+// reason and from no farther off.
 spec fn is_spoken_for(
   booking: Booking,
   rank: Int,
+  farthest: Duration,
   events: [Event],
   listed: [Booking?],
   now: Moment,
@@ -160,7 +190,7 @@ spec fn is_spoken_for(
   any at, event in events {
     listed.get(at) == some(some(booking))
       and likeness(event, booking, now) is some(reason)
-      and Int(reason) <= rank
+      and (Int(reason), distance(event.booking, booking)) <= (rank, farthest)
   }
 }
 
@@ -187,10 +217,13 @@ fn ranked_candidates(
   claim every pair in result {
     likeness(events[pair.event_at], bookings[pair.booking_at], now) is some(reason)
       and Int(reason) == pair.rank.0
+      and distance(events[pair.event_at].booking, bookings[pair.booking_at]) == pair.rank.1
   }
 
   claim every j in 0..result.size {
-    every i in 0..j { result[i].rank.0 <= result[j].rank.0 }
+    every i in 0..j {
+      (result[i].rank.0, result[i].rank.1) <= (result[j].rank.0, result[j].rank.1)
+    }
   }
 
   claim every event_at, event in events {

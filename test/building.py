@@ -72,23 +72,24 @@ def book_and_give_up(rng, held, now):
             held[slot] = rng.choice(APARTMENTS)
 
 
-def main():
+def run_month(folder, first_run, panel_lead):
     rng = random.Random(1)
     held, published = {}, {apartment: {} for apartment in APARTMENTS}
     for step in range(150):
-        now = datetime(2027, 3, 15, 5, 30) + timedelta(hours=5 * step)
-        book_and_give_up(rng, held, now)
+        now = first_run + timedelta(hours=5 * step)
+        panel_now = now + panel_lead
+        book_and_give_up(rng, held, panel_now)
         rows = [
             f"{holder};{room};{start:%Y-%m-%d;%H:%M};{start + SLOT:%H:%M}\n"
             for (room, start), holder in held.items()
-            if start > now
+            if start > panel_now
         ]
         Path("list.csv").write_bytes(("apartment;room;date;start;end\n" + "".join(rows)).encode())
-        command = [os.environ["PROGRAM"], "list.csv", "out", "--now", now.isoformat()]
+        command = [os.environ["PROGRAM"], "list.csv", folder, "--now", now.isoformat()]
         subprocess.run(command, check=True, stdout=subprocess.DEVNULL)
 
         for apartment in APARTMENTS:
-            events = read_events(Path("out", f"{apartment}.ics"))
+            events = read_events(Path(folder, f"{apartment}.ics"))
             check(published[apartment], events, expected_bookings(held, apartment))
             published[apartment] = events
 
@@ -97,4 +98,5 @@ def main():
     assert any(event["STATUS"] == "CONFIRMED" and event["SEQUENCE"] == "1" for event in events)
 
 
-main()
+run_month("exact", datetime(2027, 3, 15, 5, 30), panel_lead=timedelta(0))
+run_month("fast", datetime(2027, 3, 15, 5, 55), panel_lead=timedelta(minutes=5))
