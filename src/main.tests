@@ -152,6 +152,18 @@ test "a bad list changes nothing" with scenarios {
   })
 }
 
+test "a list with only its header doesn't cancel the building's bookings" with scenarios {
+  after_monday(() => {
+    write_file("list", monday + "\n1201;Room 1;2027-01-15;19:00;22:00\n")
+    expect run_command("list out --now 2027-01-04T06:00").exit_code == 0
+    before = all_files()
+    write_file("list", header)
+    outcome = run_command("list out --now 2027-01-04T06:30")
+    expect outcome.exit_code == 2 and outcome.stdout == ""
+    expect all_files() == before
+  })
+}
+
 test "a list that's cut inside an apartment's number gives a neighbor nothing" with scenarios {
   after_monday(() => {
     write_file("list", "room;date;start;end;apartment\nRoom 2;2027-01-07;16:00;19:00;110")
