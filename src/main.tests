@@ -164,6 +164,62 @@ test "a list with only its header doesn't cancel the building's bookings" with s
   })
 }
 
+// How many of a building's bookings the next list keeps, lacks or moves. Some others have begun,
+// or were canceled by an earlier list.
+data Building { kept: Some, lost: Some, moved: Few, begun: Few, canceled: Few }
+type Some = Int where 0 <= it <= 8
+type Few = Int where 0 <= it <= 3
+
+// Returns bookings of two slots each, spread over three apartments. They're ten days apart, and
+// each kind has a year of its own, so that none can be taken for another.
+fn coming(count: Int, year: Int, room: Str = "A") -> Text {
+  var text = ""
+  for i in 0..count {
+    row = "{i % 3};{room};{year}-0{i / 3 + 1}-{i % 3}1"
+    text.add("{row};07:00;10:00\n{row};10:00;13:00\n")
+  }
+
+  text
+}
+
+fn files_in(folder: Str) -> List<Text?> {
+  ["0", "1", "2"].map(apartment => read_file("{folder}/{apartment}.ics"))
+}
+
+test "a run is refused, and leaves no trace, just if it cancels five and most of what's to come" (
+  building: Building,
+) with scenarios {
+  kept = header + coming(building.kept, 2028)
+  begun = List.filled_by(building.begun, i => "{i};A;2027-01-06;07:00;10:00\n").join("")
+  whole = kept + coming(building.lost, 2029) + coming(building.moved, 2030) + begun
+  total = building.kept + building.lost + building.moved
+  scenarios.run(main, autostart: false, () => {
+    for list in [whole + coming(building.canceled, 2031), whole] {
+      write_file("list", list)
+      for folder in ["out", "twin"] {
+        expect run_command("list {folder} --now 2027-01-05T06:00").exit_code == 0
+      }
+    }
+
+    write_file("list", kept + coming(building.moved, 2030, "B"))
+    outcome = run_command("list out --now 2027-01-06T06:55")
+    if building.lost < 5 or building.lost <= total - building.lost {
+      expect outcome.exit_code == 0 and outcome.stdout.count(" canceled: ") == building.lost
+      return
+    }
+
+    expect outcome.exit_code == 2 and outcome.stdout == ""
+    expect files_in("out") == files_in("twin")
+
+    // The next run may even be for an earlier time.
+    write_file("list", whole.replace(";A;", ";C;"))
+    outcome_in_twin = run_command("list twin --now 2027-01-06T06:00")
+    expect outcome_in_twin.exit_code == 0
+    expect run_command("list out --now 2027-01-06T06:00") == outcome_in_twin
+    expect files_in("out") == files_in("twin")
+  })
+}
+
 test "a list that's cut inside an apartment's number gives a neighbor nothing" with scenarios {
   after_monday(() => {
     write_file("list", "room;date;start;end;apartment\nRoom 2;2027-01-07;16:00;19:00;110")
