@@ -1,6 +1,7 @@
 # Notes
 
 ## Open questions
+- Does an event that's merged into another count toward the limit on cancellations? It does, since it's marked canceled, even if it had begun and so isn't part of the total. So do the cancellations in a calendar that then turns out not to be savable.
 - What does the panel's export look like? The spec says only "a flat list". It's taken to be UTF-8 CSV with the columns apartment, room, date, start and end, and to hold every slot that hasn't begun. A list that's cut short between two rows, or inside a last column that's ignored, can't be told from a true one. The bookings that it lacks are canceled, and come back only if a whole list has them before they're over.
 - Should a run remember its time even when it changes nothing? Today a calendar knows only when it last changed, which is why rule 2 stops where it does. To go further would take a file beside the calendars, or rewriting them on each run.
 - Should one calendar that's dated in the future stop the whole run? It does, since it can't be told from a clock that's set back, and to go on could cancel passed bookings for good. But after a run with a `--now` that's a week too late, nothing is published for that week, unless the files that it changed are restored or deleted.
@@ -20,9 +21,11 @@
 7. My back-to-back slots in one room are one event, and no time that's still to come is shown twice.
 8. A booking that I haven't changed keeps its event, and is never canceled and added anew.
 9. From five minutes before a published slot starts, no list takes it from my calendar: it stays confirmed, in its room and at its time.
+10. A run that's refused for canceling too much changes nobody's calendar, and the next run behaves as if it had never happened.
 
 ## Other rules
-- One bad row refuses the whole list, and so do two columns with the same name, even if they'd be ignored. A list with only its header is valid, and cancels every booking that hasn't begun.
+- One bad row refuses the whole list, and so do two columns with the same name, even if they'd be ignored. A list with only its header is valid, and cancels every booking that hasn't begun, unless that's too many.
+- In judging whether a run cancels too much, a move isn't a cancellation, and the events that the run adds aren't part of the total. A refused run reports only the refusal, and not any calendars that it couldn't read.
 - If the last column is the apartment or the room, the last row has to end with a line break. Otherwise it may have been cut short, as 1102 to 110, and the list is refused.
 - An apartment's number has digits, A to Z and hyphens. Small letters count as capitals, and leading zeros matter. Rooms are compared exactly, apart from spaces around them.
 - A time in the list may have seconds. A slot may end at 24:00, and one whose end is before its start ends the next day.

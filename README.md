@@ -6,7 +6,7 @@ bookings are unchanged, moved or canceled, so that events update properly in res
 
 ## Running it
 
-    laundry-calendar LIST FOLDER [--now TIME]
+    laundry-calendar LIST FOLDER [--now TIME] [--allow-mass-cancel]
 
 `stet build` builds it, as tmp/main. Run it on each new export, always with the same FOLDER, since the
 files there are its only memory. `--now` gives a Swedish date and time, at least to the minute, to use
@@ -46,11 +46,17 @@ from five minutes before its start, and then stays whatever the list says. That 
 cancellation or move in those five minutes is missed, and a panel that's more than five minutes fast can
 still cancel a booking.
 
+An export that stops early looks like a wave of cancellations. So a run is refused if it would cancel at
+least five events, and they're also more than half of the confirmed events that haven't begun, in all the
+calendars that could be read. If the cancellations are real, as when the laundry closes for repairs, run
+it again with `--allow-mass-cancel`, which lifts no other refusal. A smaller loss can't be told from real
+cancellations, so a list that's cut near its end still cancels what it lacks.
+
 | Exit code | Meaning |
 |-|-|
 | 0 | Every calendar is up to date. |
 | 1 | Some calendars couldn't be updated, as when a file is damaged. The others were. |
-| 2 | The command line, the list, the folder or the time couldn't be used, and no calendar was changed. |
+| 2 | The command line, the list, the folder or the time couldn't be used, or the run would cancel too much. No calendar was changed. |
 
 ## What's proved
 
@@ -95,6 +101,10 @@ not hold for a file that was edited by hand so that its events overlap or touch,
 - It reads the list after it takes the lock, and the clock after the list.
 - If it reports no problem, it has saved every change, for each apartment that's on the list or has a
   file. It rewrites no file whose calendar is unchanged.
+- Without `--allow-mass-cancel`, it saves nothing if it would cancel at least five events that are more
+  than half of the confirmed ones that don't count as begun, over all the calendars that it read. No
+  other run is refused for that reason. The calendars are all that's ever saved, so a refused run leaves
+  nothing for the next one to find.
 - It tries to read every calendar first, and saves nothing if any that it read was changed later than
   the run's time. So a booking that had begun by that change is never canceled, however the clock is
   set.

@@ -1,18 +1,21 @@
-// laundry-calendar LIST FOLDER [--now TIME]
+// laundry-calendar LIST FOLDER [--now TIME] [--allow-mass-cancel]
 import cli
 import io
 import system
-import ./calendars { Calendar }
 import ./panel_list
+import ./plans { Plan, check_cancellations }
 import ./published
 import ./swedish_time { FullTime }
 
 // Each calendar is updated in the folder that the command names, from all of the list that it
 // names, and for the time that it gives or else the clock's.
-claim before published.update(folder, _, list, now) {
+claim before published.update(folder, _) {
+  any cli.read<Options>(_, _, _, _, _) returned options { folder == options.folder.path() }
+}
+
+claim before Plan.new(_, list, now) {
   any cli.read<Options>(_, _, _, _, _) returned options {
-    folder == options.folder.path()
-      and last io.read_text(options.list.path(), _) returned text
+    last io.read_text(options.list.path(), _) returned text
       and last panel_list.parse(text) returned list
       and match options.now {
         some(given) => now == swedish_time.moment(given.local).round_down(1s)
@@ -27,9 +30,10 @@ claim never uses io.save except [published.update]
 
 // Publishes the laundry panel's list as one iCalendar file for each apartment.
 data Options {
-  list: cli.File,    // the panel's CSV, with the columns apartment, room, date, start and end
+  list: cli.File,  // the panel's CSV, with the columns apartment, room, date, start and end
   folder: cli.File,  // where the calendars were published last time, and are to be again
-  now: FullTime?,    // the Swedish time to use in place of the clock's, as 2027-01-06T06:00
+  now: FullTime?,  // the Swedish time to use in place of the clock's, as 2027-01-06T06:00
+  allow_mass_cancel: Bool,  // go ahead even if most of the coming bookings would be canceled
 }
 
 Options is cli.Cli { list as "LIST", folder as "FOLDER", now as "--now TIME" }
@@ -56,16 +60,39 @@ fn publish(options: Options) -> Outcome {
   claim if fails { published.update never called }
 
   // What's updated is the calendar that was read from the apartment's file.
-  claim before published.update(folder, was, _, _) {
-    published.load(folder, was.apartment) returned was
+  claim before Plan.new(was, _, _) {
+    published.load(options.folder.path(), was.apartment) returned was
   }
 
+  claim before published.update(_, plan) { Plan.new returned plan }
+
   // No calendar is updated for a time that any calendar in the folder shows to be past.
-  claim before published.update(_, _, _, now) {
+  claim before published.update(_, _) {
     last published.apartments returned apartments
       and (every apartment in apartments { published.load(_, apartment) called })
-      and every published.load returned calendar { not calendar.is_ahead_of(now) }
+      and every Plan.new(_, _, now) returned _ {
+        every published.load returned calendar { not calendar.is_ahead_of(now) }
+      }
   }
+
+  // Cancellations are counted over every calendar that could be read, and for the run's time.
+  claim before check_cancellations(checked, now) {
+    last published.apartments returned apartments
+      and (every apartment in apartments { published.load(_, apartment) called })
+      and (every published.load returned calendar {
+        any plan in checked { plan.was == calendar }
+      })
+      and checked.size == Plan.new.calls.size
+      and every Plan.new(_, _, time) returned plan { checked.has(plan) and time == now }
+  }
+
+  // Nothing is saved until that count has passed, unless the option lifts it.
+  claim before published.update(_, plan) {
+    options.allow_mass_cancel
+      or last check_cancellations(checked, _) returned _ and checked.has(plan)
+  }
+
+  claim if options.allow_mass_cancel { check_cancellations never called }
 
   // No apartment is left out, and no failure goes unreported.
   claim if succeeds {
@@ -75,7 +102,8 @@ fn publish(options: Options) -> Outcome {
   }
 
   claim if succeeds {
-    after published.load returned calendar { published.update(_, calendar, _, _) called }
+    (after published.load returned calendar { Plan.new(calendar, _, _) returned _ })
+      and after Plan.new returned plan { published.update(_, plan) called }
   }
 
   claim if succeeds and result.problems.is_empty() {
@@ -92,10 +120,18 @@ fn publish(options: Options) -> Outcome {
   now = (options.now.map(given => swedish_time.moment(given.local)) else Clock.now()).round_down(1s)
 
   // One apartment's trouble doesn't hold up the others. But a clock that's behind for one calendar
-  // is behind for all, so they're all read before any is saved.
-  var outcome = Outcome {}, calendars = List<Calendar>()
-  for apartment in published.apartments(folder, list) {
-    invariant every published.load returned loaded { calendars.has(loaded) }
+  // is behind for all, and a short list shows only in the total, so nothing is saved yet.
+  var outcome = Outcome {}, planned = List<Plan>()
+  all_apartments = published.apartments(folder, list)
+  for at, apartment in all_apartments {
+    invariant every done in all_apartments[..at] { published.load(_, done) called }
+    invariant every published.load returned loaded {
+      any plan in planned { plan.was == loaded }
+    }
+
+    invariant every published.load returned loaded { not loaded.is_ahead_of(now) }
+    invariant every Plan.new(_, _, time) returned made { planned.has(made) and time == now }
+    invariant planned.size == Plan.new.calls.size
 
     calendar = published.load(folder, apartment) catch e {
       outcome.problems.push("couldn't update {apartment}.ics: {e}")
@@ -103,16 +139,18 @@ fn publish(options: Options) -> Outcome {
     }
 
     published.check_clock(calendar, now)
-    calendars.push(calendar)
+    planned.push(Plan(calendar, list, now))
   }
 
-  for at, calendar in calendars {
-    invariant after published.load returned loaded {
-      calendars[at..].has(loaded) or published.update(_, loaded, _, _) called
+  if not options.allow_mass_cancel { check_cancellations(planned, now) }
+
+  for at, plan in planned {
+    invariant after Plan.new returned made {
+      planned[at..].has(made) or published.update(_, made) called
     }
 
-    outcome.changes += published.update(folder, calendar, list, now) catch e {
-      outcome.problems.push("couldn't update {calendar.apartment}.ics: {e}")
+    outcome.changes += published.update(folder, plan) catch e {
+      outcome.problems.push("couldn't update {plan.was.apartment}.ics: {e}")
       continue
     }
   }

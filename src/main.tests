@@ -88,7 +88,8 @@ test "a file has the same bytes with neighbors as without" (days: [(Rows, Rows);
       write_file("alone.csv", header + rows("901", own))
       write_file("all.csv", header + rows("0901", other) + rows("901", own) + rows("9010", other))
       for name in ["alone", "all"] {
-        expect run_command("{name}.csv {name} --now 2027-01-06T0{at * 2}:00").exit_code == 0
+        command = "{name}.csv {name} --now 2027-01-06T0{at * 2}:00 --allow-mass-cancel"
+        expect run_command(command).exit_code == 0
       }
 
       expect read_file("all/901.ics") == read_file("alone/901.ics")
@@ -182,6 +183,11 @@ fn coming(count: Int, year: Int, room: Str = "A") -> Text {
   text
 }
 
+fn refusal(canceled: Int, total: Int) -> Text {
+  "laundry-calendar: the list may be cut short, since it would cancel {canceled} events, with "
+    + "{total} confirmed and not yet begun. If that's right, run again with --allow-mass-cancel\n"
+}
+
 fn files_in(folder: Str) -> List<Text?> {
   ["0", "1", "2"].map(apartment => read_file("{folder}/{apartment}.ics"))
 }
@@ -208,7 +214,7 @@ test "a run is refused, and leaves no trace, just if it cancels five and most of
       return
     }
 
-    expect outcome.exit_code == 2 and outcome.stdout == ""
+    expect outcome == CommandResult { exit_code: 2, stderr: refusal(building.lost, total) }
     expect files_in("out") == files_in("twin")
 
     // The next run may even be for an earlier time.
@@ -217,6 +223,56 @@ test "a run is refused, and leaves no trace, just if it cancels five and most of
     expect outcome_in_twin.exit_code == 0
     expect run_command("list out --now 2027-01-06T06:00") == outcome_in_twin
     expect files_in("out") == files_in("twin")
+  })
+}
+
+// Runs a test's commands on a machine where nine coming bookings have been published.
+fn after_nine(scene: fn()) {
+  scenarios.run(main, autostart: false, () => {
+    write_file("nine.csv", header + coming(9, 2028))
+    write_file("none.csv", header)
+    expect run_command("nine.csv out --now 2027-01-05T06:00").exit_code == 0
+    scene()
+  })
+}
+
+test "a calendar that can't be read counts toward neither number" with scenarios {
+  after_nine(() => {
+    write_file("out/0.ics", "damaged")
+    expect run_command("none.csv out --now 2027-01-06T06:00")
+      == CommandResult { exit_code: 2, stderr: refusal(6, 6) }
+
+    outcome = run_command("none.csv out --now 2027-01-06T06:00 --allow-mass-cancel")
+    expect outcome.exit_code == 1 and outcome.stdout.count(" canceled: ") == 6
+    expect file("0") == "damaged"
+  })
+}
+
+test "bookings that a run adds don't excuse those that it cancels" with scenarios {
+  after_nine(() => {
+    write_file("list", header + coming(4, 2028) + coming(9, 2029))
+    expect run_command("list out --now 2027-01-06T06:00")
+      == CommandResult { exit_code: 2, stderr: refusal(5, 9) }
+  })
+}
+
+test "--allow-mass-cancel lifts no other refusal" with scenarios {
+  after_nine(() => {
+    before = files_in("out")
+    write_file("bad.csv", header + "0;A;2028-01-01;07:00;1")
+    command = each("none.csv out --now 2027-01-05T05:59", "bad.csv out --now 2027-01-06T06:00")
+    outcome = run_command("{command} --allow-mass-cancel")
+    expect outcome.exit_code == 2 and outcome.stdout == ""
+    expect files_in("out") == before
+  })
+}
+
+test "a run that had to wait counts what the other run left" with scenarios {
+  after_nine(() => {
+    // By itself the second is refused, but after the first it cancels only three.
+    write_file("six.csv", header + coming(6, 2028))
+    write_file("three.csv", header + coming(3, 2028))
+    check_concurrent("six.csv out --now 2027-01-06T06:00", "three.csv out --now 2027-01-06T06:00")
   })
 }
 

@@ -2,6 +2,7 @@
 import io
 import ./calendars { Apartment, Calendar, Reservation }
 import ./ics
+import ./plans { Plan }
 import ./report
 import ./swedish_time
 
@@ -67,37 +68,30 @@ pub fn check_clock(calendar: Calendar, now: Moment) {
   }
 }
 
-// Brings the file that `was` came from up to date, and returns a line for each change. If this
+// Brings the file that the plan is for up to date, and returns a line for each change. If this
 // fails, the file still has a whole calendar.
-pub fn update(folder: Path, was: Calendar, list: [Reservation], now: Moment) -> List<Text> {
-  proved require was.has_distinct_uids() and not was.is_ahead_of(now)
-
-  // What's saved is the update of this calendar, by this list and for this time. It goes to the
-  // apartment's own file, and meets the conditions of `ics.reads_back`.
+pub fn update(folder: Path, plan: Plan) -> List<Text> {
+  // What's saved is what was planned. It goes to the apartment's own file, and meets the conditions
+  // of `ics.reads_back`.
   claim before io.save(file, contents, _) {
-    last Calendar.updated(was, list, now) returned next
-      and next != was
-      and next.apartment == was.apartment
-      and file == path(folder, was.apartment)
-      and contents == ics.write(next)
-      and ics.can_hold(next)
-      and next.has_distinct_uids()
+    plan.next != plan.was
+      and plan.next.apartment == plan.was.apartment
+      and file == path(folder, plan.was.apartment)
+      and contents == ics.write(plan.next)
+      and ics.can_hold(plan.next)
+      and plan.next.has_distinct_uids()
   }
 
   // A change is always saved, and a file with no change is left alone.
   claim if succeeds {
-    last Calendar.updated(was, list, now) returned next
-      and if next == was { io.save never called } else { io.save returned _ }
+    if plan.next == plan.was { io.save never called } else { io.save returned _ }
   }
 
   // It's refused for no other reasons than these.
-  claim if fails {
-    io.save failed _ or (last Calendar.updated returned next and not ics.can_hold(next))
-  }
+  claim if fails { io.save failed _ or not ics.can_hold(plan.next) }
 
-  after = was.updated(list, now)
-  if after != was { save(folder, after) }
-  report.changes(was, after)
+  if plan.next != plan.was { save(folder, plan.next) }
+  report.changes(plan.was, plan.next)
 }
 
 fn save(folder: Path, calendar: Calendar) {

@@ -13,7 +13,7 @@ list() {
   }'
 }
 
-publish() { "$PROGRAM" list.csv out --now 2027-01-06T06:00 > changes; }
+publish() { "$PROGRAM" list.csv out --now 2027-01-06T06:00 "$@" > changes; }
 
 list 7 > list.csv
 publish
@@ -26,6 +26,14 @@ publish
 test "$(grep -c ' moved: ' changes)" = 30000
 
 echo 'apartment;room;date;start;end' > list.csv
-publish
+before=$(cat out/*.ics | cksum)
+status=0
+publish 2> message || status=$?
+test "$status" = 2
+test ! -s changes
+grep -q 'cancel 30000 events, with 30000 confirmed' message
+test "$(cat out/*.ics | cksum)" = "$before"
+
+publish --allow-mass-cancel
 test "$(grep -c ' canceled: ' changes)" = 30000
 test "$(cat out/*.ics | grep -c '^SEQUENCE:2')" = 30000
