@@ -16,6 +16,11 @@ test "the separator, the order of the columns and other columns don't matter" {
     == [Reservation { apartment: "1", slot: slot(6, 9) }]
 }
 
+test "two columns that are ignored may have the same name" {
+  expect parse("apartment;room;date;start;end;note;note\n1;A;2027-01-06;07:00;10:00;a;b\n")
+    == [Reservation { apartment: "1", slot: slot(6, 9) }]
+}
+
 test "a slot may end at midnight or after it" {
   expect slots("1;A;2027-01-06;22:00;{each("24:00", "24:00:00", "00:00")}") == [slot(21, 23)]
   expect slots("1;A;2027-01-06;22:00;01:00") == [slot(21, 24)]
