@@ -21,6 +21,34 @@ test "two columns that are ignored may have the same name" {
     == [Reservation { apartment: "1", slot: slot(6, 9) }]
 }
 
+// One more column, which goes in at any place and may be spelled in another way.
+data Extra { name: ExtraName, is_in_capitals: Bool, has_spaces: Bool, place: u8 }
+type ExtraName = note | name | rooms | apartment | room | date | start | end
+
+test "more columns make no difference, unless one repeats a name that's read" (
+  extras: List<Extra>,
+  blanks: Bool,
+) {
+  var names: List<Text> = ["apartment", "room", "date", "start", "end"]
+  var cells: List<Text> = ["1", "A", "2027-01-06", "07:00", "10:00"]
+  harmless = extras.filter(extra => extra.name is :note | :name | :rooms)
+  repeats = extras.filter(extra => not harmless.has(extra)).first_items(each(0, 1))
+  for extra in harmless + repeats {
+    var name = if extra.is_in_capitals { extra.name.name.upper_ascii() } else { extra.name.name }
+    if blanks and extra.name is :name { name = "" }
+    at = extra.place % (names.size + 1)
+    names.insert(at, if extra.has_spaces { " {name} " } else { name })
+    cells.insert(at, "2")
+  }
+
+  text = "{names.join(";")}\n{cells.join(";")}\n"
+  if repeats.is_empty() {
+    expect parse(text) == [Reservation { apartment: "1", slot: slot(6, 9) }]
+  } else {
+    expect parse(text) fails csv.ParseError { line: 1, kind: :duplicate_column }
+  }
+}
+
 test "a slot may end at midnight or after it" {
   expect slots("1;A;2027-01-06;22:00;{each("24:00", "24:00:00", "00:00")}") == [slot(21, 23)]
   expect slots("1;A;2027-01-06;22:00;01:00") == [slot(21, 24)]
