@@ -24,7 +24,7 @@
 10. A run that's refused for canceling too much changes nobody's calendar, and the next run behaves as if it had never happened.
 
 ## Other rules
-- One bad row refuses the whole list, and so do two columns with the same name, even if they'd be ignored. A list with only its header is valid, and cancels every booking that hasn't begun, unless that's too many.
+- One bad row refuses the whole list, and so does a repeat of one of the five column names that are read. Other names may repeat. A list with only its header is valid, and cancels every booking that hasn't begun, unless that's too many.
 - In judging whether a run cancels too much, a move isn't a cancellation, and the events that the run adds aren't part of the total. A refused run reports only the refusal, and not any calendars that it couldn't read.
 - If the last column is the apartment or the room, the last row has to end with a line break. Otherwise it may have been cut short, as 1102 to 110, and the list is refused.
 - An apartment's number has digits, A to Z and hyphens. Small letters count as capitals, and leading zeros matter. Rooms are compared exactly, apart from spaces around them.

@@ -24,21 +24,34 @@ BadLine is Shown {
   fn text(self) -> Text { "line {@line}: {@problem.message}" }
 }
 
+// The columns that are read. Any others are ignored.
+const columns: List<Text> = ["apartment", "room", "date", "start", "end"]
+
 pub fn parse(text: Str) -> List<Reservation> {
-  var rows = csv.named_reader(text, csv.guess_separator(text))
-  rows.rename_columns(name => name.trim().lower_ascii())
-  if not ["apartment", "room", "date", "start", "end"].all(name => rows.names.has(name)) {
-    fail BadLine { line: 1, problem: :bad_header }
+  // A `csv.named_reader` would refuse any repeated name, even of a column that's ignored.
+  var rows = csv.reader(text, csv.guess_separator(text))
+  names = if rows.next() { rows.row.map(name => name.trim().lower_ascii()) } else { [] }
+  if columns.any(column => names.count(name => name == column) > 1) {
+    fail csv.ParseError { line: rows.line, kind: :duplicate_column }
   }
+
+  if not columns.all(column => names.has(column)) { fail BadLine { line: 1, problem: :bad_header } }
 
   var list = List<Reservation>()
   while rows.next() {
-    found = parse_row(rows) catch problem { fail BadLine { line: rows.line, problem } }
+    if rows.row.size != names.size {
+      fail csv.ParseError { line: rows.line, kind: :wrong_cell_count }
+    }
+
+    found = parse_row(Row { names, cells: rows.row }) catch problem {
+      fail BadLine { line: rows.line, problem }
+    }
+
     if found is some(reservation) { list.push(reservation) }
   }
 
   // A date or a time that's cut short is invalid, but 1102 would be read as apartment 110.
-  ends_with_name = rows.names.last() == "apartment" or rows.names.last() == "room"
+  ends_with_name = names.last() == "apartment" or names.last() == "room"
   if ends_with_name and not list.is_empty() and not text.ends_with("\n") {
     fail BadLine { line: text.lines().size, problem: :no_line_break }
   }
@@ -46,8 +59,10 @@ pub fn parse(text: Str) -> List<Reservation> {
   list
 }
 
+data Row { names: [Text], cells: [Text] }
+
 // Returns none for a slot that lies wholly in the hour that's skipped in the spring.
-fn parse_row(row: csv.Reader) -> Reservation? {
+fn parse_row(row: Row) -> Reservation? {
   apartment = Apartment.of(cell(row, "apartment").upper_ascii()) else fail Problem.bad_apartment
   room = Room.of(cell(row, "room")) else fail Problem.bad_room
   date = time.Date.parse(cell(row, "date")) else fail Problem.bad_date
@@ -66,8 +81,9 @@ fn parse_row(row: csv.Reader) -> Reservation? {
   Reservation { apartment, slot: Slot { room, start, end } }
 }
 
-fn cell(row: csv.Reader, column: Str) -> Str {
-  unicode.trim(row.get(column) else panic("the header has this column"))
+fn cell(row: Row, column: Str) -> Str {
+  at = row.names.find_where(name => name == column) else panic("the header has this column")
+  unicode.trim(row.cells[at])
 }
 
 // A calendar can't hold a fraction of a second.

@@ -103,6 +103,13 @@ test "a row that's cut short is refused" {
   expect slots("1;A;2027-01-06;07:00") fails csv.ParseError { line: 2, .. }
 }
 
+test "a row with more cells than the header is refused" {
+  expect slots("1;A;2027-01-06;07:00;10:00;{each("", "x")}") fails csv.ParseError {
+    line: 2,
+    kind: :wrong_cell_count,
+  }
+}
+
 test "a list that's cut anywhere is refused, or gives only its first rows as they were" {
   table_rows: List<List<Text>> = [
     ["apartment", "room", "date", "start", "end", "name"],
