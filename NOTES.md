@@ -2,14 +2,6 @@
 
 ## Open questions
 - Does an event that's merged into another count toward the limit on cancellations? It does, since it's marked canceled, even if it had begun and so isn't part of the total. So do the cancellations in a calendar that then turns out not to be savable.
-- What does the panel's export look like? The spec says only "a flat list". It's taken to be UTF-8 CSV with the columns apartment, room, date, start and end, and to hold every slot that hasn't begun. A list that's cut short between two rows, or inside a last column that's ignored, can't be told from a true one. The bookings that it lacks are canceled, and come back only if a whole list has them before they're over.
-- Should a run remember its time even when it changes nothing? Today a calendar knows only when it last changed, which is why rule 2 stops where it does. To go further would take a file beside the calendars, or rewriting them on each run.
-- Should one calendar that's dated in the future stop the whole run? It does, since it can't be told from a clock that's set back, and to go on could cancel passed bookings for good. But after a run with a `--now` that's a week too late, nothing is published for that week, unless the files that it changed are restored or deleted.
-- Can a resident end a slot early? A row that has begun keeps its length, so if 07:00–13:00 is relisted at 08:00 as 07:00–10:00, the calendar still shows it until 13:00. Later slots that are rows of their own can be given up.
-- When is a booking moved, and not canceled and replaced? With no booking numbers it's a guess. One that vanishes is taken to have moved if the same apartment gains one within a week of it.
-- Should a calendar carry a checksum? Without one, damage that leaves a well-formed file, such as a changed digit or a whole event taken out, is taken for what was published, and rule 6 can't cover it. A revision can then be used twice, and events that were edited to coincide are both shown.
-- Should the calendars be in Swedish? They're in English, as the spec is.
-- How do the files reach the residents? Their names are easy to guess, so whatever serves or sends them has to give each resident only their own.
 
 ## Rules that must always hold
 1. My event's revision number rises by one when the event changes, and at no other time.
@@ -24,6 +16,7 @@
 10. A run that's refused for canceling too much changes nobody's calendar, and the next run behaves as if it had never happened.
 
 ## Other rules
+- The list is taken to hold every slot that hasn't begun. A booking that it lacks is canceled, and comes back only if a later list has it before it's over.
 - One bad row refuses the whole list, and so does a repeat of one of the five column names that are read. Other names may repeat. A list with only its header is valid, and cancels every booking that hasn't begun, unless that's too many.
 - In judging whether a run cancels too much, a move isn't a cancellation, and the events that the run adds aren't part of the total. A refused run reports only the refusal, and not any calendars that it couldn't read.
 - If the last column is the apartment or the room, the last row has to end with a line break. Otherwise it may have been cut short, as 1102 to 110, and the list is refused.
@@ -33,11 +26,14 @@
 - Slots are joined only within one room. Repeated and overlapping slots are joined too.
 - A slot that's already over is never added to a calendar, and a new slot isn't joined to an event that's over.
 - A slot in a confirmed event counts as begun from five minutes before its start (06:55:00, for 07:00), and so does an event that starts with it. That's what "begun" and "under way" mean below. A slot that's new on the list gets no such margin, and when a slot is over goes by the clock.
-- A booking that's under way keeps the slots that have begun, and can still gain or lose later ones.
+- A booking that's under way keeps the slots that have begun, and can still gain or lose later ones. A row that has begun keeps its length, so if 07:00–13:00 is relisted at 08:00 as 07:00–10:00, the calendar still shows it until 13:00.
 - A booking is matched to an event by the first of these that fits: it's unchanged; it continues one that's under way; it overlaps one in the same room; it has a canceled one's room and time, which then comes back; it starts within 169 hours (a week, and a clock change) of one that vanished before it began.
 - Among equal matches the nearest start wins, then the same room, and then the event that was published first.
 - When a booking is split, one part keeps the event and the other is new. When two are merged, one keeps its event and the other is canceled. If both have begun, the earlier keeps its event and takes in all the slots, and the later is canceled and never moved.
 - A booking whose slots change within the same room and time gets a new revision, since its description lists them. That's printed as "slots changed".
 - Past and canceled events stay in the file for good, and a canceled one has no reminders. Deleting a file starts that apartment afresh, as for a new tenant. An old UID then recurs only for the same booking, published with the same `--now`.
 - An apartment has no file until it has an event, and a file is rewritten only when an event changes. Files in the folder that aren't named like 1102.ics are ignored.
+- One calendar that's dated in the future stops the whole run, until that time comes or the file is restored or deleted.
+- A calendar has no checksum, so damage that leaves a well-formed file is taken for what was published, and rule 6 can't cover it.
+- The calendars are in English.
 - A change isn't saved if it would take a time outside the years 0 to 9999 in UTC, or a revision above 2,147,483,646, since the file couldn't be read again. The run exits with 1.
