@@ -57,6 +57,8 @@ cancellations, so a list that's cut near its end still cancels what it lacks.
 | 0 | Every calendar is up to date. |
 | 1 | Some calendars couldn't be updated, as when a file is damaged. The others were. |
 | 2 | The command line, the list, the folder or the time couldn't be used, or the run would cancel too much. No calendar was changed. |
+| 101 | The report couldn't be printed, as on a full disk, but the calendars were still saved. If some couldn't be updated as well, the code is 1. A panic also exits with 101, and says so. |
+| 141 | The report's reader had gone, as after `\| head`, but the calendars were still saved. |
 
 ## What's proved
 
