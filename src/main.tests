@@ -426,3 +426,68 @@ test "two runs at once act as if one ran after the other" with scenarios {
     check_concurrent(publish_tuesday, each(publish_tuesday, "other.csv out --now 2027-01-05T06:00"))
   })
 }
+
+// Publishes a list to the folder `out`, at a time in January 2027.
+fn publish_at(time: Str, list: Str, options: Str = "") -> CommandResult {
+  write_file("list", list)
+  run_command("list out --now 2027-01-{time} {options}".trim())
+}
+
+// Apartments from 1201 on have an evening each, from January 11.
+fn evening_rows(count: Int) -> Text {
+  List.filled_by(count, i => "{1201 + i};Tvättstuga 1;2027-01-{11 + i};16:00;19:00\n").join("")
+}
+
+fn evening_lines(verb: Str, from: Int, to: Int) -> Text {
+  List
+    .filled_by(
+      to - from,
+      i => "{1201 + from + i} {verb}: Tvättstuga 1, 2027-01-{11 + from + i} 16:00–19:00\n",
+    )
+    .join("")
+}
+
+test "a morning with repeated columns, a fast panel and short exports" with scenarios {
+  early = "1101;Tvättstuga 1;2027-01-04;07:00;10:00\n1102;Tvättstuga 2;2027-01-04;07:00;10:00\n"
+  later = "1102;Tvättstuga 2;2027-01-04;10:00;13:00\n"
+  given_up = "1103;Tvättstuga 3;2027-01-04;07:00;10:00\n"
+  sunday = "1101;Tvättstuga 1;2027-01-10;07:00;10:00\n"
+  scenarios.run(main, autostart: false, () => {
+    noted = (early + later + given_up + evening_rows(9)).replace("\n", ";a;b\n")
+    expect publish_at("03T06:00", "apartment;room;date;start;end;note;note\n" + noted)
+      == CommandResult {
+        stdout: "1101 added: Tvättstuga 1, 2027-01-04 07:00–10:00\n"
+          + "1102 added: Tvättstuga 2, 2027-01-04 07:00–13:00\n"
+          + "1103 added: Tvättstuga 3, 2027-01-04 07:00–10:00\n"
+          + evening_lines("added", 0, 9),
+      }
+
+    expect publish_at("04T06:54", header + early + later + evening_rows(9))
+      == CommandResult { stdout: "1103 canceled: Tvättstuga 3, 2027-01-04 07:00–10:00\n" }
+    expect publish_at("04T06:55", header + sunday + later + evening_rows(9))
+      == CommandResult { stdout: "1101 added: Tvättstuga 1, 2027-01-10 07:00–10:00\n" }
+
+    // Six of ten is too many, but five is only half.
+    expect publish_at("04T09:57", header + sunday + evening_rows(3))
+      == CommandResult { exit_code: 2, stderr: refusal(6, 10) }
+    expect publish_at("04T09:57", header + sunday + evening_rows(4))
+      == CommandResult { stdout: evening_lines("canceled", 4, 9) }
+
+    expect publish_at("04T12:00", header) == CommandResult { exit_code: 2, stderr: refusal(5, 5) }
+    expect publish_at("04T12:00", header, "--allow-mass-cancel") == CommandResult {
+      stdout: "1101 canceled: Tvättstuga 1, 2027-01-10 07:00–10:00\n"
+        + evening_lines("canceled", 0, 4),
+    }
+  })
+}
+
+test "a second room column is refused, even with --allow-mass-cancel" with scenarios {
+  list = "apartment;room;date;start;end;room\n"
+    + "1101;Tvättstuga 1;2027-01-04;07:00;10:00;Tvättstuga 2\n"
+  scenarios.run(main, autostart: false, () => {
+    expect publish_at("03T06:00", list, "--allow-mass-cancel") == CommandResult {
+      exit_code: 2,
+      stderr: "laundry-calendar: two columns have the same name, on line 1\n",
+    }
+  })
+}
