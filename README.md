@@ -70,7 +70,8 @@ cancellations, so a list that's cut near its end still cancels what it lacks.
   its time.
 - An event whose start has come is never canceled, and one that's over never changes.
 - No event is removed or has its UID changed, and no two in a calendar have the same UID.
-- The result is the same whatever the list says about other apartments.
+- The result is the same whatever the list says about other apartments, though their cancellations can
+  get the whole run refused.
 - Each of the apartment's listed slots that isn't over is in a confirmed event, and a confirmed event
   whose start is still to come has only slots that are listed for the apartment or count as begun. An
   event is in one room, with no gap.
