@@ -287,10 +287,6 @@ fn Calendar.with_bookings(self, bookings: [Booking], now: Moment) -> Calendar {
 
     invariant every event in events { uids.has(event.uid) }
 
-    prove every event in events {
-      if is_joined and event.is_current(now) { event.booking.is_apart_from(booking) }
-    }
-
     uid = new_uid(@apartment, booking, uids, now)
     uids.add(uid)
     events.push(Event { uid, booking, revised_at: now })

@@ -131,6 +131,7 @@ fn publish(options: Options) -> Outcome {
 
     invariant every published.load returned loaded { not loaded.is_ahead_of(now) }
     invariant every Plan.new(_, _, time) returned made { planned.has(made) and time == now }
+    invariant every plan in planned { Plan.new returned plan }  // This keeps the proof quick.
     invariant planned.size == Plan.new.calls.size
 
     calendar = published.load(folder, apartment) catch e {

@@ -67,6 +67,8 @@ proof fn replacing_escapes(text: [u8]) {
   replace_swaps(text, '\\', `\\`)
   first = swapped(text, '\\', `\\`)
   replace_swaps(first, ';', `\;`)
+
+  // The comma and the line break go the same way, each in the text that the last step left.
   second = swapped(first, ';', `\;`)
   replace_swaps(second, ',', `\,`)
   replace_swaps(swapped(second, ',', `\,`), '\n', `\n`)
