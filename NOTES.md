@@ -1,7 +1,8 @@
 # Notes
 
 ## Open questions
-- Does an event that's merged into another count toward the limit on cancellations? It does, since it's marked canceled, even if it had begun and so isn't part of the total. So do the cancellations in a calendar that then turns out not to be savable.
+- Should a SITE that can't be made refuse the run? It doesn't. It's taken for feeds that can't be written, so the calendars are saved and the run exits with 1.
+- Should a canceled or past event be trimmed if the register puts a boundary between its slots? It isn't, since only a confirmed event that isn't over is split. So it goes whole to its first slot's feed, where it shows the next tenancy's adjoining slots.
 
 ## Rules that must always hold
 1. My event's revision number rises by one when the event changes, and at no other time.
@@ -10,30 +11,39 @@
 4. An event keeps its identity for good: it never leaves my file, and its UID never changes or is given to another.
 5. My calendar shows every slot that I still hold, and no coming slot that I've given up, apart from those that rule 9 keeps.
 6. An unreadable list, a damaged calendar or a crash never cancels my bookings or starts their history again.
-7. My back-to-back slots in one room are one event, and no time that's still to come is shown twice.
-8. A booking that I haven't changed keeps its event, and is never canceled and added anew.
+7. Within my tenancy, my back-to-back slots in one room are one event, and no time that's still to come is shown twice.
+8. A booking that I haven't changed keeps its event, and is never canceled and added anew. If the register splits it, its first part keeps the event.
 9. From five minutes before a published slot starts, no list takes it from my calendar: it stays confirmed, in its room and at its time.
-10. A run that's refused for canceling too much changes nobody's calendar, and the next run behaves as if it had never happened.
+10. A run that's refused for canceling too much changes nobody's calendar, and the next run behaves as if it had never happened. No refused run changes any calendar or feed.
+11. My feed is never given another tenancy's event, and while the register is unchanged, none of mine leaves it. That takes `--tenants` and `--site` on every run.
+12. Even after a crash, my feed shows no revision that wasn't saved in my apartment's file. After a run that exits with 0, it's up to date.
+13. Changing a key or deleting a feed changes no event's UID or revision.
+14. A run never prints a key, even in an error.
+15. A UID that's made in a run with a register doesn't show how many events other tenancies have had.
 
 ## Other rules
 - The list is taken to hold every slot that hasn't begun. A booking that it lacks is canceled, and comes back only if a later list has it before it's over.
 - One bad row refuses the whole list, and so does a repeat of one of the five column names that are read. Other names may repeat. A list with only its header is valid, and cancels every booking that hasn't begun, unless that's too many.
-- In judging whether a run cancels too much, a move isn't a cancellation, and the events that the run adds aren't part of the total. A refused run reports only the refusal, and not any calendars that it couldn't read.
+- In judging whether a run cancels too much, a move isn't a cancellation, and the events that the run adds aren't part of the total. A merged event counts as canceled, and so do one whose booking moved to another tenancy and one in a calendar that then can't be saved. A refused run reports only the refusal, and not any calendars that it couldn't read.
 - If the last column is the apartment or the room, the last row has to end with a line break. Otherwise it may have been cut short, as 1102 to 110, and the list is refused.
 - An apartment's number has digits, A to Z and hyphens. Small letters count as capitals, and leading zeros matter. Rooms are compared exactly, apart from spaces around them.
 - A time in the list may have seconds. A slot may end at 24:00, and one whose end is before its start ends the next day.
 - A time that the clocks repeat is the first of the two. One that they skip is the moment that they jump, so a slot that lies wholly in the skipped hour is left out.
-- Slots are joined only within one room. Repeated and overlapping slots are joined too.
+- Slots are joined only within one room and one tenancy. Repeated and overlapping slots are joined too.
 - A slot that's already over is never added to a calendar, and a new slot isn't joined to an event that's over.
 - A slot in a confirmed event counts as begun from five minutes before its start (06:55:00, for 07:00), and so does an event that starts with it. That's what "begun" and "under way" mean below. A slot that's new on the list gets no such margin, and when a slot is over goes by the clock.
 - A booking that's under way keeps the slots that have begun, and can still gain or lose later ones. A row that has begun keeps its length, so if 07:00–13:00 is relisted at 08:00 as 07:00–10:00, the calendar still shows it until 13:00.
-- A booking is matched to an event by the first of these that fits: it's unchanged; it continues one that's under way; it overlaps one in the same room; it has a canceled one's room and time, which then comes back; it starts within 169 hours (a week, and a clock change) of one that vanished before it began.
+- A booking is matched to an event of its own tenancy by the first of these that fits: it's unchanged; it continues one that's under way; it overlaps one in the same room; it has a canceled one's room and time, which then comes back; it starts within 169 hours (a week, and a clock change) of one that vanished before it began.
 - Among equal matches the nearest start wins, then the same room, and then the event that was published first.
 - When a booking is split, one part keeps the event and the other is new. When two are merged, one keeps its event and the other is canceled. If both have begun, the earlier keeps its event and takes in all the slots, and the later is canceled and never moved.
 - A booking whose slots change within the same room and time gets a new revision, since its description lists them. That's printed as "slots changed".
-- Past and canceled events stay in the file for good, and a canceled one has no reminders. Deleting a file starts that apartment afresh, as for a new tenant. An old UID then recurs only for the same booking, published with the same `--now`.
+- Past and canceled events stay in the file for good, and a canceled one has no reminders. Deleting a file starts that apartment afresh, and takes its old events from its feeds. An old UID then recurs only for the same booking, published with the same `--now`.
 - An apartment has no file until it has an event, and a file is rewritten only when an event changes. Files in the folder that aren't named like 1102.ics are ignored.
 - One calendar that's dated in the future stops the whole run, until that time comes or the file is restored or deleted.
 - A calendar has no checksum, so damage that leaves a well-formed file is taken for what was published, and rule 6 can't cover it.
 - The calendars are in English.
 - A change isn't saved if it would take a time outside the years 0 to 9999 in UTC, or a revision above 2,147,483,646, since the file couldn't be read again. The run exits with 1.
+- A slot belongs to the tenancy in which it starts, and an event goes with its first slot. An apartment's vacant days are all one tenancy, so a booking can move from before a tenant's stay to after it. An apartment that the register lacks is always vacant.
+- A register with only its header is valid, and withdraws every feed. If two rows clash, the message gives the later one's line.
+- If a changed register takes away the boundary between two events that touch, they're merged like any others.
+- A feed with no events has a definition of UTC instead, since iCalendar requires at least one component.
