@@ -1,7 +1,9 @@
 // laundry-calendar LIST FOLDER [--now TIME] [--allow-mass-cancel]
+// laundry-calendar --new-keys N
 import cli
 import io
 import system
+import ./feed_keys
 import ./panel_list
 import ./plans { Plan, check_cancellations }
 import ./published
@@ -10,12 +12,12 @@ import ./swedish_time { FullTime }
 // Each calendar is updated in the folder that the command names, from all of the list that it
 // names, and for the time that it gives or else the clock's.
 claim before published.update(folder, _) {
-  any cli.read<Options>(_, _, _, _, _) returned options { folder == options.folder.path() }
+  any cli.read<Options>(_, _, _, _, _) returned options { folder == options.folder_path() }
 }
 
 claim before Plan.new(_, list, now) {
   any cli.read<Options>(_, _, _, _, _) returned options {
-    last io.read_text(options.list.path(), _) returned text
+    last io.read_text(options.list_path(), _) returned text
       and last panel_list.parse(text) returned list
       and match options.now {
         some(given) => now == swedish_time.moment(given.local).round_down(1s)
@@ -30,18 +32,35 @@ claim never uses io.save except [published.update]
 
 // Publishes the laundry panel's list as one iCalendar file for each apartment.
 data Options {
-  list: cli.File,  // the panel's CSV, with the columns apartment, room, date, start and end
-  folder: cli.File,  // where the calendars were published last time, and are to be again
+  list: cli.File?,  // the panel's CSV, with the columns apartment, room, date, start and end
+  folder: cli.File?,  // where the calendars were published last time, and are to be again
   now: FullTime?,  // the Swedish time to use in place of the clock's, as 2027-01-06T06:00
   allow_mass_cancel: Bool,  // go ahead even if most of the coming bookings would be canceled
+  new_keys: KeyCount?,  // given alone, print N keys for the register and publish nothing
+}
+  where new_keys is not none or list is not none and folder is not none,
+    "too few arguments for LIST FOLDER: expected 2",
+    new_keys is none or list is none and now is none and not allow_mass_cancel,
+    "--new-keys has to be given alone"
+
+type KeyCount = Int where 1 <= it <= 10_000
+
+Options is cli.Cli {
+  list as "LIST", folder as "FOLDER", now as "--now TIME", new_keys as "--new-keys N"
 }
 
-Options is cli.Cli { list as "LIST", folder as "FOLDER", now as "--now TIME" }
+fn Options.list_path(self) -> Path { (@list else panic("only --new-keys goes without")).path() }
+fn Options.folder_path(self) -> Path { (@folder else panic("only --new-keys goes without")).path() }
 
 data Outcome { changes: List<Text> = [], problems: List<Text> = [] }
 
 fn main() -> u8 {
   options = cli.read<Options>("laundry-calendar") catch e { return cli.report(e) }
+  if options.new_keys is some(count) {
+    for _ in 0..count { Console.print(feed_keys.generate()) }
+    return 0
+  }
+
   outcome = publish(options) catch e {
     complain("{e}")
     return 2
@@ -61,7 +80,7 @@ fn publish(options: Options) -> Outcome {
 
   // What's updated is the calendar that was read from the apartment's file.
   claim before Plan.new(was, _, _) {
-    published.load(options.folder.path(), was.apartment) returned was
+    published.load(options.folder_path(), was.apartment) returned was
   }
 
   claim before published.update(_, plan) { Plan.new returned plan }
@@ -97,7 +116,7 @@ fn publish(options: Options) -> Outcome {
   // No apartment is left out, and no failure goes unreported.
   claim if succeeds {
     last panel_list.parse returned list
-      and last published.apartments(options.folder.path(), list) returned apartments
+      and last published.apartments(options.folder_path(), list) returned apartments
       and every apartment in apartments { published.load(_, apartment) called }
   }
 
@@ -110,13 +129,13 @@ fn publish(options: Options) -> Outcome {
     published.load never failed and published.update never failed
   }
 
-  folder = options.folder.path()
+  folder = options.folder_path()
   io.make_folders(folder)
 
   // The list is read under the lock, so that a run that had to wait doesn't publish an older one.
   // The clock is read after the list, so that a slot that the panel has dropped has begun by then.
   _lock = io.lock("{folder}/")
-  list = panel_list.parse(io.read_text(options.list.path()))
+  list = panel_list.parse(io.read_text(options.list_path()))
   now = (options.now.map(given => swedish_time.moment(given.local)) else Clock.now()).round_down(1s)
 
   // One apartment's trouble doesn't hold up the others. But a clock that's behind for one calendar

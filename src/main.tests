@@ -491,3 +491,32 @@ test "a second room column is refused, even with --allow-mass-cancel" with scena
     }
   })
 }
+
+test "--new-keys prints that many keys, which differ and draw on the whole alphabet"
+    with scenarios {
+  scenarios.run(main, autostart: false, () => {
+    outcome = run_command("--new-keys 100")
+    keys = outcome.stdout.lines()
+    expect outcome.exit_code == 0 and keys.size == 100 and Set.of(keys).size == 100
+    expect keys.all(key => key.size == 32)
+    expect Set.of(keys.join("").bytes) == Set.of("0123456789abcdefghijklmnopqrstuvwxyz".bytes)
+
+    another = run_command("--new-keys=1").stdout
+    expect another.size == 33 and not outcome.stdout.contains(another)
+  })
+}
+
+test "--new-keys takes a number from 1 to 10,000, and nothing else" with scenarios {
+  command = each(
+    "--new-keys",
+    "--new-keys 0",
+    "--new-keys 10001",
+    "--new-keys many",
+    "--new-keys 1 --allow-mass-cancel",
+    "tuesday.csv out --new-keys 1",
+  )
+  after_monday(() => {
+    outcome = run_command(command)
+    expect outcome.exit_code == 2 and outcome.stdout == ""
+  })
+}
