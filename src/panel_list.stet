@@ -1,11 +1,10 @@
 // Reads the list that the panel exports. One bad line spoils all of it, since a line that was
 // skipped would look like a canceled booking.
-import csv
 import time
-import unicode
 import zone
 import ./bookings { Room, Slot }
 import ./calendars { Apartment, Reservation }
+import ./sheets { Sheet }
 import ./swedish_time
 
 pub table Problem | message: Str {
@@ -28,30 +27,15 @@ BadLine is Shown {
 const columns: List<Text> = ["apartment", "room", "date", "start", "end"]
 
 pub fn parse(text: Str) -> List<Reservation> {
-  // A `csv.named_reader` would refuse any repeated name, even of a column that's ignored.
-  var rows = csv.reader(text, csv.guess_separator(text))
-  names = if rows.next() { rows.row.map(name => name.trim().lower_ascii()) } else { [] }
-  if columns.any(column => names.count(name => name == column) > 1) {
-    fail csv.ParseError { line: rows.line, kind: :duplicate_column }
-  }
-
-  if not columns.all(column => names.has(column)) { fail BadLine { line: 1, problem: :bad_header } }
-
+  var sheet = Sheet.open(text, columns) else fail BadLine { line: 1, problem: :bad_header }
   var list = List<Reservation>()
-  while rows.next() {
-    if rows.row.size != names.size {
-      fail csv.ParseError { line: rows.line, kind: :wrong_cell_count }
-    }
-
-    found = parse_row(Row { names, cells: rows.row }) catch problem {
-      fail BadLine { line: rows.line, problem }
-    }
-
+  while sheet.next() {
+    found = parse_row(sheet) catch problem { fail BadLine { line: sheet.line(), problem } }
     if found is some(reservation) { list.push(reservation) }
   }
 
   // A date or a time that's cut short is invalid, but 1102 would be read as apartment 110.
-  ends_with_name = names.last() == "apartment" or names.last() == "room"
+  ends_with_name = sheet.names.last() == "apartment" or sheet.names.last() == "room"
   if ends_with_name and not list.is_empty() and not text.ends_with("\n") {
     fail BadLine { line: text.lines().size, problem: :no_line_break }
   }
@@ -59,15 +43,13 @@ pub fn parse(text: Str) -> List<Reservation> {
   list
 }
 
-data Row { names: [Text], cells: [Text] }
-
 // Returns none for a slot that lies wholly in the hour that's skipped in the spring.
-fn parse_row(row: Row) -> Reservation? {
-  apartment = Apartment.of(cell(row, "apartment").upper_ascii()) else fail Problem.bad_apartment
-  room = Room.of(cell(row, "room")) else fail Problem.bad_room
-  date = time.Date.parse(cell(row, "date")) else fail Problem.bad_date
-  opens = parse_time(cell(row, "start"))
-  end_text = cell(row, "end")
+fn parse_row(sheet: Sheet) -> Reservation? {
+  apartment = Apartment.of(sheet.cell("apartment").upper_ascii()) else fail Problem.bad_apartment
+  room = Room.of(sheet.cell("room")) else fail Problem.bad_room
+  date = time.Date.parse(sheet.cell("date")) else fail Problem.bad_date
+  opens = parse_time(sheet.cell("start"))
+  end_text = sheet.cell("end")
   is_until_midnight = end_text.starts_with("24:")
   closes = parse_time(if is_until_midnight { "00" + end_text.trim_prefix("24") } else { end_text })
   if is_until_midnight and closes.ms_since_midnight() != 0 { fail Problem.bad_time }
@@ -79,11 +61,6 @@ fn parse_row(row: Row) -> Reservation? {
   if start == end { return none }
 
   Reservation { apartment, slot: Slot { room, start, end } }
-}
-
-fn cell(row: Row, column: Str) -> Str {
-  at = row.names.find_where(name => name == column) else panic("the header has this column")
-  unicode.trim(row.cells[at])
 }
 
 // A calendar can't hold a fraction of a second.

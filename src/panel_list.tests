@@ -1,3 +1,4 @@
+import csv
 import ./samples { slot }
 
 const header = "apartment;room;date;start;end\n"

@@ -1,0 +1,36 @@
+// CSV with a header, whose columns are found by name.
+import csv
+import unicode
+
+// It stands at one row at a time.
+pub type Sheet { pub readonly names: List<Text>, rows: csv.Reader }
+
+// Returns none if the header lacks one of the columns. Any others are ignored.
+pub fn Sheet.open(text: Str, columns: [Text]) -> Sheet? {
+  // A `csv.named_reader` would refuse any repeated name, even of a column that's ignored.
+  var rows = csv.reader(text, csv.guess_separator(text))
+  names = if rows.next() { rows.row.map(name => name.trim().lower_ascii()) } else { [] }
+  if columns.any(column => names.count(name => name == column) > 1) {
+    fail csv.ParseError { line: rows.line, kind: :duplicate_column }
+  }
+
+  if not columns.all(column => names.has(column)) { return none }
+  Sheet { names, rows }
+}
+
+// Moves to the next row, or returns false if there are no more.
+pub fn Sheet.next(edit self) -> Bool {
+  if not @rows.next() { return false }
+  if @rows.row.size != @names.size {
+    fail csv.ParseError { line: @rows.line, kind: :wrong_cell_count }
+  }
+
+  true
+}
+
+pub fn Sheet.line(self) -> Int { @rows.line }
+
+pub fn Sheet.cell(self, column: Str) -> Str {
+  at = @names.find_where(name => name == column) else panic("the header has this column")
+  unicode.trim(@rows.row[at])
+}
