@@ -41,3 +41,6 @@ pub fn SmallSlot.slot_in_minutes(self) -> Slot {
 pub fn holds(slots: [Slot], room: Str, time: Moment) -> Bool {
   slots.any(slot => slot.room == room and slot.start <= time < slot.end)
 }
+
+// Returns a different feed's key for each number.
+pub fn key(number: Int) -> Text { "secret{number.zero_pad(26)}" }

@@ -30,6 +30,14 @@ pub fn moment(local: zone.LocalTime) -> Moment {
   }
 }
 
+// Returns the moment at which this day begins.
+pub fn midnight(day: time.Date) -> Moment {
+  moment(zone.LocalTime {
+    date: day,
+    time: time.TimeOfDay { hour: 0, minute: 0, second: 0, ms: 0 },
+  })
+}
+
 pub fn date(moment: Moment) -> Text { sweden.format("%F", moment) }
 
 // Returns a text such as "2027-01-08 07:00".

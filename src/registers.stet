@@ -1,0 +1,82 @@
+// Reads the register of tenancies. One bad line spoils all of it, since a line that was skipped
+// would withdraw a feed. No message quotes a cell, which might hold a key.
+import time
+import ./calendars { Apartment }
+import ./feed_keys { FeedKey }
+import ./sheets { Sheet }
+import ./tenancies { Term }
+
+// One line of the register.
+pub data Tenancy { apartment: Apartment, term: Term, key: FeedKey }
+
+pub type Register { pub readonly rows: List<Tenancy> = [] }
+  claim @rows.all_distinct(row => row.key)
+  // An apartment never has two tenants at once.
+  claim every j in 0..@rows.size {
+    every i in 0..j { not @rows[i].shares_time_with(@rows[j]) }
+  }
+
+spec fn Tenancy.shares_time_with(self, other: Tenancy) -> Bool {
+  @apartment == other.apartment
+    and any moment: Moment { @term.includes(moment) and other.term.includes(moment) }
+}
+
+pub table Problem | message: Str {
+  bad_header      | "the header needs the columns apartment, from, until and key"
+  bad_apartment   | "an apartment can have only digits, the letters A to Z and hyphens"
+  misplaced_key   | "the apartment looks like a key"
+  bad_date        | "expected a date such as 2027-01-31"
+  bad_key         | "a key needs exactly 32 characters, from a to z and 0 to 9"
+  ends_too_soon   | "until is before from"
+  repeated_key    | "an earlier row has the same key"
+  shared_day      | "an earlier row has the same apartment on one of these days"
+  no_line_break   | "it may be cut short, since its last line has no line break"
+}
+
+pub data BadLine { line: Int, problem: Problem }
+
+BadLine is Shown {
+  fn text(self) -> Text { "line {@line}: {@problem.message}" }
+}
+
+const columns: List<Text> = ["apartment", "from", "until", "key"]
+
+pub fn parse(text: Str) -> Register {
+  var sheet = Sheet.open(text, columns) else fail BadLine { line: 1, problem: :bad_header }
+  var register = Register {}
+  while sheet.next() {
+    register.add(parse_row(sheet)) catch problem { fail BadLine { line: sheet.line(), problem } }
+  }
+
+  // If `until` is the last column, a row that's cut short could be read as having no end.
+  if not text.ends_with("\n") {
+    fail BadLine { line: text.lines().size, problem: :no_line_break }
+  }
+
+  register
+}
+
+fn parse_row(sheet: Sheet) -> Tenancy {
+  apartment = Apartment.of(sheet.cell("apartment").upper_ascii()) else fail Problem.bad_apartment
+
+  // The report names apartments, so it would print a key that was pasted in the wrong column.
+  if FeedKey.of(apartment.lower_ascii()) is not none { fail Problem.misplaced_key }
+
+  from = parse_date(sheet.cell("from"))
+  until = if sheet.cell("until").is_empty() { none } else { some(parse_date(sheet.cell("until"))) }
+  if until is some(last_day) and last_day < from { fail Problem.ends_too_soon }
+
+  key = FeedKey.of(sheet.cell("key")) else fail Problem.bad_key
+  Tenancy { apartment, term: Term.from_dates(from, until), key }
+}
+
+fn parse_date(text: Str) -> time.Date { time.Date.parse(text) else fail Problem.bad_date }
+
+fn Register.add(edit self, take tenancy: Tenancy) {
+  if @rows.any(row => row.key == tenancy.key) { fail Problem.repeated_key }
+  if @rows.any(row => row.apartment == tenancy.apartment and row.term.overlaps(tenancy.term)) {
+    fail Problem.shared_day
+  }
+
+  @rows.push(tenancy)
+}

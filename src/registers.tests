@@ -1,0 +1,85 @@
+import csv
+import ./samples { hour, key }
+
+const header = "apartment;from;until;key\n"
+
+fn term(from: Str, until: Str) -> Term {
+  parse(header + "1;{from};{until};{key(1)}\n").rows[0].term
+}
+
+test "a tenancy lasts from one Swedish midnight to the one after its last day" {
+  expect term("2027-01-06", "2027-01-06") == Term { start: hour(-1), end: hour(23) }
+  expect term("2027-01-06", each("", " ", "9999-12-31")) == Term { start: hour(-1), end: none }
+
+  // The clocks go forward on this day, which has 23 hours.
+  expect term("2027-03-28", "2027-03-28")
+    == Term { start: hour(81 * 24 - 1), end: hour(82 * 24 - 2) }
+}
+
+test "the register is read like the list" {
+  text =
+    "\u{feff}Name;KEY; Until ;From;Apartment;name\r\n\r\n\"Ek; Åsa\"; {key(1)};;2027-01-06;12b;\r\n"
+  expect parse(text.replace(";", each(";", ",", "\t"))).rows
+    == [Tenancy { apartment: "12B", term: Term { start: hour(-1), end: none }, key: key(1) }]
+}
+
+test "a header is needed, and is enough" {
+  expect parse(header).rows == []
+  expect parse(each("", "apartment;from;key\n")) fails BadLine { line: 1, problem: :bad_header }
+  expect parse("key;" + header) fails csv.ParseError { line: 1, kind: :duplicate_column }
+}
+
+test "a bad row is refused with its line" {
+  (row, problem) = each(
+    ("1/2;2027-02-01;;{key(2)}", Problem.bad_apartment),
+    ("{key(2)};2027-02-01;;{key(2)}", Problem.misplaced_key),
+    ("2;;;{key(2)}", Problem.bad_date),
+    ("2;2027-02-01;2027-02-29;{key(2)}", Problem.bad_date),
+    ("2;2027-02-01;2027-01-31;{key(2)}", Problem.ends_too_soon),
+    ("2;2027-02-01;;", Problem.bad_key),
+    ("2;2027-02-01;;{key(2)}0", Problem.bad_key),
+    ("2;2027-02-01;;{key(2).first_bytes(31)}", Problem.bad_key),
+    ("2;2027-02-01;;{key(2).first_bytes(30)}å", Problem.bad_key),
+    ("2;2027-02-01;;{key(2).upper_ascii()}", Problem.bad_key),
+    ("2;2027-02-01;;{key(1)}", Problem.repeated_key),
+    ("1;2027-01-31;;{key(2)}", Problem.shared_day),
+  )
+  _ = parse(header + "1;2020-01-01;2027-01-31;{key(1)}\n{row}\n") catch BadLine(bad) {
+    expect bad == BadLine { line: 3, problem }
+    return
+  }
+
+  panic("the register was accepted")
+}
+
+test "a register that's cut inside any line is refused" {
+  text = "apartment;key;from;until\n1;{key(1)};2020-01-01;2027-01-31\r\n"
+  for size in 0..text.size {
+    if not text[..size].ends_with("\n") { expect parse(text[..size]) fails _ }
+  }
+
+  expect parse(text.trim_end()) fails BadLine { line: 2, problem: :no_line_break }
+}
+
+// A tenancy in January 2027, of one of two apartments.
+data Stay { is_next_door: Bool, from: Day, more_days: Few? }
+type Day = Int where 10 <= it <= 20
+type Few = Int where 0 <= it <= 3
+type Stays = List<Stay> where it.size <= 5
+
+test "the first row that lets an apartment twice on one day is refused" (stays: Stays) {
+  var text = copy header, let_days = Set<(Bool, Int)>()
+  for at, stay in stays {
+    last = stay.more_days.map(more => stay.from + more)
+    until = last.map(day => "2027-01-{day}") else ""
+    text.add("{if stay.is_next_door { 2 } else { 1 }};2027-01-{stay.from};{until};{key(at)}\n")
+    for day in stay.from..=(last else 31) {
+      if not let_days.add((stay.is_next_door, day)) {
+        expect parse(text) fails BadLine { line, problem: :shared_day } and line == at + 2
+        return
+      }
+    }
+  }
+
+  expect parse(text).rows.size == stays.size
+}
