@@ -1,8 +1,9 @@
 // An apartment's calendar, and how today's list changes it.
 import fnv
-import ./bookings { Booking, Slot, are_apart, is_covered, join }
+import ./bookings { Booking, Slot }
 import ./events { Event, are_joined, is_next_version }
 import ./matching { match_bookings }
+import ./tenancies { Tenancies, is_booked, is_part_of, join_by_tenancy }
 
 // An apartment's number names its file. Letters are capitals, so that no two apartments can share
 // a file on a disk that ignores case.
@@ -54,28 +55,38 @@ spec fn Calendar.has_begun(self, slot: Slot, now: Moment) -> Bool {
 }
 
 // Whether the apartment still holds each of the booking's slots that's more than five minutes off,
-// and has gained none that touches it.
+// and they're all one tenancy's, which has gained none that touches it.
 spec fn is_unchanged(
   booking: Booking,
   list: [Reservation],
   apartment: Apartment,
+  tenancies: Tenancies,
   now: Moment,
 ) -> Bool {
   (every slot in booking.slots { slot.start - now <= 5m or is_held(list, apartment, slot) })
+    and tenancies.leave_whole(booking)
     and every row in list {
       if row.apartment == apartment and now < row.slot.end and booking.touches(row.slot) {
-        booking.slots.has(row.slot)
+        booking.slots.has(row.slot) or tenancies.at(row.slot.start) != tenancies.holder(booking)
       }
     }
 }
 
-// Whether no event that could still move was canceled while another was added within a week of it.
-spec fn misses_no_move(before: Calendar, after: Calendar, now: Moment) -> Bool {
+// Whether no event that could still move was canceled while its tenancy got a new one within a
+// week of it.
+spec fn misses_no_move(
+  before: Calendar,
+  after: Calendar,
+  tenancies: Tenancies,
+  now: Moment,
+) -> Bool {
   every at, was in before.events {
     could_move = not was.is_canceled and was.booking.start() - now > 5m
     if could_move and after.events.get(at) is some(event) and event.is_canceled {
       every added_at in before.events.size..after.events.size {
-        not after.events[added_at].booking.is_within_a_week_of(was.booking)
+        added = after.events[added_at].booking
+        not added.is_within_a_week_of(was.booking)
+          or tenancies.holder(added) != tenancies.holder(was.booking)
       }
     }
   }
@@ -100,14 +111,21 @@ spec fn keeps_events_in_place(before: Calendar, after: Calendar, now: Moment) ->
 }
 
 // Returns the calendar that follows this one, given the whole building's list.
-pub fn Calendar.updated(self, list: [Reservation], now: Moment) -> Calendar {
+pub fn Calendar.updated(self, list: [Reservation], tenancies: Tenancies, now: Moment) -> Calendar {
   claim keeps_history(self, result, now)
   claim if @has_distinct_uids() { result.has_distinct_uids() }
 
-  // Every slot that the apartment holds, and that isn't over, is in a confirmed event.
+  // No event passes to another tenancy.
+  claim every at, was in @events {
+    tenancies.holder(result.events[at].booking) == tenancies.holder(was.booking)
+  }
+
+  // Every slot that a tenancy holds, and that isn't over, is in a confirmed event of its own.
   claim every row in list {
     if row.apartment == @apartment and now < row.slot.end {
-      any event in result.events { not event.is_canceled and event.booking.covers(row.slot) }
+      any event in result.events {
+        not event.is_canceled and is_part_of(row.slot, event.booking, tenancies)
+      }
     }
   }
 
@@ -128,18 +146,25 @@ pub fn Calendar.updated(self, list: [Reservation], now: Moment) -> Calendar {
   }
 
   // A booking that has moved isn't canceled and added anew.
-  claim misses_no_move(self, result, now)
+  claim misses_no_move(self, result, tenancies, now)
 
   // The rest hold if this calendar is joined, as an empty one is and each that follows it.
-  spec is_joined = are_joined(@events, now)
-  claim if is_joined { are_joined(result.events, now) }
+  spec is_joined = are_joined(@events, tenancies, now)
+  claim if is_joined { are_joined(result.events, tenancies, now) }
+
+  // An event that has a boundary between its slots is split, unless it's canceled or over.
+  claim every event in result.events {
+    if is_joined and event.is_current(now) { tenancies.leave_whole(event.booking) }
+  }
 
   // From five minutes before it starts, an event isn't moved, and only a merge can cancel it.
   claim if is_joined { keeps_events_in_place(self, result, now) }
 
   // A booking that hasn't changed keeps its event just as it was.
   claim every at, was in @events {
-    if is_joined and was.is_current(now) and is_unchanged(was.booking, list, @apartment, now) {
+    if is_joined
+        and was.is_current(now)
+        and is_unchanged(was.booking, list, @apartment, tenancies, now) {
       result.events[at] == was
     }
   }
@@ -155,11 +180,13 @@ pub fn Calendar.updated(self, list: [Reservation], now: Moment) -> Calendar {
 
   own = list.filter(row => row.apartment == @apartment).map(row => row.slot)
   slots = @current_slots(own, now)
-  bookings = join(slots)
+  bookings = join_by_tenancy(slots, tenancies)
   prove every slot in own { is_held(list, @apartment, slot) }
   prove every row in list { row.apartment != @apartment or own.has(row.slot) }
   prove every row in list {
-    if row.apartment == @apartment and now < row.slot.end { is_covered(row.slot, bookings) }
+    if row.apartment == @apartment and now < row.slot.end {
+      is_booked(row.slot, bookings, tenancies)
+    }
   }
 
   prove every booking in bookings {
@@ -167,16 +194,19 @@ pub fn Calendar.updated(self, list: [Reservation], now: Moment) -> Calendar {
   }
 
   prove every event in @events {
-    if event.is_under_way(now) { is_covered(event.booking.slots[0], bookings) }
+    if event.is_under_way(now) { is_booked(event.booking.slots[0], bookings, tenancies) }
   }
 
   prove every was in @events {
-    if is_joined and was.is_current(now) and is_unchanged(was.booking, list, @apartment, now) {
-      was.booking.is_intact_in(slots)
+    if is_joined
+        and was.is_current(now)
+        and is_unchanged(was.booking, list, @apartment, tenancies, now) {
+      holder = tenancies.holder(was.booking)
+      was.booking.is_intact_in(slots.filter(slot => tenancies.at(slot.start) == holder))
     }
   }
 
-  @with_bookings(bookings, now)
+  @with_bookings(bookings, tenancies, now)
 }
 
 // An apartment's calendar is the same whatever the list says about the other apartments.
@@ -184,22 +214,28 @@ pub proof fn neighbors_make_no_difference(
   calendar: Calendar,
   list: [Reservation],
   other_list: [Reservation],
+  tenancies: Tenancies,
   now: Moment,
 ) {
   require list.filter(row => row.apartment == calendar.apartment)
     == other_list.filter(row => row.apartment == calendar.apartment)
 
-  claim if calendar.updated(list, now) returns one {
-    if calendar.updated(other_list, now) returns other { one == other }
+  claim if calendar.updated(list, tenancies, now) returns one {
+    if calendar.updated(other_list, tenancies, now) returns other { one == other }
   }
 }
 
 // However the clock is set, a booking that had begun by the calendar's last change isn't canceled.
 // A run that's behind that change saves nothing, as `published.update` requires.
-pub proof fn what_had_begun_stays(calendar: Calendar, list: [Reservation], now: Moment) {
+pub proof fn what_had_begun_stays(
+  calendar: Calendar,
+  list: [Reservation],
+  tenancies: Tenancies,
+  now: Moment,
+) {
   require not calendar.is_ahead_of(now)
 
-  claim if calendar.updated(list, now) returns next {
+  claim if calendar.updated(list, tenancies, now) returns next {
     every at, was in calendar.events {
       if not was.is_canceled
           and any event in calendar.events { was.booking.start() <= event.revised_at } {
@@ -210,11 +246,19 @@ pub proof fn what_had_begun_stays(calendar: Calendar, list: [Reservation], now: 
 }
 
 // A calendar that a run saves is still joined for each later run that isn't behind it.
-pub proof fn stays_joined(calendar: Calendar, list: [Reservation], now: Moment, later: Moment) {
-  require are_joined(calendar.events, now)
+pub proof fn stays_joined(
+  calendar: Calendar,
+  list: [Reservation],
+  tenancies: Tenancies,
+  now: Moment,
+  later: Moment,
+) {
+  require are_joined(calendar.events, tenancies, now)
 
-  claim if calendar.updated(list, now) returns next {
-    if next != calendar and not next.is_ahead_of(later) { are_joined(next.events, later) }
+  claim if calendar.updated(list, tenancies, now) returns next {
+    if next != calendar and not next.is_ahead_of(later) {
+      are_joined(next.events, tenancies, later)
+    }
   }
 }
 
@@ -239,7 +283,12 @@ fn Calendar.current_slots(self, listed: [Slot], now: Moment) -> List<Slot> {
   begun + listed.filter(slot => now < slot.end)
 }
 
-fn Calendar.with_bookings(self, bookings: [Booking], now: Moment) -> Calendar {
+fn Calendar.with_bookings(
+  self,
+  bookings: [Booking],
+  tenancies: Tenancies,
+  now: Moment,
+) -> Calendar {
   claim keeps_history(self, result, now)
   claim if @has_distinct_uids() { result.has_distinct_uids() }
   claim every booking in bookings {
@@ -250,24 +299,30 @@ fn Calendar.with_bookings(self, bookings: [Booking], now: Moment) -> Calendar {
     event.is_canceled or event.booking.start() <= now or bookings.has(event.booking)
   }
 
+  claim every at, was in @events {
+    tenancies.holder(result.events[at].booking) == tenancies.holder(was.booking)
+  }
+
   // An event that's still on the list as it was published isn't touched.
   claim every at, was in @events {
     if not was.is_canceled and bookings.has(was.booking) { result.events[at] == was }
   }
 
-  claim misses_no_move(self, result, now)
+  claim misses_no_move(self, result, tenancies, now)
 
-  spec is_joined = are_joined(@events, now) and are_apart(bookings) and every event in @events {
-    if event.is_under_way(now) { is_covered(event.booking.slots[0], bookings) }
-  }
+  spec is_joined = are_joined(@events, tenancies, now)
+    and tenancies.keep_all_apart(bookings)
+    and every event in @events {
+      if event.is_under_way(now) { is_booked(event.booking.slots[0], bookings, tenancies) }
+    }
 
-  claim if is_joined { are_joined(result.events, now) }
+  claim if is_joined { are_joined(result.events, tenancies, now) }
   claim if is_joined { keeps_events_in_place(self, result, now) }
   claim every event in result.events {
     if is_joined and event.is_current(now) { bookings.has(event.booking) }
   }
 
-  matching = match_bookings(@events, bookings, now)
+  matching = match_bookings(@events, bookings, tenancies, now)
   var events = List.filled_by(@events.size, at => @events[at].revised(matching.listed[at], now))
   var uids = Set.of(@events.map(event => event.uid))
   spec revised = events
@@ -275,7 +330,7 @@ fn Calendar.with_bookings(self, bookings: [Booking], now: Moment) -> Calendar {
     if is_joined and event.is_current(now) { matching.listed[at] == event.booking }
   }
 
-  prove if is_joined { are_joined(revised, now) }
+  prove if is_joined { are_joined(revised, tenancies, now) }
   for done, booking in matching.added {
     invariant events.size == revised.size + done
     invariant every at in 0..revised.size { events[at] == revised[at] }

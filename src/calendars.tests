@@ -1,8 +1,13 @@
-import ./samples { SmallSlot, booking, holds, hour, slot }
+import ./samples { SmallSlot, booking, holds, hour, let_for, slot }
 
 // Publishes a list that has only this calendar's slots.
-fn Calendar.after_at(self, slots: [Slot], now: Moment) -> Calendar {
-  @updated(slots.map(slot => Reservation { apartment: @apartment, slot }), now)
+fn Calendar.after_at(
+  self,
+  slots: [Slot],
+  now: Moment,
+  tenancies: Tenancies = Tenancies {},
+) -> Calendar {
+  @updated(slots.map(slot => Reservation { apartment: @apartment, slot }), tenancies, now)
 }
 
 fn Calendar.after(self, slots: [Slot], hours: Int) -> Calendar { @after_at(slots, hour(hours)) }
@@ -115,7 +120,7 @@ test "a neighbor's slots make no difference" (own: List<SmallSlot>, other: List<
   slots = own.map(small => small.slot())
   list = other.map(small => Reservation { apartment: "1101", slot: small.slot() })
     + slots.map(slot => Reservation { apartment: "1102", slot })
-  expect Calendar { apartment: "1102" }.updated(list, hour(0)) == published(slots)
+  expect Calendar { apartment: "1102" }.updated(list, Tenancies {}, hour(0)) == published(slots)
 }
 
 // What may happen to a panel: a slot is booked or given up, an hour passes, or we publish its list.
@@ -213,4 +218,65 @@ fn Event.shows(self, room: Str, time: Moment) -> Bool {
 
 fn Event.shows_start_of(self, other: Event) -> Bool {
   @shows(other.booking.room(), other.booking.start())
+}
+
+// Publishes a list for an apartment that changes hands at hour 24.
+fn Calendar.after_handover(self, slots: [Slot], hours: Int) -> Calendar {
+  @after_at(slots, hour(hours), let_for([(24, 999), (0, 24)]))
+}
+
+// Returns each event's slots, whether it's canceled, and its revision.
+fn Calendar.outline(self) -> List<(List<Slot>, Bool, Int)> {
+  @events.map(event => (event.booking.slots, event.is_canceled, event.revision))
+}
+
+test "two tenancies' slots aren't joined, even if they overlap" {
+  slots = [slot(21, each(24, 25, 27, 30)), slot(24, 27)]
+  expect published([]).after_handover(slots.reversed(), 0).outline()
+    == [([slots[0]], false, 0), ([slots[1]], false, 0)]
+}
+
+test "new events come by room and time, whoever's they are" {
+  slots = [slot(7, 10), slot(31, 34), slot(7, 10, "B"), slot(31, 34, "B")]
+  expect published([]).after_handover(slots.reversed(), 0).confirmed_slots() == slots
+}
+
+test "a booking isn't matched to another tenancy's event, however like it" {
+  calendar = published([slot(22, 26)])
+  expect calendar.after_handover([slot(24, 26)], 1).outline()
+    == [([slot(22, 26)], true, 1), ([slot(24, 26)], false, 0)]
+  expect calendar.after_handover([slot(24, 26), slot(2, 3)], 1).outline()
+    == [([slot(2, 3)], false, 1), ([slot(24, 26)], false, 0)]
+}
+
+test "the vacant days before a tenancy and after it count as one tenancy" {
+  expect published([slot(7, 10)]).after_at([slot(55, 58)], hour(1), let_for([(24, 48)])).outline()
+    == [([slot(55, 58)], false, 1)]
+}
+
+test "a boundary splits an event that isn't over, and the first part keeps it" {
+  slots = [slot(21, 24), slot(24, 27)]
+  hours = each(1, 21, 23, 24, 26)
+  listed = slots.filter(slot => hour(hours) < slot.start)
+  split = published(slots).after_handover(listed, hours)
+  expect split.outline() == [([slots[0]], false, 1), ([slots[1]], false, 0)]
+  expect split.after_handover(listed, hours) == split
+}
+
+test "a boundary leaves an event alone if it's over, canceled or all on one side" {
+  across = published([slot(21, 24), slot(24, 27)])
+  expect across.after_handover([], 27) == across
+  expect across.after([], 1).after_handover([], 2) == across.after([], 1)
+
+  slots = [slot(22, 26), slot(31, 34), slot(34, 37)]
+  expect published(slots).after_handover(slots, 1) == published(slots)
+}
+
+test "two events are merged if the boundary between them goes" {
+  slots = [slot(21, 24), slot(24, 27)]
+  expect published([])
+      .after_handover(slots, 0)
+      .after_at(slots, each(hour(1), hour(24) - 1s))
+      .outline()
+    == [(copy slots[..], false, 1), ([slots[1]], true, 1)]
 }

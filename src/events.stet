@@ -1,5 +1,6 @@
 // A booking as it's published, and the ways in which it may change afterward.
 import ./bookings { Booking, Slot }
+import ./tenancies { Tenancies }
 
 pub data Event {
   uid: Text,
@@ -35,13 +36,13 @@ pub spec fn Event.is_under_way(self, now: Moment) -> Bool {
   @is_current(now) and @booking.start() - now <= 5m
 }
 
-// Whether no two current events overlap or are back to back in one room. Then no time is shown
-// twice, and no booking is shown in parts.
-pub spec fn are_joined(events: [Event], now: Moment) -> Bool {
+// Whether no two current events of one tenancy overlap or are back to back in one room. Then no
+// tenant is shown a time twice, or a booking in parts.
+pub spec fn are_joined(events: [Event], tenancies: Tenancies, now: Moment) -> Bool {
   every j in 0..events.size {
     every i in 0..j {
       if events[i].is_current(now) and events[j].is_current(now) {
-        events[i].booking.is_apart_from(events[j].booking)
+        tenancies.keep_apart(events[i].booking, events[j].booking)
       }
     }
   }

@@ -8,6 +8,7 @@ import ./panel_list
 import ./plans { Plan, check_cancellations }
 import ./published
 import ./swedish_time { FullTime }
+import ./tenancies { Tenancies }
 
 // Each calendar is updated in the folder that the command names, from all of the list that it
 // names, and for the time that it gives or else the clock's.
@@ -15,7 +16,7 @@ claim before published.update(folder, _) {
   any cli.read<Options>(_, _, _, _, _) returned options { folder == options.folder_path() }
 }
 
-claim before Plan.new(_, list, now) {
+claim before Plan.new(_, list, _, now) {
   any cli.read<Options>(_, _, _, _, _) returned options {
     last io.read_text(options.list_path(), _) returned text
       and last panel_list.parse(text) returned list
@@ -79,7 +80,7 @@ fn publish(options: Options) -> Outcome {
   claim if fails { published.update never called }
 
   // What's updated is the calendar that was read from the apartment's file.
-  claim before Plan.new(was, _, _) {
+  claim before Plan.new(was, _, _, _) {
     published.load(options.folder_path(), was.apartment) returned was
   }
 
@@ -89,7 +90,7 @@ fn publish(options: Options) -> Outcome {
   claim before published.update(_, _) {
     last published.apartments returned apartments
       and (every apartment in apartments { published.load(_, apartment) called })
-      and every Plan.new(_, _, now) returned _ {
+      and every Plan.new(_, _, _, now) returned _ {
         every published.load returned calendar { not calendar.is_ahead_of(now) }
       }
   }
@@ -102,7 +103,7 @@ fn publish(options: Options) -> Outcome {
         any plan in checked { plan.was == calendar }
       })
       and checked.size == Plan.new.calls.size
-      and every Plan.new(_, _, time) returned plan { checked.has(plan) and time == now }
+      and every Plan.new(_, _, _, time) returned plan { checked.has(plan) and time == now }
   }
 
   // Nothing is saved until that count has passed, unless the option lifts it.
@@ -121,7 +122,7 @@ fn publish(options: Options) -> Outcome {
   }
 
   claim if succeeds {
-    (after published.load returned calendar { Plan.new(calendar, _, _) returned _ })
+    (after published.load returned calendar { Plan.new(calendar, _, _, _) returned _ })
       and after Plan.new returned plan { published.update(_, plan) called }
   }
 
@@ -149,7 +150,7 @@ fn publish(options: Options) -> Outcome {
     }
 
     invariant every published.load returned loaded { not loaded.is_ahead_of(now) }
-    invariant every Plan.new(_, _, time) returned made { planned.has(made) and time == now }
+    invariant every Plan.new(_, _, _, time) returned made { planned.has(made) and time == now }
     invariant every plan in planned { Plan.new returned plan }  // This keeps the proof quick.
     invariant planned.size == Plan.new.calls.size
 
@@ -159,7 +160,7 @@ fn publish(options: Options) -> Outcome {
     }
 
     published.check_clock(calendar, now)
-    planned.push(Plan(calendar, list, now))
+    planned.push(Plan(calendar, list, Tenancies {}, now))
   }
 
   if not options.allow_mass_cancel { check_cancellations(planned, now) }

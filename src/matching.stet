@@ -1,7 +1,8 @@
 // Decides which published event each of today's bookings is. The panel gives no booking numbers,
 // so this goes by how alike they are.
-import ./bookings { Booking, are_apart, is_covered }
+import ./bookings { Booking }
 import ./events { Event, are_joined }
+import ./tenancies { Tenancies, is_booked }
 
 // A week, with an hour to spare for the week in which the clocks go back.
 const longest_move = 169h
@@ -9,9 +10,14 @@ const longest_move = 169h
 // The reasons to take a changed booking for an earlier event, from the strongest to the weakest.
 type Likeness = under_way | overlapping | booked_again | nearby
 
-fn likeness(event: Event, booking: Booking, now: Moment) -> Likeness? {
+fn likeness(event: Event, booking: Booking, tenancies: Tenancies, now: Moment) -> Likeness? {
   claim if event.has_ended(now) { result is none }
 
+  reason = try likeness_in_room_and_time(event, booking, now)
+  if tenancies.holder(event.booking) == tenancies.holder(booking) { reason } else { none }
+}
+
+fn likeness_in_room_and_time(event: Event, booking: Booking, now: Moment) -> Likeness? {
   if event.has_ended(now) { return none }
 
   was = event.booking
@@ -42,7 +48,12 @@ data Candidate { event_at: Size, booking_at: Size, rank: (Int, Duration, Bool) }
 // bookings that are no earlier event.
 pub data Matching { listed: List<Booking?>, added: List<Booking> }
 
-pub fn match_bookings(events: [Event], bookings: [Booking], now: Moment) -> Matching {
+pub fn match_bookings(
+  events: [Event],
+  bookings: [Booking],
+  tenancies: Tenancies,
+  now: Moment,
+) -> Matching {
   claim result.listed.size == events.size
 
   // No booking is lost or made up.
@@ -50,6 +61,13 @@ pub fn match_bookings(events: [Event], bookings: [Booking], now: Moment) -> Matc
   claim every booking in result.added { bookings.has(booking) }
   claim every at, event in events {
     if result.listed[at] is some(booking) { bookings.has(booking) and now < event.booking.end() }
+  }
+
+  // No event gets another tenancy's booking.
+  claim every at, event in events {
+    if result.listed[at] is some(booking) {
+      tenancies.holder(booking) == tenancies.holder(event.booking)
+    }
   }
 
   // A booking that hasn't changed keeps its event.
@@ -61,20 +79,23 @@ pub fn match_bookings(events: [Event], bookings: [Booking], now: Moment) -> Matc
 
   // No booking gets two events.
   claim every booking in result.added { not result.listed.has(booking) }
-  claim if are_apart(bookings) { are_apart(result.added) }
-  claim if are_apart(bookings) and are_joined(events, now) { has_no_repeats(result.listed) }
+  claim if tenancies.keep_all_apart(bookings) { tenancies.keep_all_apart(result.added) }
+  claim if tenancies.keep_all_apart(bookings) and are_joined(events, tenancies, now) {
+    has_no_repeats(result.listed)
+  }
 
   // An event goes without only if each booking that it's like went to one that's likelier, or as
   // like it and as near.
   claim every at, event in events {
     every booking in bookings {
-      if result.listed[at] is none and likeness(event, booking, now) is some(reason) {
+      if result.listed[at] is none and likeness(event, booking, tenancies, now) is some(reason) {
         is_spoken_for(
           booking,
           Int(reason),
           distance(event.booking, booking),
           events,
           result.listed,
+          tenancies,
           now,
         )
       }
@@ -90,9 +111,9 @@ pub fn match_bookings(events: [Event], bookings: [Booking], now: Moment) -> Matc
   }
 
   claim every at, event in events {
-    if are_joined(events, now)
+    if are_joined(events, tenancies, now)
         and event.is_under_way(now)
-        and is_covered(event.booking.slots[0], bookings)
+        and is_booked(event.booking.slots[0], bookings, tenancies)
         and result.listed[at] is none {
       any k, earlier in events {
         earlier.is_current(now)
@@ -106,7 +127,10 @@ pub fn match_bookings(events: [Event], bookings: [Booking], now: Moment) -> Matc
   // And one that's still to come isn't left without while a booking near it is taken for new.
   claim every at, event in events {
     if result.listed[at] is none and not event.is_canceled and not event.has_begun(now) {
-      every booking in result.added { not booking.is_within_a_week_of(event.booking) }
+      every booking in result.added {
+        not booking.is_within_a_week_of(event.booking)
+          or tenancies.holder(booking) != tenancies.holder(event.booking)
+      }
     }
   }
 
@@ -115,15 +139,18 @@ pub fn match_bookings(events: [Event], bookings: [Booking], now: Moment) -> Matc
   spec unchanged = listed
 
   var is_taken = List.filled(changed.size, false)
-  candidates = ranked_candidates(events, listed, changed, now)
+  candidates = ranked_candidates(events, listed, changed, tenancies, now)
   for done, pair in candidates {
     invariant listed.size == events.size and is_taken.size == changed.size
     invariant every at in 0..events.size { unchanged[at] is none or listed[at] == unchanged[at] }
-    invariant if are_apart(bookings) {
+    invariant if tenancies.keep_all_apart(bookings) {
       every k, booking in changed { is_taken[k] or not listed.has(booking) }
     }
 
-    invariant if are_apart(bookings) and are_joined(events, now) { has_no_repeats(listed) }
+    invariant if tenancies.keep_all_apart(bookings) and are_joined(events, tenancies, now) {
+      has_no_repeats(listed)
+    }
+
     invariant every k, booking in changed {
       if is_taken[k] {
         any earlier in candidates[..done] {
@@ -140,6 +167,7 @@ pub fn match_bookings(events: [Event], bookings: [Booking], now: Moment) -> Matc
           earlier.rank.1,
           events,
           listed,
+          tenancies,
           now,
         )
     }
@@ -152,14 +180,22 @@ pub fn match_bookings(events: [Event], bookings: [Booking], now: Moment) -> Matc
 
   prove every at, event in events {
     every booking in bookings {
-      if listed[at] is none and likeness(event, booking, now) is some(reason) {
-        is_spoken_for(booking, Int(reason), distance(event.booking, booking), events, listed, now)
+      if listed[at] is none and likeness(event, booking, tenancies, now) is some(reason) {
+        is_spoken_for(
+          booking,
+          Int(reason),
+          distance(event.booking, booking),
+          events,
+          listed,
+          tenancies,
+          now,
+        )
       }
     }
   } by {
     if unchanged.find(booking) is some(holder) {
       prove events[holder].booking == booking and events[holder].is_current(now)
-      prove likeness(events[holder], booking, now)
+      prove likeness(events[holder], booking, tenancies, now)
         == if events[holder].has_begun(now) { Likeness.under_way } else { Likeness.overlapping }
       prove listed[holder] == booking
     } else if changed.find(booking) is some(k) {
@@ -185,11 +221,12 @@ spec fn is_spoken_for(
   farthest: Duration,
   events: [Event],
   listed: [Booking?],
+  tenancies: Tenancies,
   now: Moment,
 ) -> Bool {
   any at, event in events {
     listed.get(at) == some(some(booking))
-      and likeness(event, booking, now) is some(reason)
+      and likeness(event, booking, tenancies, now) is some(reason)
       and (Int(reason), distance(event.booking, booking)) <= (rank, farthest)
   }
 }
@@ -205,6 +242,7 @@ fn ranked_candidates(
   events: [Event],
   listed: [Booking?],
   bookings: [Booking],
+  tenancies: Tenancies,
   now: Moment,
 ) -> List<Candidate> {
   require listed.size == events.size
@@ -215,7 +253,7 @@ fn ranked_candidates(
 
   claim every pair in result { now < events[pair.event_at].booking.end() }
   claim every pair in result {
-    likeness(events[pair.event_at], bookings[pair.booking_at], now) is some(reason)
+    likeness(events[pair.event_at], bookings[pair.booking_at], tenancies, now) is some(reason)
       and Int(reason) == pair.rank.0
       and distance(events[pair.event_at].booking, bookings[pair.booking_at]) == pair.rank.1
   }
@@ -228,7 +266,7 @@ fn ranked_candidates(
 
   claim every event_at, event in events {
     every booking_at, booking in bookings {
-      if listed[event_at] is none and likeness(event, booking, now) is not none {
+      if listed[event_at] is none and likeness(event, booking, tenancies, now) is not none {
         has_pair(result, event_at, booking_at)
       }
     }
@@ -238,7 +276,7 @@ fn ranked_candidates(
   for event_at, event in events {
     if listed[event_at] is not none { continue }
     for booking_at, booking in bookings {
-      reason = likeness(event, booking, now) else continue
+      reason = likeness(event, booking, tenancies, now) else continue
       was = event.booking
       rank = (Int(reason), distance(was, booking), was.room() != booking.room())
       candidates.push(Candidate { event_at, booking_at, rank })

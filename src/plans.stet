@@ -1,19 +1,25 @@
 // What a run would do to each calendar. It's all worked out before anything is saved, so that the
 // run can be judged as a whole.
 import ./calendars { Calendar, Reservation }
+import ./tenancies { Tenancies }
 
 // A calendar as it was published, and the one that's to follow it.
 pub type Plan { pub readonly was: Calendar, pub readonly next: Calendar }
   claim @next.apartment == @was.apartment and @next.has_distinct_uids()
   claim @next.events.size >= @was.events.size
 
-pub fn Plan.new(take was: Calendar, list: [Reservation], now: Moment) -> Plan {
+pub fn Plan.new(
+  take was: Calendar,
+  list: [Reservation],
+  tenancies: Tenancies,
+  now: Moment,
+) -> Plan {
   proved require was.has_distinct_uids() and not was.is_ahead_of(now)
 
   claim result.was == old was
-  claim last Calendar.updated(old was, list, now) returned next and result.next == next
+  claim last Calendar.updated(old was, list, tenancies, now) returned next and result.next == next
 
-  next = was.updated(list, now)
+  next = was.updated(list, tenancies, now)
   Plan { was, next }
 }
 

@@ -1,5 +1,6 @@
 // When an apartment changes hands. There are no keys here, so no event can depend on one.
 import time
+import ./bookings { Booking, Slot, join }
 import ./swedish_time
 
 // The time that a tenancy lasts, up to but not including its end.
@@ -16,3 +17,63 @@ pub fn Term.includes(self, moment: Moment) -> Bool {
 }
 
 pub fn Term.overlaps(self, other: Term) -> Bool { @includes(other.start) or other.includes(@start) }
+
+// One apartment's tenancies. All the time outside their terms counts as one more, so in a run with
+// no register there's just that one.
+pub data Tenancies { terms: List<Term> = [] }
+
+// Returns the tenancy that has this moment, which is none if the apartment is vacant.
+pub fn Tenancies.at(self, moment: Moment) -> Term? {
+  @terms.first_where(term => term.includes(moment))
+}
+
+// A slot belongs to the tenancy in which it starts, and a booking goes with its first slot.
+pub fn Tenancies.holder(self, booking: Booking) -> Term? { @at(booking.start()) }
+
+// Whether there's no boundary between the booking's slots.
+pub spec fn Tenancies.leave_whole(self, booking: Booking) -> Bool {
+  every slot in booking.slots { @at(slot.start) == @holder(booking) }
+}
+
+// Whether two bookings have nothing to join, as they don't touch or are different tenancies'.
+pub spec fn Tenancies.keep_apart(self, a: Booking, b: Booking) -> Bool {
+  a.is_apart_from(b) or @holder(a) != @holder(b) and @leave_whole(a) and @leave_whole(b)
+}
+
+pub spec fn Tenancies.keep_all_apart(self, bookings: [Booking]) -> Bool {
+  every j in 0..bookings.size {
+    every i in 0..j { @keep_apart(bookings[i], bookings[j]) }
+  }
+}
+
+// Whether the booking is the same tenancy's as the slot, and has all of its time.
+pub spec fn is_part_of(slot: Slot, booking: Booking, tenancies: Tenancies) -> Bool {
+  booking.covers(slot) and tenancies.holder(booking) == tenancies.at(slot.start)
+}
+
+pub spec fn is_booked(slot: Slot, bookings: [Booking], tenancies: Tenancies) -> Bool {
+  any booking in bookings { is_part_of(slot, booking, tenancies) }
+}
+
+// Joins each tenancy's slots by themselves, into bookings sorted by room and time.
+pub fn join_by_tenancy(slots: [Slot], tenancies: Tenancies) -> List<Booking> {
+  // No slot is lost or made up, or joined to another tenancy's.
+  claim every slot in slots { is_booked(slot, result, tenancies) }
+  claim every booking in result {
+    tenancies.leave_whole(booking) and every slot in booking.slots { slots.has(slot) }
+  }
+
+  // Nothing is left to join.
+  claim tenancies.keep_all_apart(result)
+
+  // The same slots make the same booking, whatever the other tenancies have.
+  claim every booking: Booking {
+    own = slots.filter(slot => tenancies.at(slot.start) == tenancies.holder(booking))
+    if booking.is_intact_in(own) { result.has(booking) }
+  }
+
+  var bookings = List<Booking>()
+  for _, own in slots.group_by(slot => tenancies.at(slot.start)) { bookings += join(own) }
+  bookings.sort_by(booking => (booking.room(), booking.start()))
+  bookings
+}
