@@ -45,5 +45,5 @@
 - A change isn't saved if it would take a time outside the years 0 to 9999 in UTC, or a revision above 2,147,483,646, since the file couldn't be read again. The run exits with 1.
 - A slot belongs to the tenancy in which it starts, and an event goes with its first slot. An apartment's vacant days are all one tenancy, so a booking can move from before a tenant's stay to after it. An apartment that the register lacks is always vacant.
 - A register with only its header is valid, and withdraws every feed. If two rows clash, the message gives the later one's line.
-- If a changed register takes away the boundary between two events that touch, they're merged like any others.
+- If a changed register takes away the boundary between two events that touch, they're merged like any others. But if they overlap and both have begun by the clock, rule 2 outranks rule 7: the later stays confirmed with just its first slot, which is then shown twice.
 - A feed with no events has a definition of UTC instead, since iCalendar requires at least one component.

@@ -56,6 +56,8 @@ pub fn Booking.start(self) -> Moment { @slots[0].start }
 pub fn Booking.end(self) -> Moment { @last_slot().end }
 fn Booking.last_slot(self) -> read Slot { @slots[@slots.size - 1] }
 
+pub fn Booking.cut_to_first_slot(self) -> Booking { Booking { slots: [@slots[0]] } }
+
 // Whether all of this slot's time is part of the booking.
 pub spec fn Booking.covers(self, slot: Slot) -> Bool {
   any own in @slots {

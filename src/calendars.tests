@@ -1,4 +1,4 @@
-import ./samples { SmallSlot, booking, holds, hour, let_for, slot }
+import ./samples { SmallHour, SmallSlot, booking, holds, hour, let_for, slot }
 
 // Publishes a list that has only this calendar's slots.
 fn Calendar.after_at(
@@ -279,4 +279,63 @@ test "two events are merged if the boundary between them goes" {
       .after_at(slots, each(hour(1), hour(24) - 1s))
       .outline()
     == [(copy slots[..], false, 1), ([slots[1]], true, 1)]
+}
+
+test "an event that's merged after its start isn't canceled, and shows no slot that's given up" {
+  calendar = published([]).after_handover([slot(22, 26), slot(24, 27), slot(27, 30)], 0)
+  expect calendar.after([], 25).outline()
+    == [([slot(22, 26), slot(24, 27)], false, 1), ([slot(24, 27)], false, 1)]
+}
+
+// A run with any list, and a register in which two tenancies start and end at these hours.
+data LetRun { hours_later: SmallWait, slots: List<SmallSlot>, bounds: [SmallHour; 3] }
+
+test "each tenancy is shown just its own slots, however the list and the register change" (
+  runs: List<LetRun>,
+) {
+  var calendar = published([]), hours = -1
+  for run in runs {
+    hours += run.hours_later
+    bounds = run.bounds.sorted()
+    tenancies = let_for([(bounds[0], bounds[1]), (bounds[1], bounds[2])])
+    listed = run.slots.map(small => small.slot())
+    next = calendar.after_at(listed, hour(hours), tenancies)
+    for tenant in 0..3 {
+      expect_own_slots(calendar, next, listed, hours, bounds, tenant)
+    }
+
+    expect next.after_at(listed, hour(hours), tenancies) == next
+    calendar = next
+  }
+}
+
+// Tenant 0 has the vacant hours, on both sides.
+fn tenant_at(start: Moment, bounds: [SmallHour]) -> Int {
+  bounds.count(bound => hour(bound) <= start) % 3
+}
+
+fn expect_own_slots(
+  before: Calendar,
+  after: Calendar,
+  listed: [Slot],
+  hours: Int,
+  bounds: [SmallHour],
+  tenant: Int,
+) {
+  had = before.events.filter(event => tenant_at(event.booking.start(), bounds) == tenant)
+  own = after.events.filter(event => tenant_at(event.booking.start(), bounds) == tenant)
+  expect had.map(event => event.uid) == own.first_items(had.size).map(event => event.uid)
+
+  held = (listed + before.confirmed_slots().filter(slot => slot.start <= hour(hours))).filter(
+    slot => tenant_at(slot.start, bounds) == tenant
+  )
+  begun = had.filter(event => event.booking.start() <= hour(hours))
+  for room in ["A", "B"] {
+    // Only events that were already under way together can show a time twice.
+    most = max(begun.count(event => event.shows(room, hour(hours))), 1)
+    for at in hours..15 {
+      showing = own.count(event => event.shows(room, hour(at)))
+      expect if holds(held, room, hour(at)) { 1 <= showing <= most } else { showing == 0 }
+    }
+  }
 }

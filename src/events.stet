@@ -64,15 +64,18 @@ pub fn Event.revised(self, listed: Booking?, now: Moment) -> Event {
   claim is_next_version(self, result)
   claim if listed is some(booking) { result.confirms(booking) }
   claim if listed is none {
-    result.booking == @booking and result.is_canceled == (@is_canceled or now < @booking.start())
+    result.is_canceled == (@is_canceled or now < @booking.start())
+      and result.booking.slots
+        == if result.is_current(now) { @booking.slots[..1] } else { @booking.slots }
   }
 
-  // This goes by the clock. An event that only counts as begun keeps its first slot, so nothing
-  // stands for it only if an earlier event has taken it in, and then it mustn't be shown as well.
-  if listed is none and @booking.start() <= now { return self }
+  if listed is none and (@is_canceled or @has_ended(now)) { return self }
 
-  booking = listed else @booking
-  is_canceled = listed is none
+  // An event that counts as begun keeps its first slot, so nothing stands for it only if an earlier
+  // event has taken it in, and then it shouldn't be shown as well. But if it has begun by the clock
+  // it can't be canceled, so it's left with as little as it can have.
+  is_canceled = listed is none and now < @booking.start()
+  booking = listed else if is_canceled { @booking } else { @booking.cut_to_first_slot() }
   if booking == @booking and is_canceled == @is_canceled { return self }
 
   Event { uid: @uid, booking, is_canceled, revision: @revision + 1, revised_at: now }
