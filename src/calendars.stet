@@ -342,7 +342,7 @@ fn Calendar.with_bookings(
 
     invariant every event in events { uids.has(event.uid) }
 
-    uid = new_uid(@apartment, booking, uids, now)
+    uid = new_uid(@apartment, booking, uids, tenancies, now)
     uids.add(uid)
     events.push(Event { uid, booking, revised_at: now })
   }
@@ -353,14 +353,22 @@ fn Calendar.with_bookings(
 // Events are numbered within their own calendar, since a count for the whole building would tell
 // of the neighbors' bookings. If the file is deleted the numbers start again, so the time and a
 // hash of the booking keep an old UID from going to a different booking.
-fn new_uid(apartment: Apartment, booking: Booking, taken: Set<Text>, now: Moment) -> Text {
+fn new_uid(
+  apartment: Apartment,
+  booking: Booking,
+  taken: Set<Text>,
+  tenancies: Tenancies,
+  now: Moment,
+) -> Text {
   claim not taken.has(result)
 
   slots = booking.slots.map(slot => "{slot.room} {slot.start.seconds()} {slot.end.seconds()}")
   hash = fnv.hash_64(slots.join("\n"))
 
-  // The next number can be taken only if someone has removed an event from the file.
-  var number = taken.size + 1
+  // With a register they aren't counted at all. Even a count within the tenancy would be shown to
+  // the next tenant, if the event passed to them. The number then rises only for a booking that's
+  // added twice in one second.
+  var number = if tenancies.are_known { 0 } else { taken.size + 1 }
   loop {
     uid = "{apartment}-{number}-{now.seconds()}-{hash.hex(16)}@laundry-calendar"
     if not taken.has(uid) { return uid }

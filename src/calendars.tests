@@ -5,7 +5,7 @@ fn Calendar.after_at(
   self,
   slots: [Slot],
   now: Moment,
-  tenancies: Tenancies = Tenancies {},
+  tenancies: Tenancies = Tenancies.unknown(),
 ) -> Calendar {
   @updated(slots.map(slot => Reservation { apartment: @apartment, slot }), tenancies, now)
 }
@@ -120,7 +120,8 @@ test "a neighbor's slots make no difference" (own: List<SmallSlot>, other: List<
   slots = own.map(small => small.slot())
   list = other.map(small => Reservation { apartment: "1101", slot: small.slot() })
     + slots.map(slot => Reservation { apartment: "1102", slot })
-  expect Calendar { apartment: "1102" }.updated(list, Tenancies {}, hour(0)) == published(slots)
+  expect Calendar { apartment: "1102" }.updated(list, Tenancies.unknown(), hour(0))
+    == published(slots)
 }
 
 // What may happen to a panel: a slot is booked or given up, an hour passes, or we publish its list.
@@ -338,4 +339,20 @@ fn expect_own_slots(
       expect if holds(held, room, hour(at)) { 1 <= showing <= most } else { showing == 0 }
     }
   }
+}
+
+test "with a register, a new UID doesn't depend on how many events there have been" (
+  earlier: List<SmallSlot>,
+) {
+  slots = earlier.map(small => small.slot()) + each([slot(1, 2)], [slot(40, 41)])
+  alone = published([]).after_handover([slot(31, 34)], 0).events
+  expect published(slots).after_handover(slots + [slot(31, 34)], 0).events.last_items(1) == alone
+}
+
+test "with a register, a booking that's added twice in one second gets two UIDs" {
+  moved = published([]).after_handover([slot(7, 10)], 0).after_handover([slot(16, 19)], 0)
+  expect moved.after_handover([slot(7, 10), slot(16, 19)], 0).events.map(event => event.uid) == [
+    "1102-0-1799193600-4472a78b33271010@laundry-calendar",
+    "1102-1-1799193600-4472a78b33271010@laundry-calendar",
+  ]
 }

@@ -160,7 +160,7 @@ fn publish(options: Options) -> Outcome {
     }
 
     published.check_clock(calendar, now)
-    planned.push(Plan(calendar, list, Tenancies {}, now))
+    planned.push(Plan(calendar, list, Tenancies.unknown(), now))
   }
 
   if not options.allow_mass_cancel { check_cancellations(planned, now) }

@@ -2,7 +2,7 @@ import ./samples { booking, event, hour }
 
 // Matches them as a run with no register does.
 fn matched(events: [Event], bookings: [Booking], now: Moment) -> Matching {
-  match_bookings(events, bookings, Tenancies {}, now)
+  match_bookings(events, bookings, Tenancies.unknown(), now)
 }
 
 fn canceled(start: Int, end: Int) -> Event { Event { ..event(start, end), is_canceled: true } }

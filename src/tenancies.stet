@@ -18,9 +18,11 @@ pub fn Term.includes(self, moment: Moment) -> Bool {
 
 pub fn Term.overlaps(self, other: Term) -> Bool { @includes(other.start) or other.includes(@start) }
 
-// One apartment's tenancies. All the time outside their terms counts as one more, so in a run with
-// no register there's just that one.
-pub data Tenancies { terms: List<Term> = [] }
+// One apartment's tenancies. All the time outside their terms counts as one more.
+pub data Tenancies { terms: List<Term>, are_known: Bool = true }
+
+// A run with no register takes all time for one tenancy.
+pub fn Tenancies.unknown() -> Tenancies { Tenancies { terms: [], are_known: false } }
 
 // Returns the tenancy that has this moment, which is none if the apartment is vacant.
 pub fn Tenancies.at(self, moment: Moment) -> Term? {
