@@ -48,3 +48,4 @@
 - If a changed register takes away the boundary between two events that touch, they're merged like any others. But if they overlap and both have begun by the clock, rule 2 outranks rule 7: the later stays confirmed with just its first slot, which is then shown twice.
 - A feed with no events has a definition of UTC instead, since iCalendar requires at least one component.
 - A run with no register still puts a running number in each new UID, and a feed shows that UID as it is.
+- A SITE whose path can't be followed far enough to tell what it contains, as with `missing/../site`, refuses the run.

@@ -1,12 +1,14 @@
-// laundry-calendar LIST FOLDER [--now TIME] [--allow-mass-cancel]
+// laundry-calendar LIST FOLDER [--now TIME] [--allow-mass-cancel] [--tenants REGISTER --site SITE]
 // laundry-calendar --new-keys N
 import cli
 import io
 import system
 import ./feed_keys
+import ./feeds
 import ./panel_list
 import ./plans { Plan, check_cancellations }
 import ./published
+import ./registers
 import ./swedish_time { FullTime }
 import ./tenancies { Tenancies }
 
@@ -37,17 +39,25 @@ data Options {
   folder: cli.File?,  // where the calendars were published last time, and are to be again
   now: FullTime?,  // the Swedish time to use in place of the clock's, as 2027-01-06T06:00
   allow_mass_cancel: Bool,  // go ahead even if most of the coming bookings would be canceled
+  tenants: cli.File?,  // the CSV of tenancies, with the columns apartment, from, until and key
+  site: cli.File?,  // where to publish each tenancy's feed, for a web host to serve
   new_keys: KeyCount?,  // given alone, print N keys for the register and publish nothing
 }
   where new_keys is not none or list is not none and folder is not none,
     "too few arguments for LIST FOLDER: expected 2",
-    new_keys is none or list is none and now is none and not allow_mass_cancel,
-    "--new-keys has to be given alone"
+    new_keys is none or list is none and now is none and not allow_mass_cancel and site is none,
+    "--new-keys has to be given alone",
+    (tenants is none) == (site is none), "--tenants and --site have to be given together"
 
 type KeyCount = Int where 1 <= it <= 10_000
 
 Options is cli.Cli {
-  list as "LIST", folder as "FOLDER", now as "--now TIME", new_keys as "--new-keys N"
+  list as "LIST",
+  folder as "FOLDER",
+  now as "--now TIME",
+  tenants as "--tenants REGISTER",
+  site as "--site SITE",
+  new_keys as "--new-keys N"
 }
 
 fn Options.list_path(self) -> Path { (@list else panic("only --new-keys goes without")).path() }
@@ -131,11 +141,14 @@ fn publish(options: Options) -> Outcome {
   }
 
   folder = options.folder_path()
+  check_site(options)
   io.make_folders(folder)
+  check_site(options)  // A link to the folder leads nowhere until the folder is made.
 
-  // The list is read under the lock, so that a run that had to wait doesn't publish an older one.
+  // The inputs are read under the lock, so that a run that had to wait doesn't publish older ones.
   // The clock is read after the list, so that a slot that the panel has dropped has begun by then.
   _lock = io.lock("{folder}/")
+  register = if options.tenants is some(file) { some(registers.load(file.path())) } else { none }
   list = panel_list.parse(io.read_text(options.list_path()))
   now = (options.now.map(given => swedish_time.moment(given.local)) else Clock.now()).round_down(1s)
 
@@ -160,7 +173,8 @@ fn publish(options: Options) -> Outcome {
     }
 
     published.check_clock(calendar, now)
-    planned.push(Plan(calendar, list, Tenancies.unknown(), now))
+    tenancies = register?.tenancies_of(apartment) else Tenancies.unknown()
+    planned.push(Plan(calendar, list, tenancies, now))
   }
 
   if not options.allow_mass_cancel { check_cancellations(planned, now) }
@@ -182,6 +196,13 @@ fn publish(options: Options) -> Outcome {
   }
 
   outcome
+}
+
+fn check_site(options: Options) {
+  site = options.site?.path() else return
+  feeds.check_outside(site, "FOLDER", options.folder_path())
+  feeds.check_outside(site, "LIST", options.list_path())
+  if options.tenants is some(file) { feeds.check_outside(site, "REGISTER", file.path()) }
 }
 
 fn complain(message: Str) {

@@ -1,8 +1,9 @@
 // These tests run the real main on a simulated machine.
+import file_details
 import server/scenarios {
   CommandResult, check_all_or_nothing, check_concurrent, read_file, run_command, write_file,
 }
-import ./samples { SmallSlot }
+import ./samples { SmallSlot, key }
 
 const header = "apartment;room;date;start;end\n"
 
@@ -513,10 +514,68 @@ test "--new-keys takes a number from 1 to 10,000, and nothing else" with scenari
     "--new-keys 10001",
     "--new-keys many",
     "--new-keys 1 --allow-mass-cancel",
+    "--new-keys 1 --tenants tenants --site site",
     "tuesday.csv out --new-keys 1",
   )
   after_monday(() => {
     outcome = run_command(command)
     expect outcome.exit_code == 2 and outcome.stdout == ""
+  })
+}
+
+const register_header = "apartment;from;until;key\n"
+const with_site = "--tenants tenants --site site"
+
+// 1101 changes hands at the end of January.
+fn handover() -> Text {
+  "1101;2027-02-01;;{key(2)}\n1101;2020-01-01;2027-01-31;{key(1)}\n"
+}
+
+// Publishes these rows of a list and of a register to the folders `out` and `site`.
+fn publish_site_at(time: Str, list: Str, register: Str) -> CommandResult {
+  write_file("tenants", register_header + register)
+  publish_at(time, header + list, with_site)
+}
+
+test "--tenants and --site go together" with scenarios {
+  after_monday(() => {
+    write_file("tenants", register_header)
+    expect run_command("{publish_tuesday} {each("--tenants tenants", "--site site")}")
+      == CommandResult {
+        exit_code: 2,
+        stderr: "laundry-calendar: --tenants and --site have to be given together (see --help)\n",
+      }
+  })
+}
+
+test "a site that would serve the calendars, the list or the register is refused" with scenarios {
+  (command, operand) = each(
+    ("list site --tenants tenants --site ./site/", "FOLDER"),
+    ("list site/calendars --tenants tenants --site site", "FOLDER"),
+    ("list out --tenants tenants --site .", "FOLDER"),
+    ("list out --tenants tenants --site link", "FOLDER"),
+    ("www/a/list out --tenants tenants --site www", "LIST"),
+    ("list out --tenants www/a/tenants --site www", "REGISTER"),
+  )
+  scenarios.run(main, autostart: false, () => {
+    for folder in ["", "www/a/"] {
+      write_file("{folder}list", monday)
+      write_file("{folder}tenants", register_header + handover())
+    }
+
+    file_details.make_symlink("out", "link")
+    expect run_command("{command} --now 2027-01-04T06:00") == CommandResult {
+      exit_code: 2,
+      stderr: "laundry-calendar: SITE can't be or contain {operand}, which would then be public\n",
+    }
+  })
+}
+
+test "a booking that moves to another tenancy counts toward the limit" with scenarios {
+  list = List.filled_by(5, i => "1101;Room {i};2027-01-31;07:00;10:00\n").join("")
+  scenarios.run(main, autostart: false, () => {
+    expect publish_site_at("25T06:00", list, handover()).exit_code == 0
+    expect publish_site_at("25T07:00", list.replace("01-31", "02-01"), handover())
+      == CommandResult { exit_code: 2, stderr: refusal(5, 5) }
   })
 }

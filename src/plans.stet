@@ -3,8 +3,12 @@
 import ./calendars { Calendar, Reservation }
 import ./tenancies { Tenancies }
 
-// A calendar as it was published, and the one that's to follow it.
-pub type Plan { pub readonly was: Calendar, pub readonly next: Calendar }
+// A calendar as it was published, and the one that's to follow it, given these tenancies.
+pub type Plan {
+  pub readonly was: Calendar,
+  pub readonly next: Calendar,
+  pub readonly tenancies: Tenancies,
+}
   claim @next.apartment == @was.apartment and @next.has_distinct_uids()
   claim @next.events.size >= @was.events.size
 
@@ -20,7 +24,7 @@ pub fn Plan.new(
   claim last Calendar.updated(old was, list, tenancies, now) returned next and result.next == next
 
   next = was.updated(list, tenancies, now)
-  Plan { was, next }
+  Plan { was, next, tenancies }
 }
 
 // To cancel fewer events than this is never taken for a sign of a short list.

@@ -91,7 +91,7 @@ pub fn update(folder: Path, plan: Plan) -> List<Text> {
   claim if fails { io.save failed _ or not ics.can_hold(plan.next) }
 
   if plan.next != plan.was { save(folder, plan.next) }
-  report.changes(plan.was, plan.next)
+  report.changes(plan.was, plan.next, plan.tenancies)
 }
 
 fn save(folder: Path, calendar: Calendar) {

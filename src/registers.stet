@@ -1,10 +1,11 @@
 // Reads the register of tenancies. One bad line spoils all of it, since a line that was skipped
 // would withdraw a feed. No message quotes a cell, which might hold a key.
+import io
 import time
 import ./calendars { Apartment }
 import ./feed_keys { FeedKey }
 import ./sheets { Sheet }
-import ./tenancies { Term }
+import ./tenancies { Tenancies, Term }
 
 // One line of the register.
 pub data Tenancy { apartment: Apartment, term: Term, key: FeedKey }
@@ -19,6 +20,10 @@ pub type Register { pub readonly rows: List<Tenancy> = [] }
 spec fn Tenancy.shares_time_with(self, other: Tenancy) -> Bool {
   @apartment == other.apartment
     and any moment: Moment { @term.includes(moment) and other.term.includes(moment) }
+}
+
+pub fn Register.tenancies_of(self, apartment: Apartment) -> Tenancies {
+  Tenancies { terms: @rows.filter(row => row.apartment == apartment).map(row => row.term) }
 }
 
 pub table Problem | message: Str {
@@ -37,6 +42,17 @@ pub data BadLine { line: Int, problem: Problem }
 
 BadLine is Shown {
   fn text(self) -> Text { "line {@line}: {@problem.message}" }
+}
+
+pub data Unusable { reason: Text }
+
+Unusable is Shown {
+  fn text(self) -> Text { "the register: {@reason}" }
+}
+
+pub fn load(file: Path) -> Register {
+  text = io.read_text(file) catch e { fail Unusable { reason: "{e.reason}" } }
+  parse(text) catch e { fail Unusable { reason: "{e}" } }
 }
 
 const columns: List<Text> = ["apartment", "from", "until", "key"]

@@ -3,12 +3,15 @@ import ./bookings { Booking }
 import ./calendars { Calendar }
 import ./events { Event }
 import ./swedish_time
+import ./tenancies { Tenancies }
 
 // Returns a line for each event that differs between a calendar and the one that follows it.
-pub fn changes(before: Calendar, after: Calendar) -> List<Text> {
+pub fn changes(before: Calendar, after: Calendar, tenancies: Tenancies) -> List<Text> {
   var lines = List<Text>()
   for at, event in after.events {
-    if change(before.events.get(at), event) is some(text) { lines.push("{after.apartment} {text}") }
+    text = change(before.events.get(at), event) else continue
+    is_vacant = tenancies.are_known and tenancies.holder(event.booking) is none
+    lines.push("{after.apartment} {text}{if is_vacant { " [no tenant]" } else { "" }}")
   }
 
   lines

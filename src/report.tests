@@ -1,4 +1,4 @@
-import ./samples { booking, event, hour, joined, slot }
+import ./samples { booking, event, hour, joined, let_for, slot }
 
 test "each kind of change has a line, and an unchanged event has none" {
   was_canceled = event(15, 18).revised(none, hour(0))
@@ -18,7 +18,7 @@ test "each kind of change has a line, and an unchanged event has none" {
     ],
   }
 
-  expect changes(before, after) == [
+  expect changes(before, after, Tenancies.unknown()) == [
     "7 moved: B, 2027-01-07 07:00–10:00 (was A, 2027-01-06 07:00–10:00)",
     "7 canceled: A, 2027-01-06 13:00–14:00",
     "7 booked again: A, 2027-01-06 16:00–19:00",
@@ -44,4 +44,13 @@ test "bookings that start together but end apart are never described alike" {
   for end in start + 1..start + 72 {
     if end != second_two_oclock { expect seen.add(describe(booking(start, end))) }
   }
+}
+
+test "the line for an event that starts on a vacant day says so" {
+  before = Calendar { apartment: "7", events: [event(6, 9)] }
+  events: List<Event> = [event(6, 9).revised(booking(22, 25), hour(1)), event(30, 33)]
+  expect changes(before, Calendar { apartment: "7", events }, let_for([(23, 47)])) == [
+    "7 moved: A, 2027-01-06 23:00–02:00 (was A, 2027-01-06 07:00–10:00) [no tenant]",
+    "7 added: A, 2027-01-07 07:00–10:00",
+  ]
 }
