@@ -44,6 +44,10 @@ pub fn write(calendar: Calendar) -> Text {
     "X-WR-CALNAME:Laundry for apartment {calendar.apartment}",
     "X-LAUNDRY-APARTMENT:{calendar.apartment}",
   ]
+
+  // A calendar has to have a component (section 3.6), so one with no events gets a time zone.
+  if calendar.events.is_empty() { lines += utc_zone_lines() }
+
   spec header = lines[1..]
   spec var body: List<List<u8>> = []
 
@@ -64,6 +68,19 @@ pub fn write(calendar: Calendar) -> Text {
   lines.push("END:VCALENDAR")
   proof header_and_events(lines, header, body, calendar)
   content_lines.write(lines)
+}
+
+fn utc_zone_lines() -> List<Text> {
+  [
+    "BEGIN:VTIMEZONE",
+    "TZID:UTC",
+    "BEGIN:STANDARD",
+    "DTSTART:19700101T000000",
+    "TZOFFSETFROM:+0000",
+    "TZOFFSETTO:+0000",
+    "END:STANDARD",
+    "END:VTIMEZONE",
+  ]
 }
 
 fn event_lines(event: Event) -> List<Text> {

@@ -64,6 +64,13 @@ test "a confirmed event has two reminders, and a canceled one has none" {
   expect write(sample()) == sample_text.replace("\n", "\r\n")
 }
 
+test "a calendar with no events still has a component" {
+  zone = "BEGIN:VTIMEZONE\nTZID:UTC\nBEGIN:STANDARD\nDTSTART:19700101T000000\n"
+    + "TZOFFSETFROM:+0000\nTZOFFSETTO:+0000\nEND:STANDARD\nEND:VTIMEZONE\n"
+  expect write(Calendar { apartment: "1102" })
+    == "{sample_text.cut_text("BEGIN:VEVENT").0}{zone}END:VCALENDAR\n".replace("\n", "\r\n")
+}
+
 test "a calendar reads back, even if its line endings were changed" {
   expect parse(sample_text.replace("\n", each("\r\n", "\n")), "1102") == sample()
 }
