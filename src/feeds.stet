@@ -2,6 +2,10 @@
 // No message gives a path there, since that could hold a key.
 import io
 import system { FsError }
+import ./calendars { Calendar }
+import ./events { Event }
+import ./ics
+import ./registers { Tenancy }
 
 // The site holds one of the command's operands, or might for all that can be told.
 pub type UnsafeSite = holds(Text) | may_hold(Text, FsError)
@@ -29,4 +33,39 @@ fn holds(site: Path, path: Path) -> Bool {
       or io.is_within(path, site)) catch io.Error { reason: :not_folder, .. } {
     false
   }
+}
+
+// Returns the tenancy's part of its apartment's calendar.
+fn feed(tenancy: Tenancy, calendar: Calendar) -> Calendar {
+  claim every event: Event {
+    result.events.has(event)
+      == (calendar.events.has(event) and tenancy.term.includes(event.booking.slots[0].start))
+  }
+
+  events = calendar.events.filter(event => tenancy.term.includes(event.booking.start()))
+  Calendar { apartment: calendar.apartment, events }
+}
+
+// Brings the tenancy's feed up to date with a calendar that has been saved. Returns true if the
+// feed was missing.
+pub fn update(site: io.Folder, tenancy: Tenancy, saved: Calendar) -> Bool {
+  proved require saved.apartment == tenancy.apartment
+
+  claim before io.Folder.read(_, name, _) { name == tenancy.key + ".ics" }
+  claim before io.Folder.save(_, name, contents, _, _) {
+    name == tenancy.key + ".ics"
+      and contents == ics.write(feed(tenancy, saved))
+      and every io.Folder.read returned found { found != contents }
+  }
+
+  claim if succeeds {
+    io.Folder.save returned _
+      or last io.Folder.read returned found and found == ics.write(feed(tenancy, saved))
+  }
+
+  file = "{tenancy.key}.ics"
+  wanted = ics.write(feed(tenancy, saved))
+  existing = some(site.read(file)) catch io.Error { reason: :missing, .. } { none }
+  if not (existing is some(bytes) and bytes == wanted.bytes) { site.save(file, wanted) }
+  existing is none
 }

@@ -3,12 +3,13 @@
 import cli
 import io
 import system
+import ./calendars { Apartment, Calendar }
 import ./feed_keys
 import ./feeds
 import ./panel_list
 import ./plans { Plan, check_cancellations }
 import ./published
-import ./registers
+import ./registers { Register }
 import ./swedish_time { FullTime }
 import ./tenancies { Tenancies }
 
@@ -29,9 +30,20 @@ claim before Plan.new(_, list, _, now) {
   }
 }
 
-// Nothing else writes a file, so the claims on `update` cover all that's ever saved.
-claim never uses files except [files.read, io.make_folders, io.lock, io.sync, io.save]
+// Nothing else writes a file, so the claims on the two `update`s cover all that's ever saved.
+claim never uses files except [
+  files.read,
+  io.make_folders,
+  io.lock,
+  io.sync,
+  io.save,
+  io.Folder.open_or_create,
+  io.Folder.sync,
+  io.Folder.save,
+]
+
 claim never uses io.save except [published.update]
+claim never uses io.Folder.save except [feeds.update]
 
 // Publishes the laundry panel's list as one iCalendar file for each apartment.
 data Options {
@@ -127,7 +139,7 @@ fn publish(options: Options) -> Outcome {
   // No apartment is left out, and no failure goes unreported.
   claim if succeeds {
     last panel_list.parse returned list
-      and last published.apartments(options.folder_path(), list) returned apartments
+      and last published.apartments(options.folder_path(), list, _) returned apartments
       and every apartment in apartments { published.load(_, apartment) called }
   }
 
@@ -155,7 +167,7 @@ fn publish(options: Options) -> Outcome {
   // One apartment's trouble doesn't hold up the others. But a clock that's behind for one calendar
   // is behind for all, and a short list shows only in the total, so nothing is saved yet.
   var outcome = Outcome {}, planned = List<Plan>()
-  all_apartments = published.apartments(folder, list)
+  all_apartments = published.apartments(folder, list, register?.apartments() else [])
   for at, apartment in all_apartments {
     invariant every done in all_apartments[..at] { published.load(_, done) called }
     invariant every published.load returned loaded {
@@ -179,23 +191,59 @@ fn publish(options: Options) -> Outcome {
 
   if not options.allow_mass_cancel { check_cancellations(planned, now) }
 
-  for at, plan in planned {
+  var saved = Map<Apartment, Calendar>()
+  spec all_plans = planned
+  for at, plan in take planned {
     invariant after Plan.new returned made {
-      planned[at..].has(made) or published.update(_, made) called
+      all_plans[at..].has(made) or published.update(_, made) called
     }
 
     outcome.changes += published.update(folder, plan) catch e {
       outcome.problems.push("couldn't update {plan.was.apartment}.ics: {e}")
       continue
     }
+
+    saved[plan.was.apartment] = plan.next
   }
 
   // An earlier run may have been killed after it replaced a file, but before that was durable.
   io.sync(folder) catch e {
     outcome.problems.push("the calendars may not be on the disk yet: {e}")
+    saved.clear()  // A feed mustn't show what a power cut could still undo.
+  }
+
+  if register is some(known) and options.site is some(site) {
+    publish_site(site.path(), known, saved, edit outcome) catch e {
+      outcome.problems.push("couldn't update the site: {e.reason}")
+    }
   }
 
   outcome
+}
+
+// An apartment that isn't among the `saved` keeps its feeds as they were.
+fn publish_site(
+  path: Path,
+  register: Register,
+  saved: Map<Apartment, Calendar>,
+  edit outcome: Outcome,
+) {
+  // A Folder follows no links. By path, the runtime would log the name of one that leads outside.
+  site = io.Folder.open_or_create(path)
+  for tenancy in register.rows.sorted_by(row => (row.apartment[..], row.term.start)) {
+    calendar = saved.get(tenancy.apartment) else continue
+    from = swedish_time.date(tenancy.term.start)
+    was_missing = feeds.update(site, tenancy, calendar) catch e {
+      outcome.problems.push("couldn't update {tenancy.apartment}'s feed from {from}: {e.reason}")
+      continue
+    }
+
+    if was_missing {
+      outcome.changes.push("{tenancy.apartment} feed created: from {from}")
+    }
+  }
+
+  site.sync()  // As with the calendars, this finishes the work of a run that was killed.
 }
 
 fn check_site(options: Options) {

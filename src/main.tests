@@ -3,6 +3,7 @@ import file_details
 import server/scenarios {
   CommandResult, check_all_or_nothing, check_concurrent, read_file, run_command, write_file,
 }
+import ./ics
 import ./samples { SmallSlot, key }
 
 const header = "apartment;room;date;start;end\n"
@@ -577,5 +578,125 @@ test "a booking that moves to another tenancy counts toward the limit" with scen
     expect publish_site_at("25T06:00", list, handover()).exit_code == 0
     expect publish_site_at("25T07:00", list.replace("01-31", "02-01"), handover())
       == CommandResult { exit_code: 2, stderr: refusal(5, 5) }
+  })
+}
+
+fn feed(number: Int) -> Text? { read_file("site/{key(number)}.ics") }
+
+// Returns the text of each event in a file, which may be missing.
+fn events_in(contents: Text?) -> List<Text> {
+  text = contents else return []
+  text.split_text("BEGIN:VEVENT").list()[1..].map(rest => copy rest.cut_text("END:VEVENT").0)
+}
+
+// Each of 1101's tenants has a booking.
+const both_tenants = "1101;A;2027-01-31;07:00;10:00\n1101;A;2027-02-01;07:00;10:00\n"
+
+// Runs a test's commands on a machine where those have been published to their feeds.
+fn after_handover(scene: fn()) {
+  scenarios.run(main, autostart: false, () => {
+    expect publish_site_at("25T06:00", both_tenants, handover()).exit_code == 0
+    scene()
+  })
+}
+
+fn handover_files() -> List<Text?> { [read_file("out/1101.ics"), feed(1), feed(2)] }
+
+fn expect_feeds_up_to_date() {
+  saved = events_in(file("1101"))
+  expect events_in(feed(1)) == saved[..1] and events_in(feed(2)) == saved[1..]
+}
+
+test "each tenancy gets a feed of just its own events, even if it has none" with scenarios {
+  after_handover(() => {
+    register = handover() + "7;2030-01-01;;{key(3)}\n1101;1999-01-01;1999-12-31;{key(4)}\n"
+    expect publish_site_at("25T07:00", both_tenants, register) == CommandResult {
+      stdout: "1101 feed created: from 1999-01-01\n7 feed created: from 2030-01-01\n",
+    }
+
+    expect_feeds_up_to_date()
+    expect feed(3) == ics.write(Calendar { apartment: "7" }) and read_file("out/7.ics") == none
+    expect feed(4) == ics.write(Calendar { apartment: "1101" })
+  })
+}
+
+test "a feed is written only if it's missing or differs" with scenarios {
+  after_handover(() => {
+    before = handover_files()
+    untouched = io.stat("site/{key(2)}.ics")
+    write_file("site/{key(1)}.ics", each("", file("1101")))
+    expect publish_site_at("25T07:00", both_tenants, handover()) == CommandResult {}
+    expect handover_files() == before
+
+    io.remove("site/{key(1)}.ics")
+    expect publish_site_at("25T08:00", both_tenants, handover())
+      == CommandResult { stdout: "1101 feed created: from 2020-01-01\n" }
+    expect handover_files() == before and io.stat("site/{key(2)}.ics") == untouched
+  })
+}
+
+test "an event that passes to another tenancy changes feeds, and nothing else" with scenarios {
+  after_handover(() => {
+    before = file("1101")
+    sooner = handover().replace("01-31", "01-30").replace("02-01", "01-31")
+    expect publish_site_at("25T07:00", both_tenants, sooner) == CommandResult {}
+    expect file("1101") == before
+    expect events_in(feed(1)) == [] and events_in(feed(2)) == events_in(before)
+  })
+}
+
+test "a refused run changes no calendar or feed" with scenarios {
+  (row, message) = each(
+    ("7;2027-01-01;;{key(3)}\n", "line 3: an earlier row has the same key"),
+    (
+      "7;2027-01-01;;{key(4)}",
+      "line 3: it may be cut short, since its last line has no line break",
+    ),
+    ("7;{key(4)};;2027-01-01\n", "line 3: expected a date such as 2027-01-31"),
+  )
+  after_handover(() => {
+    before = handover_files()
+    register = "1101;2020-01-01;;{key(3)}\n"
+    expect publish_site_at("25T07:00", "", register + row)
+      == CommandResult { exit_code: 2, stderr: "laundry-calendar: the register: {message}\n" }
+    expect publish_site_at("25T07:00", "bad", register).exit_code == 2
+    expect publish_site_at("25T05:00", "", register).exit_code == 2
+    expect handover_files() == before and feed(3) == none
+  })
+}
+
+test "an apartment's feeds stay as they were if its calendar can't be read or saved"
+    with scenarios {
+  after_handover(() => {
+    before = feed(1)
+    io.remove("site/{key(2)}.ics")
+    write_file(
+      "out/1101.ics",
+      each("damaged", file("1101").replace("SEQUENCE:0", "SEQUENCE:2147483646")),
+    )
+    outcome = publish_site_at("25T07:00", "", handover() + "7;2030-01-01;;{key(3)}\n")
+    expect outcome.exit_code == 1 and outcome.stdout == "7 feed created: from 2030-01-01\n"
+    expect feed(1) == before and feed(2) == none
+  })
+}
+
+test "a feed that can't be written holds up nothing else, and its key isn't printed"
+    with scenarios {
+  scenarios.run(main, autostart: false, () => {
+    write_file("site/{key(1)}.ics/in the way", "")
+    outcome = publish_site_at("25T06:00", both_tenants, handover())
+    expect outcome.exit_code == 1 and outcome.stdout.count("feed created") == 1
+    expect outcome.stderr
+      == "laundry-calendar: couldn't update 1101's feed from 2020-01-01: it's a folder\n"
+    expect events_in(feed(2)) == events_in(file("1101"))[1..]
+  })
+}
+
+test "a site that can't be made doesn't hold up the calendars" with scenarios {
+  scenarios.run(main, autostart: false, () => {
+    write_file("site", "")
+    outcome = publish_site_at("25T06:00", both_tenants, handover())
+    expect outcome.stderr == "laundry-calendar: couldn't update the site: it isn't a folder\n"
+    expect outcome.exit_code == 1 and values("1101", "SEQUENCE") == ["0", "0"]
   })
 }

@@ -27,9 +27,13 @@ OutOfRange is Shown {
 
 // Returns the apartments to publish, in order. One that's no longer on the list but has a file is
 // among them, since its last booking may have been canceled.
-pub fn apartments(folder: Path, list: [Reservation]) -> List<Apartment> {
+pub fn apartments(folder: Path, list: [Reservation], registered: [Apartment]) -> List<Apartment> {
   claim if succeeds {
     every row in list { result.has(row.apartment) }
+  }
+
+  claim if succeeds {
+    every apartment in registered { result.has(apartment) }
   }
 
   claim if succeeds {
@@ -39,7 +43,7 @@ pub fn apartments(folder: Path, list: [Reservation]) -> List<Apartment> {
   }
 
   with_files = io.list_names(folder).filter_map(name => Apartment.of(try name.strip_suffix(".ics")))
-  Set.of(with_files + list.map(row => row.apartment)).keys().sorted()
+  Set.of(with_files + list.map(row => row.apartment) + registered).keys().sorted()
 }
 
 // Only a missing file is an empty calendar. To treat any other as one would lose its events.

@@ -22,6 +22,8 @@ spec fn Tenancy.shares_time_with(self, other: Tenancy) -> Bool {
     and any moment: Moment { @term.includes(moment) and other.term.includes(moment) }
 }
 
+pub fn Register.apartments(self) -> List<Apartment> { @rows.map(row => row.apartment) }
+
 pub fn Register.tenancies_of(self, apartment: Apartment) -> Tenancies {
   Tenancies { terms: @rows.filter(row => row.apartment == apartment).map(row => row.term) }
 }
