@@ -49,3 +49,6 @@
 - A feed with no events has a definition of UTC instead, since iCalendar requires at least one component.
 - A run with no register still puts a running number in each new UID, and a feed shows that UID as it is.
 - A SITE whose path can't be followed far enough to tell what it contains, as with `missing/../site`, refuses the run.
+- No link in SITE is followed. A feed that's a link or a folder, or can't be read, is left alone and counts as one that can't be written. A link or an empty folder that's named like a withdrawn feed is removed.
+- A register's row is bad if its apartment looks like a key, since the report would print it.
+- If FOLDER can't be synced to the disk, no feed is written, but withdrawn ones are still removed.

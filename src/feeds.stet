@@ -4,8 +4,9 @@ import io
 import system { FsError }
 import ./calendars { Calendar }
 import ./events { Event }
+import ./feed_keys { FeedKey }
 import ./ics
-import ./registers { Tenancy }
+import ./registers { Register, Tenancy }
 
 // The site holds one of the command's operands, or might for all that can be told.
 pub type UnsafeSite = holds(Text) | may_hold(Text, FsError)
@@ -68,4 +69,20 @@ pub fn update(site: io.Folder, tenancy: Tenancy, saved: Calendar) -> Bool {
   existing = some(site.read(file)) catch io.Error { reason: :missing, .. } { none }
   if not (existing is some(bytes) and bytes == wanted.bytes) { site.save(file, wanted) }
   existing is none
+}
+
+// Whether a file is named like a feed, but for a key that the register doesn't have.
+pub fn is_withdrawn(name: Str, register: Register) -> Bool {
+  claim every key: FeedKey {
+    if name == key + ".ics" {
+      result == every row in register.rows { row.key != key }
+    }
+  }
+
+  claim if result {
+    any key: FeedKey { name == key + ".ics" }
+  }
+
+  stem = name.strip_suffix(".ics") else return false
+  FeedKey.of(stem) is some(key) and not register.rows.any(row => row.key == key)
 }

@@ -40,10 +40,12 @@ claim never uses files except [
   io.Folder.open_or_create,
   io.Folder.sync,
   io.Folder.save,
+  io.Folder.remove,
 ]
 
 claim never uses io.save except [published.update]
 claim never uses io.Folder.save except [feeds.update]
+claim never uses io.Folder.remove except [remove_feeds]
 
 // Publishes the laundry panel's list as one iCalendar file for each apartment.
 data Options {
@@ -221,7 +223,6 @@ fn publish(options: Options) -> Outcome {
   outcome
 }
 
-// An apartment that isn't among the `saved` keeps its feeds as they were.
 fn publish_site(
   path: Path,
   register: Register,
@@ -230,6 +231,45 @@ fn publish_site(
 ) {
   // A Folder follows no links. By path, the runtime would log the name of one that leads outside.
   site = io.Folder.open_or_create(path)
+
+  // A leaked address goes first, since that's the most urgent and frees space for the rest.
+  removed = remove_feeds(site, register, edit outcome.problems)
+  update_feeds(site, register, saved, edit outcome)
+  if removed > 0 { outcome.changes.push("feeds removed: {removed}") }
+
+  site.sync()  // As with the calendars, this finishes the work of a run that was killed.
+}
+
+// Returns how many withdrawn feeds it removed.
+fn remove_feeds(site: io.Folder, register: Register, edit problems: List<Text>) -> Int {
+  claim before io.Folder.remove(_, name, _) { feeds.is_withdrawn(name, register) }
+
+  names = site.list_names() catch e {
+    problems.push("couldn't look for withdrawn feeds: {e.reason}")
+    return 0
+  }
+
+  var removed = 0
+  for name in names {
+    if not feeds.is_withdrawn(name, register) { continue }
+    site.remove(name) catch e {
+      problems.push("couldn't remove a withdrawn feed: {e.reason}")
+      continue
+    }
+
+    removed += 1
+  }
+
+  removed
+}
+
+// An apartment that isn't among the `saved` keeps its feeds as they were.
+fn update_feeds(
+  site: io.Folder,
+  register: Register,
+  saved: Map<Apartment, Calendar>,
+  edit outcome: Outcome,
+) {
   for tenancy in register.rows.sorted_by(row => (row.apartment[..], row.term.start)) {
     calendar = saved.get(tenancy.apartment) else continue
     from = swedish_time.date(tenancy.term.start)
@@ -242,8 +282,6 @@ fn publish_site(
       outcome.changes.push("{tenancy.apartment} feed created: from {from}")
     }
   }
-
-  site.sync()  // As with the calendars, this finishes the work of a run that was killed.
 }
 
 fn check_site(options: Options) {

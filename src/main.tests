@@ -700,3 +700,47 @@ test "a site that can't be made doesn't hold up the calendars" with scenarios {
     expect outcome.exit_code == 1 and values("1101", "SEQUENCE") == ["0", "0"]
   })
 }
+
+test "a new key moves a feed, and changes no event" with scenarios {
+  after_handover(() => {
+    (calendar, leaked) = (file("1101"), feed(1))
+    expect publish_site_at("25T07:00", both_tenants, handover().replace(key(1), key(3)))
+      == CommandResult { stdout: "1101 feed created: from 2020-01-01\nfeeds removed: 1\n" }
+    expect file("1101") == calendar and feed(3) == leaked and feed(1) == none
+  })
+}
+
+test "files in the site that aren't named like feeds are left alone" with scenarios {
+  names: List<Text> = [
+    "index.html",
+    "1101.ics",
+    key(3),
+    "{key(3)}0.ics",
+    "{key(3)}.ics.bak",
+    "{key(3).upper_ascii()}.ics",
+    "old/{key(3)}.ics",
+  ]
+  after_handover(() => {
+    for name in names { write_file("site/{name}", "mine") }
+    expect publish_site_at("25T07:00", both_tenants, "")
+      == CommandResult { stdout: "feeds removed: 2\n" }
+    expect names.all(name => read_file("site/{name}") == "mine")
+  })
+}
+
+test "a feed is withdrawn even if its calendar is damaged, and another can't be removed"
+    with scenarios {
+  after_handover(() => {
+    write_file("out/1101.ics", "damaged")
+    write_file("site/{key(0)}.ics/in the way", "")
+    expect publish_site_at("25T07:00", both_tenants, handover().replace(key(1), key(3)))
+      == CommandResult {
+        exit_code: 1,
+        stdout: "feeds removed: 1\n",
+        stderr: "laundry-calendar: couldn't update 1101.ics: it wasn't published by this program\n"
+          + "laundry-calendar: couldn't remove a withdrawn feed: the folder isn't empty\n",
+      }
+
+    expect feed(1) == none and feed(2) != none and feed(3) == none
+  })
+}
