@@ -1,8 +1,10 @@
 // These tests run the real main on a simulated machine.
 import file_details
 import server/scenarios {
-  CommandResult, check_all_or_nothing, check_concurrent, read_file, run_command, write_file,
+  CommandResult, check_all_or_nothing, check_concurrent, main_host, read_file, run_command,
+  write_file,
 }
+import sim
 import ./ics
 import ./samples { SmallSlot, key }
 
@@ -742,5 +744,60 @@ test "a feed is withdrawn even if its calendar is damaged, and another can't be 
       }
 
     expect feed(1) == none and feed(2) != none and feed(3) == none
+  })
+}
+
+// Both tenants move their bookings to the evening.
+fn move_both() -> Text {
+  write_file("list", header + both_tenants.replace("07:00;10:00", "19:00;22:00"))
+  "list out --now 2027-01-25T07:00 {with_site}"
+}
+
+fn cut_power(seed: Int) { main_host().edit_disk(disk => disk.restart(seed)) }
+
+test "whatever fails, a feed shows only its own saved revisions, and the next run finishes"
+    with scenarios {
+  after_handover(() => {
+    before = events_in(file("1101"))
+    command = move_both()
+    outcome = simulate(() => run_command(command))
+    cut_power(Sim.below(9))
+    if outcome.exit_code == 0 { expect_feeds_up_to_date() }
+    for at, saved in events_in(file("1101")) {
+      expect events_in(feed(at + 1)) == [saved] or events_in(feed(at + 1)) == [before[at]]
+    }
+
+    expect not (outcome.stdout + outcome.stderr).contains("secret")
+    expect run_command(command).exit_code == 0
+    expect values("1101", "SEQUENCE") == ["1", "1"]
+    expect_feeds_up_to_date()
+  })
+}
+
+test "a feed doesn't show what a killed run left unsynced, until that's on the disk"
+    with scenarios {
+  after_handover(() => {
+    before = feed(1)
+    write_file("out/draft", file("1101").replace("SEQUENCE:0", "SEQUENCE:1"))
+    io.sync("out/draft")
+    io.rename("out/draft", "out/1101.ics", durable: false)
+
+    // One of the run's changes to the disk fails, which may be the sync of the folder.
+    failing = each(0..20)
+    main_host().edit_disk(disk => { disk.failing_changes = [failing] })
+    _ = run_command("list out --now 2027-01-25T07:00 {with_site}")
+    cut_power(each(0..3))
+    expect feed(1) == before or values("1101", "SEQUENCE") == ["1", "1"]
+  })
+}
+
+test "two runs at once with different registers act as if one ran after the other" with scenarios {
+  after_handover(() => {
+    write_file("other.csv", header + both_tenants)
+    write_file("others", register_header + handover().replace(key(1), key(3)))
+    check_concurrent(
+      move_both(),
+      "other.csv out --now 2027-01-25T07:00 --tenants others --site site",
+    )
   })
 }
