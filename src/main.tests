@@ -801,3 +801,66 @@ test "two runs at once with different registers act as if one ran after the othe
     )
   })
 }
+
+const before_midnight = "1101;Tvättstuga 1;2027-01-31;21:00;24:00\n"
+const after_midnight = "1101;Tvättstuga 1;2027-02-01;00:00;03:00\n"
+
+test "a morning with a move-in, a vacancy, a bad register and withdrawn keys" with scenarios {
+  leaving = "1201;2024-03-01;2027-01-29;{key(3)}\n"
+  register = handover() + leaving + "1102;2025-06-01;;{key(4)}\n"
+  upstairs = "1201;Tvättstuga 1;2027-01-29;19:00;22:00\n1201;Tvättstuga 1;2027-01-30;07:00;10:00\n"
+  first = "1101;Tvättstuga 1;2027-01-28;07:00;10:00\n1101;Tvättstuga 1;2027-01-30;16:00;19:00\n"
+  moved = "1101;Tvättstuga 1;2027-01-29;07:00;10:00\n1101;Tvättstuga 1;2027-02-02;16:00;19:00\n"
+  whole = moved + upstairs + before_midnight + after_midnight
+  scenarios.run(main, autostart: false, () => {
+    expect publish_site_at("25T06:00", first + upstairs, register) == CommandResult {
+      stdout: "1101 added: Tvättstuga 1, 2027-01-28 07:00–10:00\n"
+        + "1101 added: Tvättstuga 1, 2027-01-30 16:00–19:00\n"
+        + "1201 added: Tvättstuga 1, 2027-01-29 19:00–22:00\n"
+        + "1201 added: Tvättstuga 1, 2027-01-30 07:00–10:00 [no tenant]\n"
+        + "1101 feed created: from 2020-01-01\n"
+        + "1101 feed created: from 2027-02-01\n"
+        + "1102 feed created: from 2025-06-01\n"
+        + "1201 feed created: from 2024-03-01\n",
+    }
+
+    expect publish_site_at("25T07:00", moved + upstairs, register) == CommandResult {
+      stdout: "1101 moved: Tvättstuga 1, 2027-01-29 07:00–10:00 "
+        + "(was Tvättstuga 1, 2027-01-28 07:00–10:00)\n"
+        + "1101 canceled: Tvättstuga 1, 2027-01-30 16:00–19:00\n"
+        + "1101 added: Tvättstuga 1, 2027-02-02 16:00–19:00\n",
+    }
+
+    expect publish_site_at("25T08:00", whole, register) == CommandResult {
+      stdout: "1101 added: Tvättstuga 1, 2027-01-31 21:00–00:00\n"
+        + "1101 added: Tvättstuga 1, 2027-02-01 00:00–03:00\n",
+    }
+
+    expect [1, 2, 3, 4].map(number => events_in(feed(number)).size) == [3, 2, 1, 0]
+
+    message = "the register: line 3: an earlier row has the same apartment on one of these days"
+    expect publish_site_at("25T09:00", moved + upstairs, handover().replace("02-01", "01-31"))
+      == CommandResult { exit_code: 2, stderr: "laundry-calendar: {message}\n" }
+    expect publish_site_at("25T10:00", whole, handover() + "1102;2025-06-01;;{key(5)}\n")
+      == CommandResult { stdout: "1102 feed created: from 2025-06-01\nfeeds removed: 2\n" }
+  })
+}
+
+test "the first run with a register splits an event that spans a move-in" with scenarios {
+  list = before_midnight + after_midnight
+  scenarios.run(main, autostart: false, () => {
+    expect publish_at("25T06:00", header + list)
+      == CommandResult { stdout: "1101 added: Tvättstuga 1, 2027-01-31 21:00–03:00\n" }
+    uid = values("1101", "UID")[0]
+    expect publish_site_at("25T07:00", list, handover()) == CommandResult {
+      stdout: "1101 moved: Tvättstuga 1, 2027-01-31 21:00–00:00 "
+        + "(was Tvättstuga 1, 2027-01-31 21:00–03:00)\n"
+        + "1101 added: Tvättstuga 1, 2027-02-01 00:00–03:00\n"
+        + "1101 feed created: from 2020-01-01\n"
+        + "1101 feed created: from 2027-02-01\n",
+    }
+
+    expect values("1101", "UID")[0] == uid
+    expect_feeds_up_to_date()
+  })
+}
