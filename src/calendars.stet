@@ -3,7 +3,7 @@ import fnv
 import ./bookings { Booking, Slot }
 import ./events { Event, are_joined, is_next_version }
 import ./matching { match_bookings }
-import ./tenancies { Tenancies, is_booked, is_part_of, join_by_tenancy }
+import ./tenancies { Tenancies, is_booked, is_intact, is_part_of, join_by_tenancy }
 
 // An apartment's number names its file. Letters are capitals, so that no two apartments can share
 // a file on a disk that ignores case.
@@ -201,8 +201,7 @@ pub fn Calendar.updated(self, list: [Reservation], tenancies: Tenancies, now: Mo
     if is_joined
         and was.is_current(now)
         and is_unchanged(was.booking, list, @apartment, tenancies, now) {
-      holder = tenancies.holder(was.booking)
-      was.booking.is_intact_in(slots.filter(slot => tenancies.at(slot.start) == holder))
+      is_intact(was.booking, slots, tenancies)
     }
   }
 
@@ -260,6 +259,21 @@ pub proof fn stays_joined(
       are_joined(next.events, tenancies, later)
     }
   }
+
+  prove every events: List<Event> {
+    if now <= later and are_joined(events, tenancies, now) { are_joined(events, tenancies, later) }
+  }
+
+  prove if calendar.updated(list, tenancies, now) returns next {
+    next == calendar or any event in next.events { event.revised_at == now }
+  }
+}
+
+// A calendar in which no two current events touch is joined, whatever the register then says.
+pub proof fn joined_for_any_register(calendar: Calendar, tenancies: Tenancies, now: Moment) {
+  require are_joined(calendar.events, Tenancies.unknown(), now)
+
+  claim are_joined(calendar.events, tenancies, now)
 }
 
 // Returns the slots of the bookings that aren't over. A booking keeps the slots that count as

@@ -66,7 +66,11 @@ pub fn Event.revised(self, listed: Booking?, now: Moment) -> Event {
   claim if listed is none {
     result.is_canceled == (@is_canceled or now < @booking.start())
       and result.booking.slots
-        == if result.is_current(now) { @booking.slots[..1] } else { @booking.slots }
+        == if @is_current(now) and not result.is_canceled {
+          @booking.slots[..1]
+        } else {
+          @booking.slots
+        }
   }
 
   if listed is none and (@is_canceled or @has_ended(now)) { return self }

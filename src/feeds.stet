@@ -2,7 +2,7 @@
 // No message gives a path there, since that could hold a key.
 import io
 import system { FsError }
-import ./calendars { Calendar }
+import ./calendars { Calendar, Reservation }
 import ./events { Event }
 import ./feed_keys { FeedKey }
 import ./ics
@@ -45,6 +45,44 @@ fn feed(tenancy: Tenancy, calendar: Calendar) -> Calendar {
 
   events = calendar.events.filter(event => tenancy.term.includes(event.booking.start()))
   Calendar { apartment: calendar.apartment, events }
+}
+
+// No event is in the feeds of two of an apartment's tenancies.
+pub proof fn feeds_share_nothing(
+  register: Register,
+  mine: Tenancy,
+  other: Tenancy,
+  calendar: Calendar,
+) {
+  require register.rows.has(mine), register.rows.has(other)
+  require mine.apartment == other.apartment, mine != other
+
+  claim mine.key != other.key
+  claim every event in feed(mine, calendar).events { not feed(other, calendar).events.has(event) }
+}
+
+// While the register is unchanged, no list takes an event out of a feed, or brings in an old one.
+pub proof fn events_stay_in_their_feeds(
+  register: Register,
+  mine: Tenancy,
+  calendar: Calendar,
+  list: [Reservation],
+  now: Moment,
+) {
+  require register.rows.has(mine)
+
+  claim if calendar.updated(list, register.tenancies_of(mine.apartment), now) returns next {
+    every at, was in calendar.events {
+      feed(mine, next).events.has(next.events[at]) == feed(mine, calendar).events.has(was)
+    }
+  }
+
+  tenancies = register.tenancies_of(mine.apartment)
+  prove every moment: Moment {
+    (tenancies.at(moment) == mine.term) == mine.term.includes(moment)
+  } by {
+    registers.holds_its_term(register, mine, moment)
+  }
 }
 
 // Brings the tenancy's feed up to date with a calendar that has been saved. Returns true if the

@@ -46,6 +46,7 @@ claim never uses files except [
 claim never uses io.save except [published.update]
 claim never uses io.Folder.save except [feeds.update]
 claim never uses io.Folder.remove except [remove_feeds]
+claim never uses feeds.update except [publish_site]
 
 // Publishes the laundry panel's list as one iCalendar file for each apartment.
 data Options {
@@ -97,11 +98,11 @@ fn main() -> u8 {
   if outcome.problems.is_empty() { 0 } else { 1 }
 }
 
-// If this fails, no calendar has been changed.
+// If this fails, no calendar or feed has been changed.
 fn publish(options: Options) -> Outcome {
   claim before io.read_text(_, _) { io.lock returned _ }
   claim before Clock.now { io.read_text returned _ }
-  claim if fails { published.update never called }
+  claim if fails { published.update never called and publish_site never called }
 
   // What's updated is the calendar that was read from the apartment's file.
   claim before Plan.new(was, _, _, _) {
@@ -109,6 +110,23 @@ fn publish(options: Options) -> Outcome {
   }
 
   claim before published.update(_, plan) { Plan.new returned plan }
+
+  // Its tenancies are those in the register that the command names.
+  claim before Plan.new(was, _, tenancies, _) {
+    match options.tenants {
+      some(file) => last registers.load(file.path()) returned register
+        and tenancies == register.tenancies_of(was.apartment)
+      none => tenancies == Tenancies.unknown()
+    }
+  }
+
+  // The feeds go by the same register, and by calendars that were saved and then synced.
+  claim before publish_site(_, register, saved, _) {
+    last registers.load returned register and every _, calendar in saved {
+      (any published.update(_, plan) returned _ { plan.next == calendar })
+        and after published.update returned _ { io.sync(options.folder_path()) returned _ }
+    }
+  }
 
   // No calendar is updated for a time that any calendar in the folder shows to be past.
   claim before published.update(_, _) {
@@ -146,12 +164,21 @@ fn publish(options: Options) -> Outcome {
   }
 
   claim if succeeds {
-    (after published.load returned calendar { Plan.new(calendar, _, _, _) returned _ })
-      and after Plan.new returned plan { published.update(_, plan) called }
+    after published.load returned calendar { Plan.new(calendar, _, _, _) returned _ }
+  }
+
+  claim if succeeds {
+    after Plan.new returned plan { published.update(_, plan) called }
   }
 
   claim if succeeds and result.problems.is_empty() {
     published.load never failed and published.update never failed
+  }
+
+  claim if succeeds and result.problems.is_empty() and options.site is not none {
+    any publish_site(_, register, saved, outcome) returned _ {
+      outcome.problems.is_empty() and every row in register.rows { saved.has(row.apartment) }
+    }
   }
 
   folder = options.folder_path()
@@ -179,7 +206,13 @@ fn publish(options: Options) -> Outcome {
     invariant every published.load returned loaded { not loaded.is_ahead_of(now) }
     invariant every Plan.new(_, _, _, time) returned made { planned.has(made) and time == now }
     invariant every plan in planned { Plan.new returned plan }  // This keeps the proof quick.
+    invariant after published.load returned loaded { Plan.new(loaded, _, _, _) returned _ }
     invariant planned.size == Plan.new.calls.size
+    invariant if outcome.problems.is_empty() {
+      published.load never failed
+        and planned.size == at
+        and every i in 0..at { planned[i].was.apartment == all_apartments[i] }
+    }
 
     calendar = published.load(folder, apartment) catch e {
       outcome.problems.push("couldn't update {apartment}.ics: {e}")
@@ -200,6 +233,21 @@ fn publish(options: Options) -> Outcome {
       all_plans[at..].has(made) or published.update(_, made) called
     }
 
+    invariant every apartment, calendar in saved {
+      calendar.apartment == apartment
+        and any published.update(_, done) returned _ { done.next == calendar }
+    }
+
+    invariant if outcome.problems.is_empty() {
+      published.load never failed and published.update never failed
+    }
+
+    invariant if outcome.problems.is_empty() {
+      all_plans.size == all_apartments.size and every i, apartment in all_apartments {
+        all_plans[i].was.apartment == apartment and (i >= at or saved.has(apartment))
+      }
+    }
+
     outcome.changes += published.update(folder, plan) catch e {
       outcome.problems.push("couldn't update {plan.was.apartment}.ics: {e}")
       continue
@@ -215,6 +263,11 @@ fn publish(options: Options) -> Outcome {
   }
 
   if register is some(known) and options.site is some(site) {
+    prove every row in known.rows { all_apartments.has(row.apartment) }
+    prove if outcome.problems.is_empty() {
+      every row in known.rows { saved.has(row.apartment) }
+    }
+
     publish_site(site.path(), known, saved, edit outcome) catch e {
       outcome.problems.push("couldn't update the site: {e.reason}")
     }
@@ -229,6 +282,30 @@ fn publish_site(
   saved: Map<Apartment, Calendar>,
   edit outcome: Outcome,
 ) {
+  proved require every apartment, calendar in saved { calendar.apartment == apartment }
+
+  claim before feeds.update(_, tenancy, calendar) {
+    register.rows.has(tenancy) and saved.get(tenancy.apartment) == calendar
+  }
+
+  claim before io.Folder.remove(_, name, _) { feeds.is_withdrawn(name, register) }
+
+  // No feed is left out, and no failure goes unreported.
+  claim outcome.problems.size >= old outcome.problems.size
+  claim if succeeds and outcome.problems.is_empty() {
+    every row in register.rows {
+      not saved.has(row.apartment) or feeds.update(_, row, _) returned _
+    }
+  }
+
+  claim if succeeds and outcome.problems.is_empty() {
+    any io.Folder.list_names returned names {
+      every name in names {
+        not feeds.is_withdrawn(name, register) or io.Folder.remove(_, name, _) returned _
+      }
+    }
+  }
+
   // A Folder follows no links. By path, the runtime would log the name of one that leads outside.
   site = io.Folder.open_or_create(path)
 
@@ -242,7 +319,14 @@ fn publish_site(
 
 // Returns how many withdrawn feeds it removed.
 fn remove_feeds(site: io.Folder, register: Register, edit problems: List<Text>) -> Int {
-  claim before io.Folder.remove(_, name, _) { feeds.is_withdrawn(name, register) }
+  claim problems.size >= old problems.size
+  claim if problems.is_empty() {
+    any io.Folder.list_names returned names {
+      every name in names {
+        not feeds.is_withdrawn(name, register) or io.Folder.remove(_, name, _) returned _
+      }
+    }
+  }
 
   names = site.list_names() catch e {
     problems.push("couldn't look for withdrawn feeds: {e.reason}")
@@ -250,7 +334,13 @@ fn remove_feeds(site: io.Folder, register: Register, edit problems: List<Text>) 
   }
 
   var removed = 0
-  for name in names {
+  for at, name in names {
+    invariant if problems.is_empty() {
+      every done in names[..at] {
+        not feeds.is_withdrawn(done, register) or io.Folder.remove(_, done, _) returned _
+      }
+    }
+
     if not feeds.is_withdrawn(name, register) { continue }
     site.remove(name) catch e {
       problems.push("couldn't remove a withdrawn feed: {e.reason}")
@@ -270,6 +360,8 @@ fn update_feeds(
   saved: Map<Apartment, Calendar>,
   edit outcome: Outcome,
 ) {
+  proved require every apartment, calendar in saved { calendar.apartment == apartment }
+
   for tenancy in register.rows.sorted_by(row => (row.apartment[..], row.term.start)) {
     calendar = saved.get(tenancy.apartment) else continue
     from = swedish_time.date(tenancy.term.start)

@@ -28,6 +28,45 @@ pub fn Register.tenancies_of(self, apartment: Apartment) -> Tenancies {
   Tenancies { terms: @rows.filter(row => row.apartment == apartment).map(row => row.term) }
 }
 
+// A tenancy has just the moments of its own term.
+pub proof fn holds_its_term(register: Register, mine: Tenancy, moment: Moment) {
+  require register.rows.has(mine)
+
+  claim (register.tenancies_of(mine.apartment).at(moment) == mine.term)
+    == mine.term.includes(moment)
+
+  terms = register.tenancies_of(mine.apartment).terms
+  prove terms.has(mine.term)
+  prove every row in register.rows { row == mine or not row.shares_time_with(mine) }
+  prove every term in terms {
+    term == mine.term or not (term.includes(moment) and mine.term.includes(moment))
+  }
+}
+
+// A calendar is updated by its tenancies alone, so changing keys changes no event.
+pub proof fn keys_make_no_difference(one: Register, other: Register, apartment: Apartment) {
+  require one.rows.map(row => (row.apartment, row.term))
+    == other.rows.map(row => (row.apartment, row.term))
+
+  claim one.tenancies_of(apartment) == other.tenancies_of(apartment)
+
+  same_terms(one.rows, other.rows, apartment)
+}
+
+proof fn same_terms(one: [Tenancy], other: [Tenancy], apartment: Apartment) {
+  require one.size == other.size
+  require every at, row in one {
+    row.apartment == other[at].apartment and row.term == other[at].term
+  }
+
+  claim one.filter(row => row.apartment == apartment).map(row => row.term)
+    == other.filter(row => row.apartment == apartment).map(row => row.term)
+
+  if one.size > 0 {
+    same_terms(one[..one.size - 1], other[..other.size - 1], apartment)
+  }
+}
+
 pub table Problem | message: Str {
   bad_header      | "the header needs the columns apartment, from, until and key"
   bad_apartment   | "an apartment can have only digits, the letters A to Z and hyphens"

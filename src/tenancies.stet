@@ -57,6 +57,18 @@ pub spec fn is_booked(slot: Slot, bookings: [Booking], tenancies: Tenancies) -> 
   any booking in bookings { is_part_of(slot, booking, tenancies) }
 }
 
+// Whether `slots` has all of the booking's slots, and they're one tenancy's, which has no other
+// that touches it.
+pub spec fn is_intact(booking: Booking, slots: [Slot], tenancies: Tenancies) -> Bool {
+  tenancies.leave_whole(booking)
+    and (every slot in booking.slots { slots.has(slot) })
+    and every slot in slots {
+      if booking.touches(slot) and tenancies.at(slot.start) == tenancies.holder(booking) {
+        booking.slots.has(slot)
+      }
+    }
+}
+
 // Joins each tenancy's slots by themselves, into bookings sorted by room and time.
 pub fn join_by_tenancy(slots: [Slot], tenancies: Tenancies) -> List<Booking> {
   // No slot is lost or made up, or joined to another tenancy's.
@@ -70,12 +82,49 @@ pub fn join_by_tenancy(slots: [Slot], tenancies: Tenancies) -> List<Booking> {
 
   // The same slots make the same booking, whatever the other tenancies have.
   claim every booking: Booking {
-    own = slots.filter(slot => tenancies.at(slot.start) == tenancies.holder(booking))
-    if booking.is_intact_in(own) { result.has(booking) }
+    if is_intact(booking, slots, tenancies) { result.has(booking) }
   }
 
   var bookings = List<Booking>()
-  for _, own in slots.group_by(slot => tenancies.at(slot.start)) { bookings += join(own) }
-  bookings.sort_by(booking => (booking.room(), booking.start()))
-  bookings
+  groups = slots.group_by(slot => tenancies.at(slot.start))
+  for holder, own in groups {
+    invariant every slot in slots {
+      _rest.has(tenancies.at(slot.start)) or is_booked(slot, bookings, tenancies)
+    }
+
+    invariant every booking in bookings { not _rest.has(tenancies.holder(booking)) }
+    invariant every booking in bookings {
+      tenancies.leave_whole(booking) and every slot in booking.slots { slots.has(slot) }
+    }
+
+    invariant tenancies.keep_all_apart(bookings)
+    invariant every booking: Booking {
+      if is_intact(booking, slots, tenancies) {
+        _rest.has(tenancies.holder(booking)) or bookings.has(booking)
+      }
+    }
+
+    prove every slot: Slot {
+      own.has(slot) == (slots.has(slot) and tenancies.at(slot.start) == holder)
+    }
+
+    joined = join(own)
+    prove every booking in joined { own.has(booking.slots[0]) }
+    prove every booking in joined { tenancies.holder(booking) == holder }
+    prove every booking in joined { tenancies.leave_whole(booking) }
+    prove every slot in own { is_booked(slot, joined, tenancies) }
+    prove every booking: Booking {
+      if is_intact(booking, slots, tenancies) and tenancies.holder(booking) == holder {
+        booking.is_intact_in(own)
+      }
+    }
+
+    bookings += joined
+  }
+
+  prove every booking: Booking {
+    if is_intact(booking, slots, tenancies) { bookings.has(booking) }
+  }
+
+  bookings.sorted_by(booking => (booking.room(), booking.start()))
 }
