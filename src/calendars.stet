@@ -347,7 +347,6 @@ fn Calendar.with_bookings(
   prove if is_joined { are_joined(revised, tenancies, now) }
   for done, booking in matching.added {
     invariant events.size == revised.size + done
-    invariant every at in 0..revised.size { events[at] == revised[at] }
     invariant every at in revised.size..events.size {
       events[at].confirms(matching.added[at - revised.size])
         and events[at].revision == 0

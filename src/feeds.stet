@@ -77,6 +77,7 @@ pub proof fn events_stay_in_their_feeds(
     }
   }
 
+  // An update keeps each event's holder, and that's this tenancy just if the event is in its feed.
   tenancies = register.tenancies_of(mine.apartment)
   prove every moment: Moment {
     (tenancies.at(moment) == mine.term) == mine.term.includes(moment)

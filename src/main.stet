@@ -207,7 +207,6 @@ fn publish(options: Options) -> Outcome {
     invariant every Plan.new(_, _, _, time) returned made { planned.has(made) and time == now }
     invariant every plan in planned { Plan.new returned plan }  // This keeps the proof quick.
     invariant after published.load returned loaded { Plan.new(loaded, _, _, _) returned _ }
-    invariant planned.size == Plan.new.calls.size
     invariant if outcome.problems.is_empty() {
       published.load never failed
         and planned.size == at
@@ -239,10 +238,6 @@ fn publish(options: Options) -> Outcome {
     }
 
     invariant if outcome.problems.is_empty() {
-      published.load never failed and published.update never failed
-    }
-
-    invariant if outcome.problems.is_empty() {
       all_plans.size == all_apartments.size and every i, apartment in all_apartments {
         all_plans[i].was.apartment == apartment and (i >= at or saved.has(apartment))
       }
@@ -263,7 +258,6 @@ fn publish(options: Options) -> Outcome {
   }
 
   if register is some(known) and options.site is some(site) {
-    prove every row in known.rows { all_apartments.has(row.apartment) }
     prove if outcome.problems.is_empty() {
       every row in known.rows { saved.has(row.apartment) }
     }

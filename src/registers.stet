@@ -36,8 +36,6 @@ pub proof fn holds_its_term(register: Register, mine: Tenancy, moment: Moment) {
     == mine.term.includes(moment)
 
   terms = register.tenancies_of(mine.apartment).terms
-  prove terms.has(mine.term)
-  prove every row in register.rows { row == mine or not row.shares_time_with(mine) }
   prove every term in terms {
     term == mine.term or not (term.includes(moment) and mine.term.includes(moment))
   }

@@ -109,6 +109,8 @@ pub fn join_by_tenancy(slots: [Slot], tenancies: Tenancies) -> List<Booking> {
     }
 
     joined = join(own)
+
+    // These are all this tenancy's, so they're kept apart from the bookings so far.
     prove every booking in joined { own.has(booking.slots[0]) }
     prove every booking in joined { tenancies.holder(booking) == holder }
     prove every booking in joined { tenancies.leave_whole(booking) }
