@@ -18,7 +18,7 @@
 11. My feed is never given another tenancy's event, and while the register is unchanged, none of mine leaves it. That takes `--tenants` and `--site` on every run.
 12. Even after a crash, my feed shows no revision that wasn't saved in my apartment's file. After a run that exits with 0, it's up to date.
 13. Changing a key or deleting a feed changes no event's UID or revision.
-14. A run never prints a key, even in an error.
+14. A run never prints a key, even in an error. That doesn't cover one that's typed into the list, or into a path on the command line.
 15. A UID that's made in a run with a register doesn't show how many events other tenancies have had.
 
 ## Other rules

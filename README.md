@@ -3,10 +3,12 @@
 Turns a laundry panel's successive booking lists into one iCalendar file for each apartment. It joins
 back-to-back slots, compares them with the calendars that it published last time, and works out which
 bookings are unchanged, moved or canceled, so that events update properly in residents' calendars.
+It can also give each tenancy a private feed to subscribe to.
 
 ## Running it
 
-    laundry-calendar LIST FOLDER [--now TIME] [--allow-mass-cancel]
+    laundry-calendar LIST FOLDER [--now TIME] [--allow-mass-cancel] [--tenants REGISTER --site SITE]
+    laundry-calendar --new-keys N
 
 `stet build` builds it, as tmp/main. Run it on each new export, always with the same FOLDER, since the
 files there are its only memory. `--now` gives a Swedish date and time, at least to the minute, to use
@@ -39,7 +41,8 @@ booking has passed, so it stays as it was.
 
 The list is UTF-8 CSV, with semicolons, commas or tabs. Its times are Swedish, and other columns are
 ignored. Each event reminds the resident an hour before it starts, and 15 minutes before it ends.
-Give each resident only their own file. NOTES.md has the finer rules.
+Keep FOLDER private, since its names can be guessed and its files have earlier tenants' bookings.
+NOTES.md has the finer rules.
 
 The panel's clock may be a little fast, so a slot that's published in a confirmed event counts as begun
 from five minutes before its start, and then stays whatever the list says. That has two limits. A real
@@ -54,15 +57,62 @@ cancellations, so a list that's cut near its end still cancels what it lacks.
 
 | Exit code | Meaning |
 |-|-|
-| 0 | Every calendar is up to date. |
-| 1 | Some calendars couldn't be updated, as when a file is damaged. The others were. |
-| 2 | The command line, the list, the folder or the time couldn't be used, or the run would cancel too much. No calendar was changed. |
+| 0 | Every calendar is up to date, and with `--site` so is every feed. |
+| 1 | Some calendars or feeds couldn't be updated or removed, as when a file is damaged. The others were. |
+| 2 | The command line, the list, the register, the folder or the time couldn't be used, the site would serve private files, or the run would cancel too much. No calendar or feed was changed. |
 | 101 | The report couldn't be printed, as on a full disk, but the calendars were still saved. If some couldn't be updated as well, the code is 1. A panic also exits with 101, and says so. |
 | 141 | The report's reader had gone, as after `\| head`, but the calendars were still saved. |
 
+## Feeds
+
+With `--tenants` and `--site`, each row of the register gets the feed SITE/KEY.ics, with just the events
+that start in that tenancy. Put SITE on a web host, and give each tenant their own address. SITE can't be
+FOLDER, or contain FOLDER, LIST or REGISTER.
+
+The register is CSV like the list, and has to end with a line break. Both dates are inclusive, and an
+empty `until` means no end. `--new-keys N` prints from 1 to 10,000 keys to use in it.
+
+For a move-in, fill in the old tenant's last day, and add a row with a new key. The new feed is there
+after the next run, even if it's empty, so the tenant can subscribe before they arrive.
+
+    cat > tenants.csv <<END
+    apartment;from;until;key
+    1101;2020-01-01;2027-01-30;$(tmp/main --new-keys 1)
+    1101;2027-02-01;;$(tmp/main --new-keys 1)
+    END
+    cat > list.csv <<END
+    apartment;room;date;start;end
+    1101;Tvättstuga 1;2027-01-30;07:00;10:00
+    1101;Tvättstuga 1;2027-01-31;07:00;10:00
+    1101;Tvättstuga 1;2027-02-02;16:00;19:00
+    END
+    tmp/main list.csv calendars --now 2027-01-25T06:00 --tenants tenants.csv --site site
+
+The first booking goes to the old tenant's feed, and the last to the new one's. The apartment is vacant
+on the 31st, so that day's is in no feed.
+
+    1101 added: Tvättstuga 1, 2027-01-30 07:00–10:00
+    1101 added: Tvättstuga 1, 2027-01-31 07:00–10:00 [no tenant]
+    1101 added: Tvättstuga 1, 2027-02-02 16:00–19:00
+    1101 feed created: from 2020-01-01
+    1101 feed created: from 2027-02-01
+
+To withdraw a leaked address, give its row a new key. The next run removes every feed whose key isn't in
+the register, and prints a line such as `feeds removed: 1`.
+
+- **Give both options on every run.** A run without them updates no feed and knows of no tenancies. It
+  can join two tenants' slots or move one's event to the other's booking, and its UIDs count all of the
+  apartment's events.
+- **Never reuse a key,** even one that was withdrawn. Whoever had it would see the new tenant's bookings,
+  and no run can notice, since old keys aren't remembered.
+- **Turn off the host's folder listing,** or anyone can read all the keys.
+
+A run that's killed may leave a hidden draft of a feed in SITE, with a name that ends in `.saving~`. It's
+safe to delete when no run is going.
+
 ## What's proved
 
-**From one calendar to the next,** for every list, calendar and time:
+**From one calendar to the next,** for every list, register, calendar and time:
 
 - An event's revision rises by one if its room, slots or status change. Otherwise nothing in it changes.
   A new event starts at 0.
@@ -72,19 +122,24 @@ cancellations, so a list that's cut near its end still cancels what it lacks.
 - No event is removed or has its UID changed, and no two in a calendar have the same UID.
 - The result is the same whatever the list says about other apartments, though their cancellations can
   get the whole run refused.
-- Each of the apartment's listed slots that isn't over is in a confirmed event, and a confirmed event
-  whose start is still to come has only slots that are listed for the apartment or count as begun. An
-  event is in one room, with no gap.
-- No event that's more than five minutes off is canceled while another is added that starts within a
-  week of it.
+- Each of the apartment's listed slots that isn't over is in a confirmed event of its own tenancy, and a
+  confirmed event whose start is still to come has only slots that are listed for the apartment or count
+  as begun. An event is in one room, with no gap.
+- No slots of different tenancies are joined, and no event is given another tenancy's booking.
+- No event that's more than five minutes off is canceled while another is added to its tenancy that
+  starts within a week of it.
 
-**Joining and identity,** for every calendar that this program has built up from an empty one. They may
-not hold for a file that was edited by hand so that its events overlap or touch, and no run checks that.
+**Joining and identity,** for every calendar that this program has built up from an empty one, first
+with no register and then with one whose dates stay the same. They also hold after the dates change, if
+no two confirmed events that aren't over then touch in one room. Otherwise such a change is only tested.
+They may not hold for a file that was edited by hand so that its events overlap or touch, and no run
+checks that.
 
-- No two confirmed events that aren't over overlap or are back to back in one room. So a booking is one
-  event, and no time is shown twice.
-- A confirmed event stays just as it was if its slots that don't count as begun are still listed, and
-  the apartment has gained none that touches it.
+- No two of a tenancy's confirmed events that aren't over overlap or are back to back in one room. So a
+  booking is one event, and no tenant is shown a time twice.
+- After a run, no confirmed event that isn't over has slots of two tenancies.
+- A confirmed event stays just as it was if its slots that don't count as begun are still listed, no
+  boundary splits it, and its tenancy has gained no slot that touches it.
 - An event that counts as begun keeps its room, and still spans the time that it was to start at. It's
   canceled only if it's merged into an earlier event.
 - An event that's under way has no slot still to come that isn't listed, unless that counts as begun.
@@ -99,15 +154,15 @@ not hold for a file that was edited by hand so that its events overlap or touch,
 **A run:**
 
 - All that it saves to an apartment's file is the update of the calendar that it read from there,
-  by the list that the command names, for the time of `--now` or the clock. Only a missing file counts
-  as an empty calendar.
+  by the list and the register that the command names, for the time of `--now` or the clock. Only a
+  missing file counts as an empty calendar.
 - It reads the list after it takes the lock, and the clock after the list.
 - If it reports no problem, it has saved every change, for each apartment that's on the list or has a
   file. It rewrites no file whose calendar is unchanged.
 - Without `--allow-mass-cancel`, it saves nothing if it would cancel at least five events that are more
   than half of the confirmed ones that don't count as begun, over all the calendars that it read. No
-  other run is refused for that reason. The calendars are all that's ever saved, so a refused run leaves
-  nothing for the next one to find.
+  other run is refused for that reason. Calendars and feeds are all that's ever saved, and a refused run
+  changes neither, so it leaves nothing for the next one to find.
 - It tries to read every calendar first, and saves nothing if any that it read was changed later than
   the run's time. So a booking that had begun by that change is never canceled, however the clock is
   set.
@@ -115,6 +170,17 @@ not hold for a file that was edited by hand so that its events overlap or touch,
 That last rule is all that guards against a clock that's set back. Say that a booking for Tuesday is
 published on Monday at 06:00, and a run on Thursday finds it gone and changes no calendar. If the clock is
 then set back to Monday at 07:00, the next run cancels the booking, though it had passed.
+
+**The feeds:**
+
+- A register that's accepted repeats no key, and never gives an apartment two tenancies at once.
+- All that's written to KEY.ics is the events of its apartment's calendar that start in its tenancy. No
+  event belongs in two feeds, and while the register is unchanged, no list takes one out of its feed.
+- A feed is written only from a calendar that the run has saved or found unchanged, and only after FOLDER
+  has been synced. One that's already right isn't written.
+- If a run reports no problem, every row's feed is up to date, and every withdrawn feed that it found
+  has been removed. It removes nothing but names like KEY.ics whose keys aren't in the register.
+- Events are the same whatever the keys are.
 
 The proofs say nothing of a run that panics or runs out of memory.
 
@@ -127,8 +193,12 @@ event taken out, isn't noticed.
 
 ## What's only tested
 
-- Reading the command line and the list, and Swedish time. The proofs start from the rows that were
-  read, so privacy also depends on each row being read as its own apartment's.
+- Reading the command line, the list and the register, and Swedish time. The proofs start from the rows
+  that were read, so privacy also depends on each row being read as its own apartment's, with its own
+  dates and key.
+- That a site that would serve private files is refused, and that no key is printed.
+- That new keys differ, and that with a register a new UID counts no earlier events.
+- That the first part of a split event keeps it, and that deleting a feed changes no event.
 - That an apartment's file is named by its number. The proofs show that it's read and saved by one
   name, but can't see what that name is.
 - Which event a changed booking is taken for, if it doesn't count as begun.
@@ -138,5 +208,5 @@ event taken out, isn't noticed.
 - That others can read the files. They're checked by a second parser, but haven't been tried in a real
   calendar app.
 - That ordinary times and revisions are accepted, and that a damaged file is refused.
-- That a crash, a failing disk or a second run at the same time leaves each file whole, and that the next
-  run finishes the work.
+- That a crash, a failing disk or a second run at the same time leaves each file whole and no feed ahead
+  of its calendar, and that the next run finishes the work.
