@@ -757,6 +757,7 @@ fn cut_power(seed: Int) { main_host().edit_disk(disk => disk.restart(seed)) }
 
 test "whatever fails, a feed shows only its own saved revisions, and the next run finishes"
     with scenarios {
+  set_time_limit(120s)
   after_handover(() => {
     before = events_in(file("1101"))
     command = move_both()
