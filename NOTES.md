@@ -1,11 +1,10 @@
 # Notes
 
 ## Open questions
-- Should a SITE that can't be made refuse the run? It doesn't. It's taken for feeds that can't be written, so the calendars are saved and the run exits with 1.
-- Should a canceled or past event be trimmed if the register puts a boundary between its slots? It isn't, since only a confirmed event that isn't over is split. So it goes whole to its first slot's feed, where it shows the next tenancy's adjoining slots.
+None.
 
 ## Rules that must always hold
-1. My event's revision number rises by one when the event changes, and at no other time.
+1. My event's revision number rises by one when the event changes, and at no other time. A new reminder is a change, and counts as one with any other in the same run.
 2. Once my booking's time has come, it's never marked canceled, whether or not it's still on the list. That stops at a clock or a `--now` that's set back: a booking that had begun by the last change to any readable calendar is safe whatever the time, but one that began after it can be canceled by a run whose time is between that change and its start.
 3. My file reveals nothing about another apartment's bookings.
 4. An event keeps its identity for good: it never leaves my file, and its UID never changes or is given to another.
@@ -20,6 +19,8 @@
 13. Changing a key or deleting a feed changes no event's UID or revision.
 14. A run never prints a key, even in an error. That doesn't cover one that's typed into the list, or into a path on the command line.
 15. A UID that's made in a run with a register doesn't show how many events other tenancies have had.
+16. My coming bookings remind me when I chose, whatever any other tenant chose. That takes `--tenants` and `--site` on every run.
+17. Choosing a reminder never adds, moves or cancels a booking.
 
 ## Other rules
 - The list is taken to hold every slot that hasn't begun. A booking that it lacks is canceled, and comes back only if a later list has it before it's over.
@@ -44,11 +45,18 @@
 - The calendars are in English.
 - A change isn't saved if it would take a time outside the years 0 to 9999 in UTC, or a revision above 2,147,483,646, since the file couldn't be read again. The run exits with 1.
 - A slot belongs to the tenancy in which it starts, and an event goes with its first slot. An apartment's vacant days are all one tenancy, so a booking can move from before a tenant's stay to after it. An apartment that the register lacks is always vacant.
+- A canceled or past event isn't trimmed if the register puts a boundary between its slots. It goes whole to its first slot's feed, where it shows the next tenancy's adjoining slots.
 - A register with only its header is valid, and withdraws every feed. If two rows clash, the message gives the later one's line.
 - If a changed register takes away the boundary between two events that touch, they're merged like any others. But if they overlap and both have begun by the clock, rule 2 outranks rule 7: the later stays confirmed with just its first slot, which is then shown twice.
 - A feed with no events has a definition of UTC instead, since iCalendar requires at least one component.
 - A run with no register still puts a running number in each new UID, and a feed shows that UID as it is.
+- A SITE that can't be made doesn't refuse the run. The calendars are saved, and it exits with 1.
 - A SITE whose path can't be followed far enough to tell what it contains, as with `missing/../site`, refuses the run.
 - No link in SITE is followed. A feed that's a link or a folder, or can't be read, is left alone and counts as one that can't be written. A link or an empty folder that's named like a withdrawn feed is removed.
 - A register's row is bad if its apartment looks like a key, since the report would print it.
 - If FOLDER can't be synced to the disk, no feed is written, but withdrawn ones are still removed.
+- A `remind` cell may have spaces around it, leading zeros, or mixed letters as in `Off`.
+- An event gets its tenancy's reminder even if it's under way, or the time to ring has passed. So does one that's booked again, or that a changed register passes to another tenancy.
+- A reminder counts elapsed time, so across a clock change 1440 minutes isn't the same time of day.
+- A new reminder dates its calendar like any other change, so a later run for an earlier time is refused.
+- A confirmed event's reminder is read back from its alarm. If that has lost its trigger, or has one that no row could ask for, the calendar counts as damaged. If the whole alarm is gone, it's taken for `off`.
