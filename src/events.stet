@@ -1,14 +1,16 @@
 // A booking as it's published, and the ways in which it may change afterward.
 import ./bookings { Booking, Slot }
+import ./reminders { Reminder, usual_reminder }
 import ./tenancies { Tenancies }
 
 pub data Event {
   uid: Text,
   booking: Booking,
   is_canceled: Bool = false,
+  reminder: Reminder = usual_reminder,
   revision: Int = 0,
   revised_at: Moment,
-}
+} where not is_canceled or reminder is :off
 
 // A panel may drop a slot as soon as it begins by the panel's own clock, which may be this fast.
 const panel_lead = 5m
@@ -82,5 +84,6 @@ pub fn Event.revised(self, listed: Booking?, now: Moment) -> Event {
   booking = listed else if is_canceled { @booking } else { @booking.cut_to_first_slot() }
   if booking == @booking and is_canceled == @is_canceled { return self }
 
-  Event { uid: @uid, booking, is_canceled, revision: @revision + 1, revised_at: now }
+  reminder = if is_canceled { Reminder.off } else { usual_reminder }
+  Event { uid: @uid, booking, is_canceled, reminder, revision: @revision + 1, revised_at: now }
 }

@@ -11,7 +11,8 @@ test "a moved event keeps its UID, and its revision rises by one" {
 
 test "an event that leaves the list is canceled once, and can come back" {
   canceled = event(7, 10).revised(none, hour(1))
-  expect canceled == Event { ..event(7, 10), is_canceled: true, revision: 1, revised_at: hour(1) }
+  expect canceled
+    == Event { ..event(7, 10), is_canceled: true, reminder: :off, revision: 1, revised_at: hour(1) }
   expect canceled.revised(none, hour(each(2, 8, 99))) == canceled
   expect canceled.revised(booking(7, 10), hour(2))
     == Event { ..event(7, 10), revision: 2, revised_at: hour(2) }

@@ -6,6 +6,7 @@ import ./bookings { Booking, Room, Slot }
 import ./calendars { Apartment, Calendar }
 import ./content_lines { are_lines, escape, escaped, is_folded, unescape, unfolded }
 import ./events { Event }
+import ./reminders { Minutes, Reminder }
 import ./swedish_time
 import ./utc
 
@@ -87,8 +88,7 @@ fn event_lines(event: Event) -> List<Text> {
   claim are_lines(result) and is_event(result, event)
 
   room = escape(event.booking.room())
-  properties =
-    detail_lines(event, room) + slot_lines(event.booking) + status_lines(event.is_canceled, room)
+  properties = detail_lines(event, room) + slot_lines(event.booking) + status_lines(event, room)
   spec inner = properties
   prove are_properties(inner, event)
 
@@ -134,25 +134,37 @@ fn slot_lines(booking: Booking) -> List<Text> {
   lines
 }
 
-fn status_lines(is_canceled: Bool, room: Str) -> List<Text> {
+fn status_lines(event: Event, room: Str) -> List<Text> {
   proved require not room.bytes.has('\n')
 
   claim are_lines(result) and has_no_details(result) and values_of(result, slot_property) == []
-  claim values_of(result, "STATUS") == [if is_canceled { "CANCELLED" } else { "CONFIRMED" }]
+  claim values_of(result, "STATUS") == [if event.is_canceled { "CANCELLED" } else { "CONFIRMED" }]
 
-  if is_canceled {
+  if event.is_canceled {
     // The title says so too, since some calendar apps ignore the status.
     return ["SUMMARY:Canceled: Laundry ({room})", "STATUS:CANCELLED", "TRANSP:TRANSPARENT"]
   }
 
   var lines: List<Text> = ["SUMMARY:Laundry ({room})", "STATUS:CONFIRMED"]
-  lines += reminder("TRIGGER:-PT1H", "Your laundry time starts in an hour")
-  lines += reminder("TRIGGER;RELATED=END:-PT15M", "Your laundry time ends in 15 minutes")
+  if event.reminder is :ahead(minutes) {
+    lines += alarm("TRIGGER:{trigger(minutes)}", "Your laundry time starts in {in_words(minutes)}")
+  }
+
+  lines += alarm("TRIGGER;RELATED=END:-PT15M", "Your laundry time ends in 15 minutes")
   lines
 }
 
-fn reminder(trigger: Str, message: Str) -> List<Text> {
-  ["BEGIN:VALARM", "ACTION:DISPLAY", trigger, "DESCRIPTION:{escape(message)}", "END:VALARM"]
+fn alarm(trigger_line: Str, message: Str) -> List<Text> {
+  ["BEGIN:VALARM", "ACTION:DISPLAY", trigger_line, "DESCRIPTION:{escape(message)}", "END:VALARM"]
+}
+
+fn trigger(minutes: Minutes) -> Text {
+  if minutes % 60 == 0 { "-PT{minutes / 60}H" } else { "-PT{minutes}M" }
+}
+
+fn in_words(minutes: Minutes) -> Text {
+  if minutes == 60 { return "an hour" }
+  if minutes % 60 == 0 { "{minutes / 60} hours" } else { "{minutes} minutes" }
 }
 
 pub type Unreadable = not_ours | other_apartment | bad_layout | bad_property(Text)
@@ -230,10 +242,13 @@ fn parse_event(lines: [Text]) -> Event {
 
   if value(lines, "DTEND") != utc.format(booking.end()) { fail Unreadable.bad_property("DTEND") }
 
+  uid = property(lines, "UID", unescape)
+  is_canceled = property(lines, "STATUS", parse_is_canceled)
   Event {
-    uid: property(lines, "UID", unescape),
+    uid,
     booking,
-    is_canceled: property(lines, "STATUS", parse_is_canceled),
+    is_canceled,
+    reminder: if is_canceled { :off } else { parse_reminder(lines) },
     revision: property(lines, "SEQUENCE", parse_revision),
     revised_at: property(lines, "DTSTAMP", text => utc.parse(text)),
   }
@@ -287,6 +302,22 @@ table parse_is_canceled(status: Str) -> Bool? {
   "CONFIRMED" => false
   "CANCELLED" => true
   else        => none
+}
+
+// The alarm before the end has a trigger with a parameter, so a plain one is the reminder's.
+fn parse_reminder(lines: [Text]) -> Reminder {
+  // If there's a second alarm, it has lost its trigger, and the reminder wasn't turned off.
+  if values(lines, "TRIGGER").is_empty() and values(lines, "BEGIN").size <= 1 { return :off }
+  :ahead(property(lines, "TRIGGER", parse_trigger))
+}
+
+fn parse_trigger(text: Str) -> Minutes? {
+  length = try text.strip_prefix("-PT")
+  if length.strip_suffix("H") is some(hours) {
+    return Minutes.of(try (try hours.parse_digits(10)).checked_mul(60))
+  }
+
+  Minutes.of(try (try length.strip_suffix("M")).parse_digits(10))
 }
 
 fn parse_revision(text: Str) -> Int? {

@@ -6,7 +6,7 @@ const room = "Tvättstugan i källaren, uppgång B; bredvid cykelförrådet på 
 fn sample() -> Calendar {
   confirmed = Event { ..event(6, 9), booking: joined([slot(6, 9, room), slot(9, 12, room)]) }
 
-  canceled = Event { ..event(30, 33), is_canceled: true, revision: 2 }
+  canceled = Event { ..event(30, 33), is_canceled: true, reminder: :off, revision: 2 }
   Calendar { apartment: "1102", events: [confirmed, canceled] }
 }
 
@@ -64,6 +64,33 @@ test "a confirmed event has two reminders, and a canceled one has none" {
   expect write(sample()) == sample_text.replace("\n", "\r\n")
 }
 
+// Returns the sample, with this reminder for its confirmed event.
+fn sample_with(reminder: Reminder) -> Calendar {
+  var calendar = sample()
+  calendar.events[0] = Event { ..calendar.events[0], reminder }
+  calendar
+}
+
+test "another reminder changes just the first alarm's trigger and text" {
+  (minutes, length, words) = each(
+    (5, "5M", "5 minutes"),
+    (59, "59M", "59 minutes"),
+    (90, "90M", "90 minutes"),
+    (120, "2H", "2 hours"),
+    (720, "12H", "12 hours"),
+    (1439, "1439M", "1439 minutes"),
+    (1440, "24H", "24 hours"),
+  )
+  expect write(sample_with(:ahead(minutes)))
+    == sample_text.replace("-PT1H", "-PT{length}").replace("an hour", words).replace("\n", "\r\n")
+}
+
+test "with the reminder off, the alarm before the end stays" {
+  first = "BEGIN:VALARM\nACTION:DISPLAY\nTRIGGER:-PT1H\n"
+    + "DESCRIPTION:Your laundry time starts in an hour\nEND:VALARM\n"
+  expect write(sample_with(:off)) == sample_text.replace(first, "").replace("\n", "\r\n")
+}
+
 test "a calendar with no events still has a component" {
   zone = "BEGIN:VTIMEZONE\nTZID:UTC\nBEGIN:STANDARD\nDTSTART:19700101T000000\n"
     + "TZOFFSETFROM:+0000\nTZOFFSETTO:+0000\nEND:STANDARD\nEND:VTIMEZONE\n"
@@ -75,15 +102,16 @@ test "a calendar reads back, even if its line endings were changed" {
   expect parse(sample_text.replace("\n", each("\r\n", "\n")), "1102") == sample()
 }
 
-test "any calendar reads back" (name: Room, entries: List<(List<SmallSlot>, Bool, u16)>) {
+test "any calendar reads back" (name: Room, entries: List<(List<SmallSlot>, Bool, Reminder, u16)>) {
   var calendar = Calendar { apartment: "1102" }
-  for (listed, is_canceled, revision) in entries {
+  for (listed, is_canceled, reminder, revision) in entries {
     for booking in join(listed.map(small => Slot { ..small.slot(), room: name })) {
       uid = "{calendar.events.size};{name}"
       calendar.events.push(Event {
         uid,
         booking,
         is_canceled,
+        reminder: if is_canceled { :off } else { reminder },
         revision,
         revised_at: hour(revision),
       })
@@ -121,13 +149,14 @@ test "a file that's cut short anywhere is refused" {
 }
 
 test "a file that has lost a line is refused, unless the line can be worked out again" {
-  lines = content_lines.parse(sample_text)
+  whole = sample_with(each(:ahead(60), :ahead(90), :off))
+  lines = content_lines.parse(write(whole))
   for at in 0..lines.size {
     calendar = parse(content_lines.write(lines[..at] + lines[at + 1..]), "1102") catch _ {
       continue
     }
 
-    expect calendar == sample()
+    expect calendar == whole
   }
 }
 
@@ -138,6 +167,12 @@ test "a property that makes no sense is named" {
     ("SEQUENCE:2", "SEQUENCE:2\nSEQUENCE:3", "SEQUENCE"),
     ("UID:A-30", "UID:A-6", "UID"),
     ("STATUS:CANCELLED", "STATUS:TENTATIVE", "STATUS"),
+    ("TRIGGER:-PT1H\n", "", "TRIGGER"),
+    ("TRIGGER:-PT1H", "TRIGGER:-PT1H\nTRIGGER:-PT2H", "TRIGGER"),
+    ("-PT1H", "-PT4M", "TRIGGER"),
+    ("-PT1H", "-PT25H", "TRIGGER"),
+    ("-PT1H", "-PT999999999999999999H", "TRIGGER"),
+    ("-PT1H", "PT1H", "TRIGGER"),
     ("DTEND:20270107T09", "DTEND:20270107T10", "DTEND"),
     ("T060000Z/20270106T09", "T060000Z/20270106T08", slot_property),
   )

@@ -5,7 +5,9 @@ fn matched(events: [Event], bookings: [Booking], now: Moment) -> Matching {
   match_bookings(events, bookings, Tenancies.unknown(), now)
 }
 
-fn canceled(start: Int, end: Int) -> Event { Event { ..event(start, end), is_canceled: true } }
+fn canceled(start: Int, end: Int) -> Event {
+  Event { ..event(start, end), is_canceled: true, reminder: :off }
+}
 
 test "an unchanged booking keeps its event, however near another that vanished" {
   expect matched([event(7, 10), event(13, 16)], [booking(13, 16)], hour(0))
