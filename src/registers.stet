@@ -4,11 +4,12 @@ import io
 import time
 import ./calendars { Apartment }
 import ./feed_keys { FeedKey }
+import ./reminders { Minutes, Reminder, usual_reminder }
 import ./sheets { Sheet }
 import ./tenancies { Tenancies, Term }
 
 // One line of the register.
-pub data Tenancy { apartment: Apartment, term: Term, key: FeedKey }
+pub data Tenancy { apartment: Apartment, term: Term, key: FeedKey, reminder: Reminder }
 
 pub type Register { pub readonly rows: List<Tenancy> = [] }
   claim @rows.all_distinct(row => row.key)
@@ -71,6 +72,7 @@ pub table Problem | message: Str {
   misplaced_key   | "the apartment looks like a key"
   bad_date        | "expected a date such as 2027-01-31"
   bad_key         | "a key needs exactly 32 characters, from a to z and 0 to 9"
+  bad_reminder    | "remind has to be a whole number of minutes from 5 to 1440, off or empty"
   ends_too_soon   | "until is before from"
   repeated_key    | "an earlier row has the same key"
   shared_day      | "an earlier row has the same apartment on one of these days"
@@ -97,7 +99,8 @@ pub fn load(file: Path) -> Register {
 const columns: List<Text> = ["apartment", "from", "until", "key"]
 
 pub fn parse(text: Str) -> Register {
-  var sheet = Sheet.open(text, columns) else fail BadLine { line: 1, problem: :bad_header }
+  var sheet = Sheet.open(text, columns, optional: ["remind"])
+    else fail BadLine { line: 1, problem: :bad_header }
   var register = Register {}
   while sheet.next() {
     register.add(parse_row(sheet)) catch problem { fail BadLine { line: sheet.line(), problem } }
@@ -122,10 +125,19 @@ fn parse_row(sheet: Sheet) -> Tenancy {
   if until is some(last_day) and last_day < from { fail Problem.ends_too_soon }
 
   key = FeedKey.of(sheet.cell("key")) else fail Problem.bad_key
-  Tenancy { apartment, term: Term.from_dates(from, until), key }
+  reminder = parse_reminder(sheet.optional_cell("remind") else "")
+  Tenancy { apartment, term: Term.from_dates(from, until), key, reminder }
 }
 
 fn parse_date(text: Str) -> time.Date { time.Date.parse(text) else fail Problem.bad_date }
+
+fn parse_reminder(text: Str) -> Reminder {
+  if text.is_empty() { return usual_reminder }
+  if text.equals_no_case_ascii("off") { return :off }
+
+  number = text.parse_digits(10) else fail Problem.bad_reminder
+  :ahead(Minutes.of(number) else fail Problem.bad_reminder)
+}
 
 fn Register.add(edit self, take tenancy: Tenancy) {
   if @rows.any(row => row.key == tenancy.key) { fail Problem.repeated_key }

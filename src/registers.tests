@@ -19,8 +19,14 @@ test "a tenancy lasts from one Swedish midnight to the one after its last day" {
 test "the register is read like the list" {
   text =
     "\u{feff}Name;KEY; Until ;From;Apartment;name\r\n\r\n\"Ek; Åsa\"; {key(1)};;2027-01-06;12b;\r\n"
-  expect parse(text.replace(";", each(";", ",", "\t"))).rows
-    == [Tenancy { apartment: "12B", term: Term { start: hour(-1), end: none }, key: key(1) }]
+  expect parse(text.replace(";", each(";", ",", "\t"))).rows == [
+    Tenancy {
+      apartment: "12B",
+      term: Term { start: hour(-1), end: none },
+      key: key(1),
+      reminder: :ahead(60),
+    },
+  ]
 }
 
 test "a header is needed, and is enough" {
@@ -82,4 +88,44 @@ test "the first row that lets an apartment twice on one day is refused" (stays: 
   }
 
   expect parse(text).rows.size == stays.size
+}
+
+// Returns a register whose second row has this in its `remind` column.
+fn with_remind(cell: Str) -> Text {
+  "apartment;from;until;key; Remind\n1;2020-01-01;;{key(1)};30\n2;2020-01-01;;{key(2)};{cell}\n"
+}
+
+test "a reminder is a number of minutes, off, or else an hour" {
+  (cell, reminder) = each(
+    ("5", Reminder.ahead(5)),
+    ("1440", Reminder.ahead(1440)),
+    (" 0000000000000000000090 ", Reminder.ahead(90)),
+    ("", Reminder.ahead(60)),
+    ("off", Reminder.off),
+    ("OFF", Reminder.off),
+    ("Off", Reminder.off),
+  )
+  expect parse(with_remind(cell)).rows.map(row => row.reminder) == [:ahead(30), reminder]
+}
+
+test "any other reminder is refused with its line" {
+  cell = each(
+    "0",
+    "4",
+    "1441",
+    "+30",
+    "-30",
+    "30.0",
+    "1_0",
+    "1 0",
+    "1h",
+    "３０",
+    "of",
+    "18446744073709551646",
+  )
+  expect parse(with_remind(cell)) fails BadLine { line: 3, problem: :bad_reminder }
+}
+
+test "a header can't have remind twice" {
+  expect parse("remind;REMIND;" + header) fails csv.ParseError { line: 1, kind: :duplicate_column }
 }

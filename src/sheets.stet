@@ -5,12 +5,13 @@ import unicode
 // It stands at one row at a time.
 pub type Sheet { pub readonly names: List<Text>, rows: csv.Reader }
 
-// Returns none if the header lacks one of the columns. Any others are ignored.
-pub fn Sheet.open(text: Str, columns: [Text]) -> Sheet? {
+// Returns none if the header lacks one of the `columns`. The `optional` ones may be left out, and
+// any others are ignored.
+pub fn Sheet.open(text: Str, columns: [Text], optional: [Text] = []) -> Sheet? {
   // A `csv.named_reader` would refuse any repeated name, even of a column that's ignored.
   var rows = csv.reader(text, csv.guess_separator(text))
   names = if rows.next() { rows.row.map(name => name.trim().lower_ascii()) } else { [] }
-  if columns.any(column => names.count(name => name == column) > 1) {
+  if (columns + optional).any(column => names.count(name => name == column) > 1) {
     fail csv.ParseError { line: rows.line, kind: :duplicate_column }
   }
 
@@ -31,6 +32,11 @@ pub fn Sheet.next(edit self) -> Bool {
 pub fn Sheet.line(self) -> Int { @rows.line }
 
 pub fn Sheet.cell(self, column: Str) -> Str {
-  at = @names.find_where(name => name == column) else panic("the header has this column")
+  @optional_cell(column) else panic("the header has this column")
+}
+
+// Returns none if the column was left out.
+pub fn Sheet.optional_cell(self, column: Str) -> Str? {
+  at = try @names.find_where(name => name == column)
   unicode.trim(@rows.row[at])
 }
