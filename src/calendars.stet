@@ -3,6 +3,7 @@ import fnv
 import ./bookings { Booking, Slot }
 import ./events { Event, are_joined, is_next_version }
 import ./matching { match_bookings }
+import ./reminders { Reminders }
 import ./tenancies { Tenancies, is_booked, is_intact, is_part_of, join_by_tenancy }
 
 // An apartment's number names its file. Letters are capitals, so that no two apartments can share
@@ -111,7 +112,13 @@ spec fn keeps_events_in_place(before: Calendar, after: Calendar, now: Moment) ->
 }
 
 // Returns the calendar that follows this one, given the whole building's list.
-pub fn Calendar.updated(self, list: [Reservation], tenancies: Tenancies, now: Moment) -> Calendar {
+pub fn Calendar.updated(
+  self,
+  list: [Reservation],
+  tenancies: Tenancies,
+  reminders: Reminders,
+  now: Moment,
+) -> Calendar {
   claim keeps_history(self, result, now)
   claim if @has_distinct_uids() { result.has_distinct_uids() }
 
@@ -160,12 +167,13 @@ pub fn Calendar.updated(self, list: [Reservation], tenancies: Tenancies, now: Mo
   // From five minutes before it starts, an event isn't moved, and only a merge can cancel it.
   claim if is_joined { keeps_events_in_place(self, result, now) }
 
-  // A booking that hasn't changed keeps its event just as it was.
+  // A booking that hasn't changed keeps its event just as it was, unless it has a new reminder.
   claim every at, was in @events {
     if is_joined
         and was.is_current(now)
         and is_unchanged(was.booking, list, @apartment, tenancies, now) {
-      result.events[at] == was
+      result.events[at].confirms(was.booking)
+        and (result.events[at] == was or was.reminder != reminders.at(was.booking.start()))
     }
   }
 
@@ -205,7 +213,7 @@ pub fn Calendar.updated(self, list: [Reservation], tenancies: Tenancies, now: Mo
     }
   }
 
-  @with_bookings(bookings, tenancies, now)
+  @with_bookings(bookings, tenancies, reminders, now)
 }
 
 // An apartment's calendar is the same whatever the list says about the other apartments.
@@ -214,13 +222,14 @@ pub proof fn neighbors_make_no_difference(
   list: [Reservation],
   other_list: [Reservation],
   tenancies: Tenancies,
+  reminders: Reminders,
   now: Moment,
 ) {
   require list.filter(row => row.apartment == calendar.apartment)
     == other_list.filter(row => row.apartment == calendar.apartment)
 
-  claim if calendar.updated(list, tenancies, now) returns one {
-    if calendar.updated(other_list, tenancies, now) returns other { one == other }
+  claim if calendar.updated(list, tenancies, reminders, now) returns one {
+    if calendar.updated(other_list, tenancies, reminders, now) returns other { one == other }
   }
 }
 
@@ -230,11 +239,12 @@ pub proof fn what_had_begun_stays(
   calendar: Calendar,
   list: [Reservation],
   tenancies: Tenancies,
+  reminders: Reminders,
   now: Moment,
 ) {
   require not calendar.is_ahead_of(now)
 
-  claim if calendar.updated(list, tenancies, now) returns next {
+  claim if calendar.updated(list, tenancies, reminders, now) returns next {
     every at, was in calendar.events {
       if not was.is_canceled
           and any event in calendar.events { was.booking.start() <= event.revised_at } {
@@ -249,12 +259,13 @@ pub proof fn stays_joined(
   calendar: Calendar,
   list: [Reservation],
   tenancies: Tenancies,
+  reminders: Reminders,
   now: Moment,
   later: Moment,
 ) {
   require are_joined(calendar.events, tenancies, now)
 
-  claim if calendar.updated(list, tenancies, now) returns next {
+  claim if calendar.updated(list, tenancies, reminders, now) returns next {
     if next != calendar and not next.is_ahead_of(later) {
       are_joined(next.events, tenancies, later)
     }
@@ -264,7 +275,7 @@ pub proof fn stays_joined(
     if now <= later and are_joined(events, tenancies, now) { are_joined(events, tenancies, later) }
   }
 
-  prove if calendar.updated(list, tenancies, now) returns next {
+  prove if calendar.updated(list, tenancies, reminders, now) returns next {
     next == calendar or any event in next.events { event.revised_at == now }
   }
 }
@@ -301,6 +312,7 @@ fn Calendar.with_bookings(
   self,
   bookings: [Booking],
   tenancies: Tenancies,
+  reminders: Reminders,
   now: Moment,
 ) -> Calendar {
   claim keeps_history(self, result, now)
@@ -317,9 +329,12 @@ fn Calendar.with_bookings(
     tenancies.holder(result.events[at].booking) == tenancies.holder(was.booking)
   }
 
-  // An event that's still on the list as it was published isn't touched.
+  // An event that's still on the list as it was published keeps its booking.
   claim every at, was in @events {
-    if not was.is_canceled and bookings.has(was.booking) { result.events[at] == was }
+    if not was.is_canceled and bookings.has(was.booking) {
+      result.events[at].confirms(was.booking)
+        and (result.events[at] == was or was.reminder != reminders.at(was.booking.start()))
+    }
   }
 
   claim misses_no_move(self, result, tenancies, now)
@@ -337,7 +352,8 @@ fn Calendar.with_bookings(
   }
 
   matching = match_bookings(@events, bookings, tenancies, now)
-  var events = List.filled_by(@events.size, at => @events[at].revised(matching.listed[at], now))
+  var events =
+    List.filled_by(@events.size, at => @events[at].revised(matching.listed[at], reminders, now))
   var uids = Set.of(@events.map(event => event.uid))
   spec revised = events
   prove every at, event in revised {
@@ -357,7 +373,7 @@ fn Calendar.with_bookings(
 
     uid = new_uid(@apartment, booking, uids, tenancies, now)
     uids.add(uid)
-    events.push(Event { uid, booking, revised_at: now })
+    events.push(Event { uid, booking, reminder: reminders.at(booking.start()), revised_at: now })
   }
 
   Calendar { apartment: @apartment, events }

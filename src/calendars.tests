@@ -1,4 +1,5 @@
-import ./samples { SmallHour, SmallSlot, booking, holds, hour, let_for, slot }
+import ./reminders { Reminder }
+import ./samples { SmallHour, SmallSlot, booking, chosen, holds, hour, let_for, slot }
 
 // Publishes a list that has only this calendar's slots.
 fn Calendar.after_at(
@@ -6,8 +7,14 @@ fn Calendar.after_at(
   slots: [Slot],
   now: Moment,
   tenancies: Tenancies = Tenancies.unknown(),
+  reminders: Reminders = Reminders {},
 ) -> Calendar {
-  @updated(slots.map(slot => Reservation { apartment: @apartment, slot }), tenancies, now)
+  @updated(
+    slots.map(slot => Reservation { apartment: @apartment, slot }),
+    tenancies,
+    reminders,
+    now,
+  )
 }
 
 fn Calendar.after(self, slots: [Slot], hours: Int) -> Calendar { @after_at(slots, hour(hours)) }
@@ -120,7 +127,7 @@ test "a neighbor's slots make no difference" (own: List<SmallSlot>, other: List<
   slots = own.map(small => small.slot())
   list = other.map(small => Reservation { apartment: "1101", slot: small.slot() })
     + slots.map(slot => Reservation { apartment: "1102", slot })
-  expect Calendar { apartment: "1102" }.updated(list, Tenancies.unknown(), hour(0))
+  expect Calendar { apartment: "1102" }.updated(list, Tenancies.unknown(), Reminders {}, hour(0))
     == published(slots)
 }
 
@@ -355,4 +362,47 @@ test "with a register, a booking that's added twice in one second gets two UIDs"
     "1102-0-1799193600-4472a78b33271010@laundry-calendar",
     "1102-1-1799193600-4472a78b33271010@laundry-calendar",
   ]
+}
+
+// There are few to choose from, so that a tenant often keeps the same one.
+table Wish | reminder: Reminder {
+  usual    | :ahead(60)
+  early    | :ahead(720)
+  quiet    | :off
+}
+
+test "reminders follow each tenant's wishes, and make no difference to the bookings" (
+  runs: List<(LetRun, Wish, Wish)>,
+) {
+  var calendar = published([]), plain = published([]), hours = -1
+  for (run, first, second) in runs {
+    hours += run.hours_later
+    bounds = run.bounds.sorted()
+    tenancies = let_for([(bounds[0], bounds[1]), (bounds[1], bounds[2])])
+    reminders =
+      chosen([(bounds[0], bounds[1], first.reminder), (bounds[1], bounds[2], second.reminder)])
+    listed = run.slots.map(small => small.slot())
+    next = calendar.after_at(listed, hour(hours), tenancies, reminders)
+    plain = plain.after_at(listed, hour(hours), tenancies)
+    expect next.events.map(event => (event.uid, event.booking, event.is_canceled))
+      == plain.events.map(event => (event.uid, event.booking, event.is_canceled))
+
+    for event in next.events {
+      if event.is_canceled or event.booking.end() <= hour(hours) { continue }
+      wish = [Wish.usual, first, second][tenant_at(event.booking.start(), bounds)]
+      expect event.reminder == wish.reminder
+    }
+
+    for at, was in calendar.events {
+      event = next.events[at]
+      is_same = event.booking == was.booking
+        and event.is_canceled == was.is_canceled
+        and event.reminder == was.reminder
+      expect if is_same { event == was } else { event.revision == was.revision + 1 }
+      if was.booking.end() <= hour(hours) { expect event == was }
+    }
+
+    expect next.after_at(listed, hour(hours), tenancies, reminders) == next
+    calendar = next
+  }
 }

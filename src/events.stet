@@ -1,6 +1,6 @@
 // A booking as it's published, and the ways in which it may change afterward.
 import ./bookings { Booking, Slot }
-import ./reminders { Reminder, usual_reminder }
+import ./reminders { Reminder, Reminders, usual_reminder }
 import ./tenancies { Tenancies }
 
 pub data Event {
@@ -51,18 +51,20 @@ pub spec fn are_joined(events: [Event], tenancies: Tenancies, now: Moment) -> Bo
 }
 
 // Whether `after` is a fair next version of an event. It's the same event, and either nothing in
-// it differs, or its booking or its status does and its revision is one higher.
+// it differs, or its booking, its status or its reminder does and its revision is one higher.
 pub spec fn is_next_version(before: Event, after: Event) -> Bool {
   after.uid == before.uid
-    and if after.booking == before.booking and after.is_canceled == before.is_canceled {
-      after == before
-    } else {
-      after.revision == before.revision + 1
-    }
+    and if after.booking == before.booking
+        and after.is_canceled == before.is_canceled
+        and after.reminder == before.reminder {
+          after == before
+        } else {
+          after.revision == before.revision + 1
+        }
 }
 
 // Returns the event as it is now that `listed` stands for it on the list, or nothing does.
-pub fn Event.revised(self, listed: Booking?, now: Moment) -> Event {
+pub fn Event.revised(self, listed: Booking?, reminders: Reminders, now: Moment) -> Event {
   claim is_next_version(self, result)
   claim if listed is some(booking) { result.confirms(booking) }
   claim if listed is none {
@@ -82,8 +84,8 @@ pub fn Event.revised(self, listed: Booking?, now: Moment) -> Event {
   // it can't be canceled, so it's left with as little as it can have.
   is_canceled = listed is none and now < @booking.start()
   booking = listed else if is_canceled { @booking } else { @booking.cut_to_first_slot() }
-  if booking == @booking and is_canceled == @is_canceled { return self }
+  reminder = if is_canceled { Reminder.off } else { reminders.at(booking.start()) }
+  if booking == @booking and is_canceled == @is_canceled and reminder == @reminder { return self }
 
-  reminder = if is_canceled { Reminder.off } else { usual_reminder }
   Event { uid: @uid, booking, is_canceled, reminder, revision: @revision + 1, revised_at: now }
 }

@@ -7,6 +7,7 @@ import ./events { Event }
 import ./feed_keys { FeedKey }
 import ./ics
 import ./registers { Register, Tenancy }
+import ./reminders { Reminders }
 
 // The site holds one of the command's operands, or might for all that can be told.
 pub type UnsafeSite = holds(Text) | may_hold(Text, FsError)
@@ -67,11 +68,17 @@ pub proof fn events_stay_in_their_feeds(
   mine: Tenancy,
   calendar: Calendar,
   list: [Reservation],
+  reminders: Reminders,
   now: Moment,
 ) {
   require register.rows.has(mine)
 
-  claim if calendar.updated(list, register.tenancies_of(mine.apartment), now) returns next {
+  claim if calendar.updated(
+    list,
+    register.tenancies_of(mine.apartment),
+    reminders,
+    now,
+  ) returns next {
     every at, was in calendar.events {
       feed(mine, next).events.has(next.events[at]) == feed(mine, calendar).events.has(was)
     }

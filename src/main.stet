@@ -10,6 +10,7 @@ import ./panel_list
 import ./plans { Plan, check_cancellations }
 import ./published
 import ./registers { Register }
+import ./reminders { Reminders }
 import ./swedish_time { FullTime }
 import ./tenancies { Tenancies }
 
@@ -19,7 +20,7 @@ claim before published.update(folder, _) {
   any cli.read<Options>(_, _, _, _, _) returned options { folder == options.folder_path() }
 }
 
-claim before Plan.new(_, list, _, now) {
+claim before Plan.new(_, list, _, _, now) {
   any cli.read<Options>(_, _, _, _, _) returned options {
     last io.read_text(options.list_path(), _) returned text
       and last panel_list.parse(text) returned list
@@ -54,7 +55,7 @@ data Options {
   folder: cli.File?,  // where the calendars were published last time, and are to be again
   now: FullTime?,  // the Swedish time to use in place of the clock's, as 2027-01-06T06:00
   allow_mass_cancel: Bool,  // go ahead even if most of the coming bookings would be canceled
-  tenants: cli.File?,  // the CSV of tenancies, with the columns apartment, from, until and key
+  tenants: cli.File?,  // the CSV of tenancies: apartment, from, until, key and optionally remind
   site: cli.File?,  // where to publish each tenancy's feed, for a web host to serve
   new_keys: KeyCount?,  // given alone, print N keys for the register and publish nothing
 }
@@ -105,18 +106,19 @@ fn publish(options: Options) -> Outcome {
   claim if fails { published.update never called and publish_site never called }
 
   // What's updated is the calendar that was read from the apartment's file.
-  claim before Plan.new(was, _, _, _) {
+  claim before Plan.new(was, _, _, _, _) {
     published.load(options.folder_path(), was.apartment) returned was
   }
 
   claim before published.update(_, plan) { Plan.new returned plan }
 
-  // Its tenancies are those in the register that the command names.
-  claim before Plan.new(was, _, tenancies, _) {
+  // Its tenancies and their reminders are those in the register that the command names.
+  claim before Plan.new(was, _, tenancies, reminders, _) {
     match options.tenants {
       some(file) => last registers.load(file.path()) returned register
         and tenancies == register.tenancies_of(was.apartment)
-      none => tenancies == Tenancies.unknown()
+        and reminders == register.reminders_of(was.apartment)
+      none => tenancies == Tenancies.unknown() and reminders == Reminders {}
     }
   }
 
@@ -132,7 +134,7 @@ fn publish(options: Options) -> Outcome {
   claim before published.update(_, _) {
     last published.apartments returned apartments
       and (every apartment in apartments { published.load(_, apartment) called })
-      and every Plan.new(_, _, _, now) returned _ {
+      and every Plan.new(_, _, _, _, now) returned _ {
         every published.load returned calendar { not calendar.is_ahead_of(now) }
       }
   }
@@ -145,7 +147,7 @@ fn publish(options: Options) -> Outcome {
         any plan in checked { plan.was == calendar }
       })
       and checked.size == Plan.new.calls.size
-      and every Plan.new(_, _, _, time) returned plan { checked.has(plan) and time == now }
+      and every Plan.new(_, _, _, _, time) returned plan { checked.has(plan) and time == now }
   }
 
   // Nothing is saved until that count has passed, unless the option lifts it.
@@ -164,7 +166,7 @@ fn publish(options: Options) -> Outcome {
   }
 
   claim if succeeds {
-    after published.load returned calendar { Plan.new(calendar, _, _, _) returned _ }
+    after published.load returned calendar { Plan.new(calendar, _, _, _, _) returned _ }
   }
 
   claim if succeeds {
@@ -204,9 +206,9 @@ fn publish(options: Options) -> Outcome {
     }
 
     invariant every published.load returned loaded { not loaded.is_ahead_of(now) }
-    invariant every Plan.new(_, _, _, time) returned made { planned.has(made) and time == now }
+    invariant every Plan.new(_, _, _, _, time) returned made { planned.has(made) and time == now }
     invariant every plan in planned { Plan.new returned plan }  // This keeps the proof quick.
-    invariant after published.load returned loaded { Plan.new(loaded, _, _, _) returned _ }
+    invariant after published.load returned loaded { Plan.new(loaded, _, _, _, _) returned _ }
     invariant if outcome.problems.is_empty() {
       published.load never failed
         and planned.size == at
@@ -220,7 +222,8 @@ fn publish(options: Options) -> Outcome {
 
     published.check_clock(calendar, now)
     tenancies = register?.tenancies_of(apartment) else Tenancies.unknown()
-    planned.push(Plan(calendar, list, tenancies, now))
+    reminders = register?.reminders_of(apartment) else Reminders {}
+    planned.push(Plan(calendar, list, tenancies, reminders, now))
   }
 
   if not options.allow_mass_cancel { check_cancellations(planned, now) }

@@ -1,6 +1,7 @@
 // What a run would do to each calendar. It's all worked out before anything is saved, so that the
 // run can be judged as a whole.
 import ./calendars { Calendar, Reservation }
+import ./reminders { Reminders }
 import ./tenancies { Tenancies }
 
 // A calendar as it was published, and the one that's to follow it, given these tenancies.
@@ -16,14 +17,16 @@ pub fn Plan.new(
   take was: Calendar,
   list: [Reservation],
   tenancies: Tenancies,
+  reminders: Reminders,
   now: Moment,
 ) -> Plan {
   proved require was.has_distinct_uids() and not was.is_ahead_of(now)
 
   claim result.was == old was
-  claim last Calendar.updated(old was, list, tenancies, now) returned next and result.next == next
+  claim last Calendar.updated(old was, list, tenancies, reminders, now) returned next
+    and result.next == next
 
-  next = was.updated(list, tenancies, now)
+  next = was.updated(list, tenancies, reminders, now)
   Plan { was, next, tenancies }
 }
 

@@ -4,7 +4,7 @@ import io
 import time
 import ./calendars { Apartment }
 import ./feed_keys { FeedKey }
-import ./reminders { Minutes, Reminder, usual_reminder }
+import ./reminders { Choice, Minutes, Reminder, Reminders, usual_reminder }
 import ./sheets { Sheet }
 import ./tenancies { Tenancies, Term }
 
@@ -27,6 +27,11 @@ pub fn Register.apartments(self) -> List<Apartment> { @rows.map(row => row.apart
 
 pub fn Register.tenancies_of(self, apartment: Apartment) -> Tenancies {
   Tenancies { terms: @rows.filter(row => row.apartment == apartment).map(row => row.term) }
+}
+
+pub fn Register.reminders_of(self, apartment: Apartment) -> Reminders {
+  own = @rows.filter(row => row.apartment == apartment)
+  Reminders { choices: own.map(row => Choice { term: row.term, reminder: row.reminder }) }
 }
 
 // A tenancy has just the moments of its own term.

@@ -5,7 +5,8 @@ import ./events { Event }
 import ./swedish_time
 import ./tenancies { Tenancies }
 
-// Returns a line for each event that differs between a calendar and the one that follows it.
+// Returns a line for each event whose booking or status differs between a calendar and the one
+// that follows it.
 pub fn changes(before: Calendar, after: Calendar, tenancies: Tenancies) -> List<Text> {
   var lines = List<Text>()
   for at, event in after.events {
@@ -19,7 +20,7 @@ pub fn changes(before: Calendar, after: Calendar, tenancies: Tenancies) -> List<
 
 fn change(before: Event?, after: Event) -> Text? {
   was = before else return "added: {describe(after.booking)}"
-  if was == after { return none }
+  if was.booking == after.booking and was.is_canceled == after.is_canceled { return none }
   if after.is_canceled { return "canceled: {describe(after.booking)}" }
   if was.is_canceled { return "booked again: {describe(after.booking)}" }
   if describe(after.booking) == describe(was.booking) {

@@ -1,7 +1,8 @@
-import ./samples { booking, event, hour, joined, let_for, slot }
+import ./reminders { Reminders }
+import ./samples { booking, chosen, event, hour, joined, let_for, slot }
 
 test "each kind of change has a line, and an unchanged event has none" {
-  was_canceled = event(15, 18).revised(none, hour(0))
+  was_canceled = event(15, 18).revised(none, Reminders {}, hour(0))
   before = Calendar {
     apartment: "7",
     events: [event(3, 4), event(6, 9), event(12, 13), was_canceled],
@@ -11,9 +12,9 @@ test "each kind of change has a line, and an unchanged event has none" {
     apartment: "7",
     events: [
       event(3, 4),
-      event(6, 9).revised(booking(30, 33, "B"), hour(1)),
-      event(12, 13).revised(none, hour(1)),
-      was_canceled.revised(booking(15, 18), hour(1)),
+      event(6, 9).revised(booking(30, 33, "B"), Reminders {}, hour(1)),
+      event(12, 13).revised(none, Reminders {}, hour(1)),
+      was_canceled.revised(booking(15, 18), Reminders {}, hour(1)),
       event(23, 24),
     ],
   }
@@ -32,7 +33,7 @@ test "a booking of a day or more is shown with the date on which it ends" {
 }
 
 test "a booking that's only divided into other slots hasn't moved" {
-  divided = event(6, 12).revised(joined([slot(6, 9), slot(9, 12)]), hour(1))
+  divided = event(6, 12).revised(joined([slot(6, 9), slot(9, 12)]), Reminders {}, hour(1))
   expect change(event(6, 12), divided) == "slots changed: A, 2027-01-06 07:00–13:00"
 }
 
@@ -48,9 +49,14 @@ test "bookings that start together but end apart are never described alike" {
 
 test "the line for an event that starts on a vacant day says so" {
   before = Calendar { apartment: "7", events: [event(6, 9)] }
-  events: List<Event> = [event(6, 9).revised(booking(22, 25), hour(1)), event(30, 33)]
+  events: List<Event> = [event(6, 9).revised(booking(22, 25), Reminders {}, hour(1)), event(30, 33)]
   expect changes(before, Calendar { apartment: "7", events }, let_for([(23, 47)])) == [
     "7 moved: A, 2027-01-06 23:00–02:00 (was A, 2027-01-06 07:00–10:00) [no tenant]",
     "7 added: A, 2027-01-07 07:00–10:00",
   ]
+}
+
+test "a new reminder has no line" {
+  silent = event(6, 9).revised(booking(6, 9), chosen([(0, 24, :off)]), hour(1))
+  expect silent.revision == 1 and change(event(6, 9), silent) == none
 }

@@ -1,6 +1,7 @@
 // Values for the tests to share. A time is a number of hours after 2027-01-06 00:00 UTC.
 import ./bookings { Booking, Room, Slot }
 import ./events { Event }
+import ./reminders { Choice, Reminder, Reminders }
 import ./tenancies { Tenancies, Term }
 
 pub fn hour(hours: Int) -> Moment { Moment.from_seconds(1_799_193_600 + hours * 3600) }
@@ -49,4 +50,14 @@ pub fn key(number: Int) -> Text { "secret{number.zero_pad(26)}" }
 // The tenancies of an apartment that's let for these hours, and is otherwise vacant.
 pub fn let_for(hours: [(Int, Int)]) -> Tenancies {
   Tenancies { terms: hours.map(((start, end)) => Term { start: hour(start), end: hour(end) }) }
+}
+
+// The reminders of tenants who stay for these hours.
+pub fn chosen(stays: [(Int, Int, Reminder)]) -> Reminders {
+  Reminders {
+    choices: stays.map(((start, end, reminder)) => Choice {
+      term: Term { start: hour(start), end: hour(end) },
+      reminder,
+    }),
+  }
 }
