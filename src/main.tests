@@ -865,3 +865,157 @@ test "the first run with a register splits an event that spans a move-in" with s
     expect_feeds_up_to_date()
   })
 }
+
+// As `publish_site_at`, for rows that end with a reminder.
+fn publish_reminders_at(time: Str, list: Str, register: Str) -> CommandResult {
+  write_file("tenants", "apartment;from;until;key;remind\n" + register)
+  publish_at(time, header + list, with_site)
+}
+
+// The handover, with each tenant's reminder.
+fn choosing(leaving: Str, arriving: Str) -> Text {
+  "1101;2020-01-01;2027-01-31;{key(1)};{leaving}\n1101;2027-02-01;;{key(2)};{arriving}\n"
+}
+
+test "a new reminder revises just that tenant's published booking, and prints nothing"
+    with scenarios {
+  (choice, triggers) = each(("720", "-PT12H -PT1H"), ("off", "-PT1H"))
+  after_handover(() => {
+    (uids, other) = (values("1101", "UID"), feed(2))
+    for time in ["25T07:00", "25T08:00"] {
+      expect publish_reminders_at(time, both_tenants, choosing(choice, "")) == CommandResult {}
+      expect values("1101", "TRIGGER").join(" ") == triggers
+      expect values("1101", "SEQUENCE") == ["1", "0"]
+      expect values("1101", "DTSTAMP")[0] == "20270125T060000Z"
+      expect values("1101", "UID") == uids and feed(2) == other
+      expect_feeds_up_to_date()
+    }
+  })
+}
+
+test "where everyone goes by 60, no file changes" with scenarios {
+  after_handover(() => {
+    before = handover_files()
+    expect publish_reminders_at("25T07:00", both_tenants, choosing("60", "")) == CommandResult {}
+    expect handover_files() == before
+  })
+}
+
+test "without the column or the register, only a past event keeps its chosen reminder"
+    with scenarios {
+  after_handover(() => {
+    expect publish_reminders_at("25T07:00", both_tenants, choosing("90", "off")).exit_code == 0
+    past = events_in(file("1101"))[0]
+    write_file("tenants", register_header + handover())
+    expect publish_at("31T10:00", header + both_tenants, each(with_site, "")) == CommandResult {}
+    expect values("1101", "TRIGGER") == ["-PT90M", "-PT1H"]
+    expect values("1101", "SEQUENCE") == ["1", "2"] and events_in(file("1101"))[0] == past
+  })
+}
+
+test "an event that passes to another tenancy gets that one's reminder" with scenarios {
+  after_handover(() => {
+    register = choosing("720", "5")
+    expect publish_reminders_at("25T07:00", both_tenants, register).exit_code == 0
+    sooner = register.replace("01-31", "01-30").replace("02-01", "01-31")
+    expect publish_reminders_at("25T08:00", both_tenants, sooner) == CommandResult {}
+    expect values("1101", "TRIGGER") == ["-PT5M", "-PT5M"]
+    expect values("1101", "SEQUENCE") == ["2", "1"]
+    expect events_in(feed(2)) == events_in(file("1101"))
+  })
+}
+
+test "two runs at once with different reminders act as if one ran after the other" with scenarios {
+  after_handover(() => {
+    for at, choice in ["720", "off"] {
+      write_file("tenants{at}", "apartment;from;until;key;remind\n" + choosing(choice, "90"))
+    }
+
+    command = "list out --now 2027-01-25T07:00 --site site --tenants"
+    check_concurrent("{command} tenants0", "{command} tenants1")
+  })
+}
+
+// Five tenancies, of which 1102's has this reminder.
+fn five_choices(choice: Str) -> Text {
+  choosing("720", "off")
+    + "1102;2025-06-01;;{key(3)};{choice}\n1201;2024-03-01;;{key(4)};5\n1202;2024-03-01;;{key(5)};1440\n"
+}
+
+test "a morning with five tenants' reminders, some of them mistyped" with scenarios {
+  kept = "1101;Tvättstuga 1;2027-02-02;16:00;19:00\n1102;Tvättstuga 2;2027-01-28;10:00;13:00\n"
+    + "1202;Tvättstuga 2;2027-01-30;07:00;10:00\n"
+  first =
+    kept + "1101;Tvättstuga 1;2027-01-28;07:00;10:00\n1201;Tvättstuga 1;2027-01-29;19:00;22:00\n"
+  second =
+    kept + "1101;Tvättstuga 1;2027-01-29;07:00;10:00\n1202;Tvättstuga 2;2027-02-06;13:00;16:00\n"
+  third = second + "1102;Tvättstuga 1;2027-02-04;07:00;10:00\n"
+  scenarios.run(main, autostart: false, () => {
+    expect publish_reminders_at("25T06:00", first, five_choices("")) == CommandResult {
+      stdout: "1101 added: Tvättstuga 1, 2027-01-28 07:00–10:00\n"
+        + "1101 added: Tvättstuga 1, 2027-02-02 16:00–19:00\n"
+        + "1102 added: Tvättstuga 2, 2027-01-28 10:00–13:00\n"
+        + "1201 added: Tvättstuga 1, 2027-01-29 19:00–22:00\n"
+        + "1202 added: Tvättstuga 2, 2027-01-30 07:00–10:00\n"
+        + "1101 feed created: from 2020-01-01\n"
+        + "1101 feed created: from 2027-02-01\n"
+        + "1102 feed created: from 2025-06-01\n"
+        + "1201 feed created: from 2024-03-01\n"
+        + "1202 feed created: from 2024-03-01\n",
+    }
+
+    expect ["1101", "1102", "1201", "1202"].map(apartment => values(apartment, "TRIGGER").join(" "))
+      == ["-PT12H", "-PT1H", "-PT5M", "-PT24H"]
+
+    expect publish_reminders_at("25T07:00", second, five_choices("")) == CommandResult {
+      stdout: "1101 moved: Tvättstuga 1, 2027-01-29 07:00–10:00 "
+        + "(was Tvättstuga 1, 2027-01-28 07:00–10:00)\n"
+        + "1201 canceled: Tvättstuga 1, 2027-01-29 19:00–22:00\n"
+        + "1202 added: Tvättstuga 2, 2027-02-06 13:00–16:00\n",
+    }
+
+    before = all_files()
+    message = "line 4: remind has to be a whole number of minutes from 5 to 1440, off or empty"
+    for (time, choice) in [("25T08:00", "1441"), ("25T09:00", "4"), ("25T10:00", "+30")] {
+      expect publish_reminders_at(time, third, five_choices(choice))
+        == CommandResult { exit_code: 2, stderr: "laundry-calendar: the register: {message}\n" }
+      expect all_files() == before
+    }
+
+    expect publish_reminders_at("25T11:00", third, five_choices(""))
+      == CommandResult { stdout: "1102 added: Tvättstuga 1, 2027-02-04 07:00–10:00\n" }
+  })
+}
+
+test "a second remind column is refused" with scenarios {
+  scenarios.run(main, autostart: false, () => {
+    write_file(
+      "tenants",
+      "apartment;from;until;key;remind;remind\n1101;2020-01-01;;{key(1)};30;90\n",
+    )
+    expect publish_at("25T06:00", header + "1101;Tvättstuga 1;2027-01-28;07:00;10:00\n", with_site)
+      == CommandResult {
+        exit_code: 2,
+        stderr: "laundry-calendar: the register: two columns have the same name, on line 1\n",
+      }
+  })
+}
+
+test "remind may be the first column, and a vacant day goes by 60" with scenarios {
+  list = "1101;Tvättstuga 1;2027-01-28;07:00;10:00\n1101;Tvättstuga 1;2027-01-31;07:00;10:00\n"
+    + "1101;Tvättstuga 1;2027-02-02;16:00;19:00\n"
+  register = "remind,key,apartment,from,until\n"
+    + "OFF,{key(1)},1101,2020-01-01,2027-01-30\n90,{key(2)},1101,2027-02-01,\n"
+  scenarios.run(main, autostart: false, () => {
+    write_file("tenants", register)
+    expect publish_at("25T06:00", header + list, with_site) == CommandResult {
+      stdout: "1101 added: Tvättstuga 1, 2027-01-28 07:00–10:00\n"
+        + "1101 added: Tvättstuga 1, 2027-01-31 07:00–10:00 [no tenant]\n"
+        + "1101 added: Tvättstuga 1, 2027-02-02 16:00–19:00\n"
+        + "1101 feed created: from 2020-01-01\n"
+        + "1101 feed created: from 2027-02-01\n",
+    }
+
+    expect values("1101", "TRIGGER") == ["-PT1H", "-PT90M"]
+  })
+}

@@ -39,11 +39,21 @@ publish tenants.csv
 test "$(tail -n 1 printed)" = 'feeds removed: 1200'
 test "$(cat out/*.ics | cksum)" = "$before"
 
+# Every tenant asks for a reminder, which revises each event once and prints nothing.
+sed '1s/$/;remind/; 2,$s/$/;720/' tenants.csv > reminding.csv
+for run in first again; do
+  publish reminding.csv
+  test ! -s printed
+  test "$(cat out/*.ics site/*.ics | grep -c '^TRIGGER:-PT12H')" = 60000
+  test "$(cat out/*.ics site/*.ics | grep -c '^SEQUENCE:1')" = 60000
+done
+before=$(cat out/*.ics | cksum)
+
 # A link out of the site isn't followed, and the runtime doesn't log its name.
 key=$(tail -n 1 keys)
 ln -sf ../out/1001.ics "site/$key.ics"
 status=0
-publish tenants.csv || status=$?
+publish reminding.csv || status=$?
 test "$status" = 1
 test "$(grep -c "$key" printed)" = 0
 test "$(cat out/*.ics | cksum)" = "$before"
