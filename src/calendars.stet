@@ -1,8 +1,8 @@
 // An apartment's calendar, and how today's list changes it.
 import fnv
 import ./bookings { Booking, Slot }
-import ./events { Event, are_joined, is_next_version }
-import ./matching { match_bookings }
+import ./events { Event, are_joined, follows_list, is_next_version }
+import ./matching { Matching, match_bookings }
 import ./reminders { Reminders }
 import ./tenancies { Tenancies, is_booked, is_intact, is_part_of, join_by_tenancy }
 
@@ -36,12 +36,13 @@ pub spec fn keeps_history(before: Calendar, after: Calendar, now: Moment) -> Boo
     }
 }
 
-// A change is dated now. An event that's over never changes, and one that has begun by the clock
-// is never canceled.
+// A change is dated now. An event that's over or stays canceled never changes, and one that has
+// begun by the clock is never canceled.
 spec fn is_fair_change(before: Event, after: Event, now: Moment) -> Bool {
   is_next_version(before, after)
     and (after == before or after.revised_at == now)
     and (now < before.booking.end() or after == before)
+    and (not before.is_canceled or not after.is_canceled or after == before)
     and (now < before.booking.start() or before.is_canceled or not after.is_canceled)
 }
 
@@ -111,6 +112,24 @@ spec fn keeps_events_in_place(before: Calendar, after: Calendar, now: Moment) ->
   }
 }
 
+// Whether the matching alone has decided which bookings `after` has, and which are canceled.
+spec fn follows_matching(
+  before: Calendar,
+  matching: Matching,
+  after: Calendar,
+  now: Moment,
+) -> Bool {
+  matching.listed.size == before.events.size
+    and after.events.size == before.events.size + matching.added.size
+    and every at, event in after.events {
+      if at < before.events.size {
+        follows_list(before.events[at], matching.listed[at], event, now)
+      } else {
+        event.confirms(matching.added[at - before.events.size])
+      }
+    }
+}
+
 // Returns the calendar that follows this one, given the whole building's list.
 pub fn Calendar.updated(
   self,
@@ -154,6 +173,17 @@ pub fn Calendar.updated(
 
   // A booking that has moved isn't canceled and added anew.
   claim misses_no_move(self, result, tenancies, now)
+
+  // Each confirmed event that isn't over has the reminder that was chosen for its start.
+  claim every event in result.events {
+    if event.is_current(now) { event.reminder == reminders.at(event.booking.start()) }
+  }
+
+  // The reminders have no part in what becomes of the bookings.
+  spec own_slots = list.filter(row => row.apartment == @apartment).map(row => row.slot)
+  spec to_match = join_by_tenancy(@current_slots(own_slots, now), tenancies)
+  claim match_bookings(@events, to_match, tenancies, now) returns _
+    and follows_matching(self, match_bookings(@events, to_match, tenancies, now), result, now)
 
   // The rest hold if this calendar is joined, as an empty one is and each that follows it.
   spec is_joined = are_joined(@events, tenancies, now)
@@ -230,6 +260,25 @@ pub proof fn neighbors_make_no_difference(
 
   claim if calendar.updated(list, tenancies, reminders, now) returns one {
     if calendar.updated(other_list, tenancies, reminders, now) returns other { one == other }
+  }
+}
+
+// Whatever anyone chooses, a run adds, moves and cancels the same bookings.
+pub proof fn reminders_change_no_booking(
+  calendar: Calendar,
+  list: [Reservation],
+  tenancies: Tenancies,
+  reminders: Reminders,
+  other_reminders: Reminders,
+  now: Moment,
+) {
+  claim if calendar.updated(list, tenancies, reminders, now) returns one {
+    if calendar.updated(list, tenancies, other_reminders, now) returns other {
+      one.events.size == other.events.size and every at, event in one.events {
+        event.booking == other.events[at].booking
+          and event.is_canceled == other.events[at].is_canceled
+      }
+    }
   }
 }
 
@@ -338,6 +387,12 @@ fn Calendar.with_bookings(
   }
 
   claim misses_no_move(self, result, tenancies, now)
+  claim every event in result.events {
+    if event.is_current(now) { event.reminder == reminders.at(event.booking.start()) }
+  }
+
+  claim match_bookings(@events, bookings, tenancies, now) returns _
+    and follows_matching(self, match_bookings(@events, bookings, tenancies, now), result, now)
 
   spec is_joined = are_joined(@events, tenancies, now)
     and tenancies.keep_all_apart(bookings)
@@ -365,6 +420,7 @@ fn Calendar.with_bookings(
     invariant events.size == revised.size + done
     invariant every at in revised.size..events.size {
       events[at].confirms(matching.added[at - revised.size])
+        and events[at].reminder == reminders.at(events[at].booking.start())
         and events[at].revision == 0
         and events[at].revised_at == now
     }

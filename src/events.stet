@@ -63,19 +63,25 @@ pub spec fn is_next_version(before: Event, after: Event) -> Bool {
         }
 }
 
+// Whether `after` has the booking and the status that `before` gets if `listed` stands for it.
+pub spec fn follows_list(before: Event, listed: Booking?, after: Event, now: Moment) -> Bool {
+  if listed is some(booking) { return after.confirms(booking) }
+
+  after.is_canceled == (before.is_canceled or now < before.booking.start())
+    and after.booking.slots
+      == if before.is_current(now) and not after.is_canceled {
+        before.booking.slots[..1]
+      } else {
+        before.booking.slots
+      }
+}
+
 // Returns the event as it is now that `listed` stands for it on the list, or nothing does.
 pub fn Event.revised(self, listed: Booking?, reminders: Reminders, now: Moment) -> Event {
   claim is_next_version(self, result)
-  claim if listed is some(booking) { result.confirms(booking) }
-  claim if listed is none {
-    result.is_canceled == (@is_canceled or now < @booking.start())
-      and result.booking.slots
-        == if @is_current(now) and not result.is_canceled {
-          @booking.slots[..1]
-        } else {
-          @booking.slots
-        }
-  }
+  claim follows_list(self, listed, result, now)
+  claim if result.is_current(now) { result.reminder == reminders.at(result.booking.start()) }
+  claim if @is_canceled and result.is_canceled { result == self }
 
   if listed is none and (@is_canceled or @has_ended(now)) { return self }
 

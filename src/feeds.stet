@@ -93,6 +93,31 @@ pub proof fn events_stay_in_their_feeds(
   }
 }
 
+// My coming bookings remind me when I chose, whatever the register's other rows say.
+pub proof fn reminds_me_when_i_chose(
+  register: Register,
+  mine: Tenancy,
+  calendar: Calendar,
+  list: [Reservation],
+  now: Moment,
+) {
+  require register.rows.has(mine)
+
+  spec tenancies = register.tenancies_of(mine.apartment)
+  spec reminders = register.reminders_of(mine.apartment)
+  claim if calendar.updated(list, tenancies, reminders, now) returns next {
+    every event in feed(mine, next).events {
+      if event.is_current(now) { event.reminder == mine.reminder }
+    }
+  }
+
+  prove every start: Moment {
+    if mine.term.includes(start) { reminders.at(start) == mine.reminder }
+  } by {
+    registers.reminds_as_chosen(register, mine.apartment, start)
+  }
+}
+
 // Brings the tenancy's feed up to date with a calendar that has been saved. Returns true if the
 // feed was missing.
 pub fn update(site: io.Folder, tenancy: Tenancy, saved: Calendar) -> Bool {

@@ -104,6 +104,7 @@ fn detail_lines(event: Event, room: Str) -> List<Text> {
 
   claim are_lines(result) and not result.has("END:VEVENT") and has_details(result, event)
   claim values_of(result, slot_property) == [] and values_of(result, "STATUS") == []
+  claim has_no_alarms(result)
 
   booking = event.booking
   hours = booking.slots.map(slot => swedish_time.hours(slot.start, slot.end)).join(", ")
@@ -122,11 +123,13 @@ fn detail_lines(event: Event, room: Str) -> List<Text> {
 fn slot_lines(booking: Booking) -> List<Text> {
   claim are_lines(result) and has_no_details(result) and values_of(result, "STATUS") == []
   claim values_of(result, slot_property) == booking.slots.map(period)
+  claim has_no_alarms(result)
 
   var lines = List<Text>()
   for at, slot in booking.slots {
     invariant are_lines(lines) and has_no_details(lines) and values_of(lines, "STATUS") == []
     invariant values_of(lines, slot_property) == booking.slots[..at].map(period)
+    invariant has_no_alarms(lines)
 
     lines.push("{slot_property}:{utc.format(slot.start)}/{utc.format(slot.end)}")
   }
@@ -139,6 +142,7 @@ fn status_lines(event: Event, room: Str) -> List<Text> {
 
   claim are_lines(result) and has_no_details(result) and values_of(result, slot_property) == []
   claim values_of(result, "STATUS") == [if event.is_canceled { "CANCELLED" } else { "CONFIRMED" }]
+  claim has_alarms(result, event)
 
   if event.is_canceled {
     // The title says so too, since some calendar apps ignore the status.
@@ -146,12 +150,35 @@ fn status_lines(event: Event, room: Str) -> List<Text> {
   }
 
   var lines: List<Text> = ["SUMMARY:Laundry ({room})", "STATUS:CONFIRMED"]
-  if event.reminder is :ahead(minutes) {
-    lines += alarm("TRIGGER:{trigger(minutes)}", "Your laundry time starts in {in_words(minutes)}")
+  prove has_no_alarms(lines)
+  lines + alarms(event.reminder)
+}
+
+fn alarms(reminder: Reminder) -> List<Text> {
+  claim are_lines(result) and has_no_details(result)
+  claim values_of(result, slot_property) == [] and values_of(result, "STATUS") == []
+  claim values_of(result, "TRIGGER;RELATED=END") == ["-PT15M"]
+  claim match reminder {
+    :ahead(minutes) => values_of(result, "TRIGGER") == [time_before(minutes)]
+      and values_of(result, "BEGIN").size == 2
+    :off => values_of(result, "TRIGGER") == [] and values_of(result, "BEGIN").size == 1
   }
 
-  lines += alarm("TRIGGER;RELATED=END:-PT15M", "Your laundry time ends in 15 minutes")
-  lines
+  if reminder is :ahead(minutes) { start_alarm(minutes) + end_alarm() } else { end_alarm() }
+}
+
+fn start_alarm(minutes: Minutes) -> List<Text> {
+  claim is_alarm(result) and values_of(result, "TRIGGER") == [time_before(minutes)]
+  claim values_of(result, "TRIGGER;RELATED=END") == []
+
+  alarm("TRIGGER:{trigger(minutes)}", "Your laundry time starts in {in_words(minutes)}")
+}
+
+fn end_alarm() -> List<Text> {
+  claim is_alarm(result) and values_of(result, "TRIGGER") == []
+  claim values_of(result, "TRIGGER;RELATED=END") == ["-PT15M"]
+
+  alarm("TRIGGER;RELATED=END:-PT15M", "Your laundry time ends in 15 minutes")
 }
 
 fn alarm(trigger_line: Str, message: Str) -> List<Text> {
@@ -159,6 +186,8 @@ fn alarm(trigger_line: Str, message: Str) -> List<Text> {
 }
 
 fn trigger(minutes: Minutes) -> Text {
+  claim result == time_before(minutes)
+
   if minutes % 60 == 0 { "-PT{minutes / 60}H" } else { "-PT{minutes}M" }
 }
 
@@ -306,12 +335,20 @@ table parse_is_canceled(status: Str) -> Bool? {
 
 // The alarm before the end has a trigger with a parameter, so a plain one is the reminder's.
 fn parse_reminder(lines: [Text]) -> Reminder {
+  claim every event: Event {
+    if has_alarms(lines, event) and not event.is_canceled { succeeds and result == event.reminder }
+  }
+
   // If there's a second alarm, it has lost its trigger, and the reminder wasn't turned off.
   if values(lines, "TRIGGER").is_empty() and values(lines, "BEGIN").size <= 1 { return :off }
   :ahead(property(lines, "TRIGGER", parse_trigger))
 }
 
 fn parse_trigger(text: Str) -> Minutes? {
+  claim every minutes: Minutes {
+    if text == time_before(minutes) { result == minutes }
+  }
+
   length = try text.strip_prefix("-PT")
   if length.strip_suffix("H") is some(hours) {
     return Minutes.of(try (try hours.parse_digits(10)).checked_mul(60))

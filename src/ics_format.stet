@@ -1,5 +1,5 @@
 // What a file has to say, for the claims that it's written and read correctly. It leaves out what
-// is only there for people, such as the titles and the reminders.
+// is only there for people, such as the titles and the alarms' texts.
 part of ics
 
 // Whether the file says just what the calendar holds.
@@ -43,6 +43,28 @@ spec fn are_properties(lines: [[u8]], event: Event) -> Bool {
   has_details(lines, event)
     and values_of(lines, slot_property) == event.booking.slots.map(period)
     and values_of(lines, "STATUS") == [if event.is_canceled { "CANCELLED" } else { "CONFIRMED" }]
+    and has_alarms(lines, event)
+}
+
+// A confirmed event rings 15 minutes before its end, and before its start unless that's off.
+spec fn has_alarms(lines: [[u8]], event: Event) -> Bool {
+  starts = values_of(lines, "TRIGGER")
+  ends = values_of(lines, "TRIGGER;RELATED=END")
+  values_of(lines, "BEGIN").size == starts.size + ends.size
+    and (if event.is_canceled { ends == [] } else { ends == ["-PT15M"] })
+    and match event.reminder {
+      :ahead(minutes) => starts == [time_before(minutes)]
+      :off => starts == []
+    }
+}
+
+// A negative duration (section 3.3.6), in hours if they're whole.
+spec fn time_before(minutes: Int) -> List<u8> {
+  if minutes % 60 == 0 {
+    "-PT" + signed_decimal(minutes / 60) + "H"
+  } else {
+    "-PT" + signed_decimal(minutes) + "M"
+  }
 }
 
 spec fn has_details(lines: [[u8]], event: Event) -> Bool {

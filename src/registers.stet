@@ -47,12 +47,27 @@ pub proof fn holds_its_term(register: Register, mine: Tenancy, moment: Moment) {
   }
 }
 
-// A calendar is updated by its tenancies alone, so changing keys changes no event.
+// A booking gets the reminder in its own tenancy's row, or an hour's if the apartment is vacant.
+pub proof fn reminds_as_chosen(register: Register, apartment: Apartment, start: Moment) {
+  spec reminder = register.reminders_of(apartment).at(start)
+  claim every row in register.rows {
+    if row.apartment == apartment and row.term.includes(start) { reminder == row.reminder }
+  }
+
+  claim reminder == :ahead(60)
+    or any row in register.rows { row.apartment == apartment and row.term.includes(start) }
+}
+
+// A calendar is updated by its tenancies and their reminders alone, so changing keys changes no
+// event.
 pub proof fn keys_make_no_difference(one: Register, other: Register, apartment: Apartment) {
   require one.rows.map(row => (row.apartment, row.term))
     == other.rows.map(row => (row.apartment, row.term))
 
   claim one.tenancies_of(apartment) == other.tenancies_of(apartment)
+  claim if one.rows.map(row => row.reminder) == other.rows.map(row => row.reminder) {
+    one.reminders_of(apartment) == other.reminders_of(apartment)
+  }
 
   same_terms(one.rows, other.rows, apartment)
 }
@@ -65,6 +80,15 @@ proof fn same_terms(one: [Tenancy], other: [Tenancy], apartment: Apartment) {
 
   claim one.filter(row => row.apartment == apartment).map(row => row.term)
     == other.filter(row => row.apartment == apartment).map(row => row.term)
+
+  claim if (every at, row in one { row.reminder == other[at].reminder }) {
+    one
+        .filter(row => row.apartment == apartment)
+        .map(row => Choice { term: row.term, reminder: row.reminder })
+      == other
+        .filter(row => row.apartment == apartment)
+        .map(row => Choice { term: row.term, reminder: row.reminder })
+  }
 
   if one.size > 0 {
     same_terms(one[..one.size - 1], other[..other.size - 1], apartment)

@@ -30,6 +30,21 @@ spec fn has_no_details(lines: [[u8]]) -> Bool {
     and values_of(lines, "LOCATION") == []
 }
 
+// Whether these lines begin one component, and have none of the event's own properties.
+spec fn is_alarm(lines: [[u8]]) -> Bool {
+  are_lines(lines)
+    and has_no_details(lines)
+    and values_of(lines, slot_property) == []
+    and values_of(lines, "STATUS") == []
+    and values_of(lines, "BEGIN").size == 1
+}
+
+spec fn has_no_alarms(lines: [[u8]]) -> Bool {
+  values_of(lines, "BEGIN") == []
+    and values_of(lines, "TRIGGER") == []
+    and values_of(lines, "TRIGGER;RELATED=END") == []
+}
+
 // Whether these bytes are a file that `write` may have made of this calendar.
 spec fn is_file_of(contents: [u8], apartment: Apartment, calendar: Calendar) -> Bool {
   calendar.apartment == apartment
