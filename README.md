@@ -40,9 +40,9 @@ booking has passed, so it stays as it was.
     1201 canceled: Tvättstuga 1, 2027-01-08 19:00–22:00
 
 The list is UTF-8 CSV, with semicolons, commas or tabs. Its times are Swedish, and other columns are
-ignored. Each event reminds the resident an hour before it starts, and 15 minutes before it ends.
-Keep FOLDER private, since its names can be guessed and its files have earlier tenants' bookings.
-NOTES.md has the finer rules.
+ignored. Each event reminds the resident an hour before it starts, unless they've chosen otherwise (see
+Reminders), and 15 minutes before it ends. Keep FOLDER private, since its names can be guessed and its
+files have earlier tenants' bookings. NOTES.md has the finer rules.
 
 The panel's clock may be a little fast, so a slot that's published in a confirmed event counts as begun
 from five minutes before its start, and then stays whatever the list says. That has two limits. A real
@@ -102,7 +102,7 @@ the register, and prints a line such as `feeds removed: 1`.
 
 - **Give both options on every run.** A run without them updates no feed and knows of no tenancies. It
   can join two tenants' slots or move one's event to the other's booking, and its UIDs count all of the
-  apartment's events.
+  apartment's events. It also puts every coming reminder in FOLDER back to an hour.
 - **Never reuse a key,** even one that was withdrawn. Whoever had it would see the new tenant's bookings,
   and no run can notice, since old keys aren't remembered.
 - **Turn off the host's folder listing,** or anyone can read all the keys.
@@ -110,15 +110,38 @@ the register, and prints a line such as `feeds removed: 1`.
 A run that's killed may leave a hidden draft of a feed in SITE, with a name that ends in `.saving~`. It's
 safe to delete when no run is going.
 
+## Reminders
+
+The register may have one more column, `remind`, which says when each tenant is reminded of a booking.
+
+    apartment;from;until;key;remind
+    1101;2020-01-01;2027-01-30;KEY1;720
+    1101;2027-02-01;;KEY2;off
+    1102;2025-06-01;;KEY3;
+
+| Cell | Reminder before the start |
+|-|-|
+| A whole number from 5 to 1440, in digits alone | That many minutes ahead. 720 rings at 19:00 for a booking at 07:00, with "Your laundry time starts in 12 hours". |
+| `off`, in small or capital letters | None. |
+| Empty | An hour ahead, as for vacant days, or if there's no such column or no register. |
+
+Anything else refuses the run, and so does a second `remind` column. The reminder 15 minutes before the
+end stays, even with `off`.
+
+The next run gives the new reminder to each of the tenancy's confirmed events that isn't over, in the
+feed and in the apartment's file. That raises their revisions, so that calendar apps take the change, but
+it gets no line in the report. Canceled and past events stay as they are.
+
 ## What's proved
 
 **From one calendar to the next,** for every list, register, calendar and time:
 
-- An event's revision rises by one if its room, slots or status change. Otherwise nothing in it changes.
-  A new event starts at 0.
+- An event's revision rises by one if its room, slots, status or reminder change. Otherwise nothing in
+  it changes. A new event starts at 0.
 - From five minutes before a confirmed slot starts, it stays in a confirmed event, in its room and at
   its time.
-- An event whose start has come is never canceled, and one that's over never changes.
+- An event whose start has come is never canceled, and one that's over or stays canceled never
+  changes.
 - No event is removed or has its UID changed, and no two in a calendar have the same UID.
 - The result is the same whatever the list says about other apartments, though their cancellations can
   get the whole run refused.
@@ -128,6 +151,9 @@ safe to delete when no run is going.
 - No slots of different tenancies are joined, and no event is given another tenancy's booking.
 - No event that's more than five minutes off is canceled while another is added to its tenancy that
   starts within a week of it.
+- Each confirmed event that isn't over has the reminder in its own tenancy's row, whatever the other rows
+  ask for. If it starts on a vacant day, that's an hour.
+- Whatever reminders the register asks for, the run adds, moves and cancels the same bookings.
 
 **Joining and identity,** for every calendar that this program has built up from an empty one, first
 with no register and then with one whose dates stay the same. They also hold after the dates change, if
@@ -139,7 +165,8 @@ checks that.
   booking is one event, and no tenant is shown a time twice.
 - After a run, no confirmed event that isn't over has slots of two tenancies.
 - A confirmed event stays just as it was if its slots that don't count as begun are still listed, no
-  boundary splits it, and its tenancy has gained no slot that touches it.
+  boundary splits it, and its tenancy has gained no slot that touches it. Only a new reminder can then
+  revise it.
 - An event that counts as begun keeps its room, and still spans the time that it was to start at. It's
   canceled only if it's merged into an earlier event.
 - An event that's under way has no slot still to come that isn't listed, unless that counts as begun.
@@ -148,6 +175,8 @@ checks that.
 
 - Every line of a file fits in 75 bytes, splits no character and ends with CR LF. Unfolding gives back
   the lines that were written.
+- A confirmed event is written with a trigger 15 minutes before its end, and one at its reminder's time
+  unless that's off. It has no other alarm, and a canceled event has none.
 - A saved calendar reads back exactly as it was, if nothing else has changed the file. Read as another
   apartment's, it's refused.
 
@@ -195,7 +224,7 @@ event taken out, isn't noticed.
 
 - Reading the command line, the list and the register, and Swedish time. The proofs start from the rows
   that were read, so privacy also depends on each row being read as its own apartment's, with its own
-  dates and key.
+  dates, key and reminder.
 - That a site that would serve private files is refused, and that no key is printed.
 - That new keys differ, and that with a register a new UID counts no earlier events.
 - That the first part of a split event keeps it, and that deleting a feed changes no event.
@@ -204,7 +233,9 @@ event taken out, isn't noticed.
 - Which event a changed booking is taken for, if it doesn't count as begun.
 - That an apartment that's started afresh doesn't get an old UID for a different booking.
 - That publishing the same bookings again changes nothing, even as the panel drops their slots.
-- The titles, descriptions and reminders, what's printed, and the exit codes.
+- That reminders make no difference to UIDs or to the bookings of later runs, and that a run with no
+  register goes by an hour.
+- The titles, the descriptions, the alarms' texts and layout, what's printed, and the exit codes.
 - That others can read the files. They're checked by a second parser, but haven't been tried in a real
   calendar app.
 - That ordinary times and revisions are accepted, and that a damaged file is refused.
