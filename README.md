@@ -134,6 +134,10 @@ it gets no line in the report. Canceled and past events stay as they are.
 
 ## What's proved
 
+Here a slot *counts as begun* from five minutes before its start, if it's in a confirmed event. So does
+an event that starts with it. The rules on tenancies, feeds and chosen reminders need `--tenants` and
+`--site` on every run.
+
 **From one calendar to the next,** for every list, register, calendar and time:
 
 - An event's revision rises by one if its room, slots, status or reminder change. Otherwise nothing in
@@ -145,31 +149,34 @@ it gets no line in the report. Canceled and past events stay as they are.
 - No event is removed or has its UID changed, and no two in a calendar have the same UID.
 - The result is the same whatever the list says about other apartments, though their cancellations can
   get the whole run refused.
-- Each of the apartment's listed slots that isn't over is in a confirmed event of its own tenancy, and a
-  confirmed event whose start is still to come has only slots that are listed for the apartment or count
-  as begun. An event is in one room, with no gap.
-- No slots of different tenancies are joined, and no event is given another tenancy's booking.
+- Each listed slot that isn't over is in a confirmed event of its own tenancy.
+- A confirmed event whose start is still to come has only slots that are listed for the apartment or
+  count as begun.
+- An event is in one room, with no gap.
+- A run never joins slots of different tenancies, or gives an event another tenancy's booking.
 - No event that's more than five minutes off is canceled while another is added to its tenancy that
   starts within a week of it.
 - Each confirmed event that isn't over has the reminder in its own tenancy's row, whatever the other rows
   ask for. If it starts on a vacant day, that's an hour.
 - Whatever reminders the register asks for, the run adds, moves and cancels the same bookings.
 
-**Joining and identity,** for every calendar that this program has built up from an empty one, first
-with no register and then with one whose dates stay the same. They also hold after the dates change, if
-no two confirmed events that aren't over then touch in one room. Otherwise such a change is only tested.
-They may not hold for a file that was edited by hand so that its events overlap or touch, and no run
-checks that.
+**Joining and identity,** for calendars that only this program has written, and with one gap that's given
+below:
 
 - No two of a tenancy's confirmed events that aren't over overlap or are back to back in one room. So a
-  booking is one event, and no tenant is shown a time twice.
+  booking is one event, and isn't shown twice.
 - After a run, no confirmed event that isn't over has slots of two tenancies.
-- A confirmed event stays just as it was if its slots that don't count as begun are still listed, no
-  boundary splits it, and its tenancy has gained no slot that touches it. Only a new reminder can then
-  revise it.
+- An unchanged booking keeps its event just as it was, apart from a new reminder. It's unchanged if each
+  of its slots is still listed or counts as begun, they're all in one tenancy, and that tenancy has
+  gained no slot that touches it.
 - An event that counts as begun keeps its room, and still spans the time that it was to start at. It's
   canceled only if it's merged into an earlier event.
 - An event that's under way has no slot still to come that isn't listed, unless that counts as begun.
+
+The gap is a change to the register's dates while two of an apartment's confirmed events that aren't over
+overlap or are back to back in one room. That's only tested, and if they overlap and have both begun, a
+time can be shown twice. These rules may also fail for a file that was edited by hand so that its events
+touch, and no run checks that.
 
 **The files:**
 
@@ -182,19 +189,20 @@ checks that.
 
 **A run:**
 
-- All that it saves to an apartment's file is the update of the calendar that it read from there,
-  by the list and the register that the command names, for the time of `--now` or the clock. Only a
-  missing file counts as an empty calendar.
-- It reads the list after it takes the lock, and the clock after the list.
+- What it saves to an apartment's file is the calendar that it read from there, updated by the rules
+  above. It goes by the list and the register that the command names, and by `--now` or the clock.
+- A file that's there but can't be opened or read is never taken for an empty calendar. That a damaged
+  one isn't either is only tested.
+- It waits for a lock before it reads the list, and reads the clock after the list.
 - If it reports no problem, it has saved every change, for each apartment that's on the list or has a
   file. It rewrites no file whose calendar is unchanged.
 - Without `--allow-mass-cancel`, it saves nothing if it would cancel at least five events that are more
   than half of the confirmed ones that don't count as begun, over all the calendars that it read. No
-  other run is refused for that reason. Calendars and feeds are all that's ever saved, and a refused run
-  changes neither, so it leaves nothing for the next one to find.
+  other run is refused for that reason.
+- Calendars and feeds are all that's ever saved, and a refused run changes neither.
 - It tries to read every calendar first, and saves nothing if any that it read was changed later than
-  the run's time. So a booking that had begun by that change is never canceled, however the clock is
-  set.
+  the run's time. So however the clock is set, it never cancels a booking that had begun by the latest
+  change to those calendars.
 
 That last rule is all that guards against a clock that's set back. Say that a booking for Tuesday is
 published on Monday at 06:00, and a run on Thursday finds it gone and changes no calendar. If the clock is
@@ -203,12 +211,15 @@ then set back to Monday at 07:00, the next run cancels the booking, though it ha
 **The feeds:**
 
 - A register that's accepted repeats no key, and never gives an apartment two tenancies at once.
-- All that's written to KEY.ics is the events of its apartment's calendar that start in its tenancy. No
-  event belongs in two feeds, and while the register is unchanged, no list takes one out of its feed.
+- KEY.ics is given just the events of its apartment's calendar that start in its tenancy. Each goes in
+  whole, so a canceled or past one that was joined before the register had a move-in can still show the
+  next tenant's adjoining slots.
+- No event belongs in two feeds, and while the register is unchanged, no list takes one out of its feed.
 - A feed is written only from a calendar that the run has saved or found unchanged, and only after FOLDER
-  has been synced. One that's already right isn't written.
+  has been synced to the disk.
 - If a run reports no problem, every row's feed is up to date, and every withdrawn feed that it found
-  has been removed. It removes nothing but names like KEY.ics whose keys aren't in the register.
+  has been removed.
+- A run removes nothing but names like KEY.ics whose keys aren't in the register.
 - Events are the same whatever the keys are.
 
 The proofs say nothing of a run that panics or runs out of memory.
@@ -225,7 +236,11 @@ event taken out, isn't noticed.
 - Reading the command line, the list and the register, and Swedish time. The proofs start from the rows
   that were read, so privacy also depends on each row being read as its own apartment's, with its own
   dates, key and reminder.
-- That a site that would serve private files is refused, and that no key is printed.
+- That a run with nothing wrong in it goes ahead. The proofs say what a run does if it isn't refused.
+- That the feeds go to the SITE that the command names, and that one that's already right isn't
+  written again.
+- That a SITE that is FOLDER, or contains FOLDER, LIST or REGISTER, is refused.
+- That no key is printed. REVIEWS.md has a case in which one is.
 - That new keys differ, and that with a register a new UID counts no earlier events.
 - That the first part of a split event keeps it, and that deleting a feed changes no event.
 - That an apartment's file is named by its number. The proofs show that it's read and saved by one
