@@ -66,3 +66,71 @@ says otherwise.
 9. **A clock that's set back can cancel a booking that has passed,** just as README.md describes.
 10. **A misspelled `remind` column is ignored without a word.** With `reminder`, or a no-break space after
     the name, everyone goes by 60.
+
+## 2027-01-07, second review, at d4e1db2
+One new bug, which refuses a valid list or register. The first review's bug is still there. I looked
+where that review didn't, and found no lost data, wrong event or slow run, apart from the gaps below.
+
+### What I tried, with the built program
+- 600 random histories of 30 runs each, for three apartments, against an exact model written apart from
+  the program. It compared which event each booking got, each revision, reminder, feed and report line, and
+  each refusal for canceling too much. They cross both clock changes, New Year and a leap day. The files had
+  shuffled columns, three separators and awkward ignored cells. Only the bug below showed up.
+- About 2,000 runs in which a system call failed or killed the run, for every file call in turn. No key
+  was printed, no feed got ahead of its calendar, exit codes 0 and 2 were truthful, and the next run
+  finished the work.
+- Calendars from three earlier versions, which kept their bytes. With no reminders chosen, the version
+  before reminders writes the same calendars, feeds and report.
+- Spring and fall times from 1980 to 2104 against Python's time zones, and dates in the register such as
+  1900-01-01 and 9999-12-31.
+- Options in other orders and forms, odd paths and file names, hard and dangling links, another `TZ`, an
+  empty environment, and the line numbers in messages.
+- 10,000 feeds, which took 12 s to make and 2 s to check, and 20 years of weekly bookings for 300
+  apartments, which took 3 s a run.
+
+### Bug
+**A valid list or register is refused if an ignored column has commas and line breaks.** A spreadsheet
+writes such a cell for one resident to a line.
+
+    cat > list.csv <<END
+    apartment;room;date;start;end;residents
+    1101;A;2027-01-28;07:00;10:00;"Berg, Anna
+    Berg, Bo"
+    1102;A;2027-01-29;07:00;10:00;"Ek, Cia
+    Ek, Dan"
+    END
+    tmp/main list.csv calendars --now 2027-01-25T06:00
+
+- **Right answer:** exit 0, with both bookings added, as happens if the commas are taken out. README.md
+  says that the list is CSV with semicolons, commas or tabs, and that other columns are ignored.
+- **What it did:** it exited with 2, published nothing, and blamed a header that's correct:
+
+      laundry-calendar: line 1: the header needs the columns apartment, room, date, start and end
+
+The register does the same, so one edit to a name can stop a small building's calendars. With 17 rows
+that have names like `Ek, Dan`, one cell of three lines was enough. With 18 rows or more, I didn't see
+that. Files with tabs or commas can fail alike. So can a header that has an ignored column named
+`a, b, c, d, e, f, g, h, i`.
+
+### More gaps, for the owner to decide
+I saw each of these. The rules allow them, and each run exits with 0.
+
+11. **Two keys that change places show each tenant the other's bookings, and nothing is printed.** Sorting
+    just one column of the register does it. README.md says that no run can notice a reused key, but here
+    the feed that's overwritten names another apartment. Should that be refused?
+12. **A register that loses a leading zero empties a feed, and nothing is printed.** A spreadsheet may save
+    0901 as 901. The tenant's address still works, but has no events. The only sign is `[no tenant]` when
+    their bookings next change. Should the report say when events leave a feed?
+13. **A link in SITE can expose FOLDER or REGISTER.** With `site/cal -> ../cal` or `site/t.csv -> ../t.csv`,
+    a run that's given `cal` and `t.csv` goes ahead. A host that follows links would serve every calendar
+    or key. A run that's given the links' own paths is refused.
+14. **A calendar that's a dangling link is taken for a deleted one,** if the link points within FOLDER and
+    the apartment has nothing listed. Its feeds are emptied, and nothing is printed. With a listed booking,
+    the run exits with 1 and leaves them alone.
+15. **An early move-out shows the old tenant's bookings to the new one.** If the old tenant had booked
+    February 2, and the new tenancy starts on February 1, the new feed has that event, even when the same
+    run cancels it. It leaves the old feed with no cancellation. The ticket on feeds asks for this.
+
+I also saw three limits that README.md gives and the owner has settled: a header-only list cancels up to
+four bookings, a cancellation in the last five minutes is missed, and a revision that's edited down in
+FOLDER goes on to the feed.
