@@ -144,3 +144,14 @@ test "the last row needs a line break only if it ends with its apartment or room
   )
   expect parse(whole) == [Reservation { apartment: "1", slot: slot(6, 9) }]
 }
+
+test "an ignored column may have commas and line breaks" {
+  text = "apartment;room;date;start;end;residents\n"
+    + "1101;A;2027-01-28;07:00;10:00;\"Berg, Anna\nBerg, Bo\"\n"
+    + "1102;A;2027-01-29;07:00;10:00;\"Ek, Cia\nEk, Dan\"\n"
+  expect parse(text).map(row => row.apartment) == ["1101", "1102"]
+}
+
+test "an ignored column's name may have more commas than the header has semicolons" {
+  expect parse("apartment;room;date;start;end;a, b, c, d, e, f, g, h, i\n") == []
+}

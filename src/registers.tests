@@ -129,3 +129,10 @@ test "any other reminder is refused with its line" {
 test "a header can't have remind twice" {
   expect parse("remind;REMIND;" + header) fails csv.ParseError { line: 1, kind: :duplicate_column }
 }
+
+test "an ignored column may have commas and line breaks" {
+  text = "apartment;from;until;key;residents\n"
+    + "1101;2020-01-01;;{key(1)};\"Berg, Anna\nBerg, Bo\"\n"
+    + "1102;2020-01-01;;{key(2)};\"Ek, Cia\nEk, Dan\"\n"
+  expect parse(text).apartments() == ["1101", "1102"]
+}
