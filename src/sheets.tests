@@ -1,0 +1,55 @@
+const columns: List<Text> = ["apartment", "room", "date"]
+
+// Returns each row's cells in the columns that are read.
+fn read(text: Str) -> List<List<Text>>? {
+  var sheet = try Sheet.open(text, columns)
+  var rows = List<List<Text>>()
+  while sheet.next() { rows.push(columns.map(column => copy sheet.cell(column))) }
+  rows
+}
+
+// Returns a header, and that many rows that all differ.
+fn plain_table(count: Int) -> List<List<Text>> {
+  [columns] + List.filled_by(count, at => ["110{at}", "Room {at}", "2027-01-1{at}"])
+}
+
+// Writes a row as a spreadsheet would, with quotes only where they're needed.
+fn written(cells: [Text], separator: Str) -> Text {
+  quoted = cells.map(cell => {
+    needs_quotes = cell.contains(separator) or cell.contains("\"") or cell.contains("\n")
+    if needs_quotes { "\"" + cell.replace("\"", "\"\"") + "\"" } else { cell }
+  })
+
+  quoted.join(separator) + "\n"
+}
+
+table Piece  | spelling: Str {
+  word       | "Ek"
+  semicolons | "a;b;c;d"
+  commas     | "a, b, c, d"
+  tabs       | "a\tb\tc\td"
+  bars       | "a|b|c|d"
+  quote      | "\""
+  line_break | "\n"
+}
+
+type Note = List<Piece> where it.size <= 8
+type Notes = List<Note> where 1 <= it.size <= 5
+
+// The first note is the ignored column's name.
+test "what an ignored column holds doesn't change which separator is found" (notes: Notes) {
+  separator = each(";", ",", "\t")
+  place = each(0..=3)
+  rows = plain_table(notes.size - 1)
+  var text = ""
+  for at, note in notes {
+    cell = note.map(piece => piece.spelling).join("").replace(separator, " ")
+    text.add(written(rows[at][..place] + [cell] + rows[at][place..], separator))
+  }
+
+  expect read(text) == rows[1..]
+}
+
+test "bars can separate the columns too" {
+  expect read("apartment|room|date\n1|A|today\n") == [["1", "A", "today"]]
+}
