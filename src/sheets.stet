@@ -2,6 +2,8 @@
 import csv
 import unicode
 
+const separators: List<csv.Separator> = [';', ',', '\t']
+
 // It stands at one row at a time.
 pub type Sheet { pub readonly names: List<Text>, rows: csv.Reader }
 
@@ -9,14 +11,31 @@ pub type Sheet { pub readonly names: List<Text>, rows: csv.Reader }
 // any others are ignored.
 pub fn Sheet.open(text: Str, columns: [Text], optional: [Text] = []) -> Sheet? {
   // A `csv.named_reader` would refuse any repeated name, even of a column that's ignored.
-  var rows = csv.reader(text, csv.guess_separator(text))
-  names = if rows.next() { rows.row.map(name => name.trim().lower_ascii()) } else { [] }
+  var rows = csv.reader(text, find_separator(text, columns))
+  names = read_header(edit rows)
   if (columns + optional).any(column => names.count(name => name == column) > 1) {
     fail csv.ParseError { line: rows.line, kind: :duplicate_column }
   }
 
   if not columns.all(column => names.has(column)) { return none }
   Sheet { names, rows }
+}
+
+// A guess goes by the shape of the rows, which an ignored column can spoil. So it only decides
+// where the header doesn't.
+fn find_separator(text: Str, columns: [Text]) -> csv.Separator {
+  fitting = separators.filter(separator => {
+    var rows = csv.reader(text, separator)
+    names = read_header(edit rows) catch _ { return false }
+    columns.all(column => names.has(column))
+  })
+
+  guess = csv.guess_separator(text)
+  if fitting.is_empty() or fitting.has(guess) { guess } else { fitting[0] }
+}
+
+fn read_header(edit rows: csv.Reader) -> List<Text> {
+  if rows.next() { rows.row.map(name => name.trim().lower_ascii()) } else { [] }
 }
 
 // Moves to the next row, or returns false if there are no more.

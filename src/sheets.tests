@@ -53,3 +53,9 @@ test "what an ignored column holds doesn't change which separator is found" (not
 test "bars can separate the columns too" {
   expect read("apartment|room|date\n1|A|today\n") == [["1", "A", "today"]]
 }
+
+test "if the header has the columns with two separators, the rows decide" {
+  separator = each(";", ",")
+  text = "apartment;room;date;x,apartment,room,date\n" + written(["1", "1", "1", "1"], separator)
+  expect read(text) == [["1", "1", "1"]]
+}
