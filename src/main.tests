@@ -1019,3 +1019,58 @@ test "remind may be the first column, and a vacant day goes by 60" with scenario
     expect values("1101", "TRIGGER") == ["-PT1H", "-PT90M"]
   })
 }
+
+const neighbors = "1101;A;2027-01-28;07:00;10:00\n1102;B;2027-01-29;16:00;19:00\n"
+
+fn neighbors_register() -> Text { "1101;2020-01-01;;{key(1)}\n1102;2020-01-01;;{key(2)}\n" }
+
+// Runs a test's commands on a machine where 1101 and 1102 each have a booking and a feed.
+fn after_neighbors(scene: fn()) {
+  scenarios.run(main, autostart: false, () => {
+    expect publish_site_at("25T06:00", neighbors, neighbors_register()).exit_code == 0
+    scene()
+  })
+}
+
+// Returns the name and the contents of each file in `out` and `site`.
+fn published_files() -> List<(Text, Text?)> {
+  var files = List<(Text, Text?)>()
+  for name in io.list_names("out") { files.push(("out/{name}", read_file("out/{name}"))) }
+  for name in io.list_names("site") { files.push(("site/{name}", read_file("site/{name}"))) }
+  files
+}
+
+// Expects a run to be refused, with or without --allow-mass-cancel, and to change no file.
+fn expect_refused(arguments: Str, message: Str) {
+  before = published_files()
+  for option in ["", " --allow-mass-cancel"] {
+    expect run_command("{arguments} --now 2027-01-25T07:00{option}")
+      == CommandResult { exit_code: 2, stderr: "laundry-calendar: {message}\n" }
+    expect published_files() == before
+  }
+}
+
+const hidden_row = "a cell has a line break and a whole row's separators, as if from a stray quote"
+
+test "ditto marks in the list don't give me my neighbor's booking, or cancel it" with scenarios {
+  list = each(
+    "apartment;note;room;date;start;end\n"
+      + "1101;\";A;2027-01-28;07:00;10:00\n1102;\";B;2027-01-29;16:00;19:00\n",
+    "apartment;room;date;start;end;note\n" + neighbors.replace("\n", ";\"\n"),
+  )
+  after_neighbors(() => {
+    write_file("list", list)
+    expect_refused("list out {with_site}", "line 2: {hidden_row}")
+  })
+}
+
+test "ditto marks in the register don't give me my neighbor's feed, or remove it" with scenarios {
+  register = each(
+    "apartment;note;from;until;key\n" + neighbors_register().replace(";2020", ";\";2020"),
+    "apartment;from;until;key;note\n" + neighbors_register().replace("\n", ";\"\n"),
+  )
+  after_neighbors(() => {
+    write_file("tenants", register)
+    expect_refused("list out {with_site}", "the register: line 2: {hidden_row}")
+  })
+}
