@@ -7,9 +7,20 @@ const separators: List<csv.Separator> = [';', ',', '\t']
 // It stands at one row at a time.
 pub type Sheet { pub readonly names: List<Text>, rows: csv.Reader }
 
+// Whether each cell is too small to hold the end of one row and the start of the next.
+spec fn hides_no_row(rows: csv.Reader, width: Int) -> Bool {
+  every cell in rows.row {
+    if cell.bytes.has('\n') {
+      cell.bytes.count(byte => byte == rows.separator_byte()) < width - 1
+    }
+  }
+}
+
 // Returns none if the header lacks one of the `columns`. The `optional` ones may be left out, and
 // any others are ignored.
 pub fn Sheet.open(text: Str, columns: [Text], optional: [Text] = []) -> Sheet? {
+  claim if succeeds and result is some(sheet) { hides_no_row(sheet.rows, sheet.names.size) }
+
   // A `csv.named_reader` would refuse any repeated name, even of a column that's ignored.
   var rows = csv.reader(text, find_separator(text, columns))
   names = read_header(edit rows)
@@ -40,6 +51,8 @@ fn read_header(edit rows: csv.Reader) -> List<Text> {
 
 // Moves to the next row, or returns false if there are no more.
 pub fn Sheet.next(edit self) -> Bool {
+  claim if succeeds and result { hides_no_row(@rows, @names.size) }
+
   if not @rows.next() { return false }
   if @rows.row.size != @names.size {
     fail csv.ParseError { line: @rows.line, kind: :wrong_cell_count }

@@ -59,3 +59,32 @@ test "if the header has the columns with two separators, the rows decide" {
   text = "apartment;room;date;x,apartment,room,date\n" + written(["1", "1", "1", "1"], separator)
   expect read(text) == [["1", "1", "1"]]
 }
+
+// What a person might type in an ignored cell, without the quotes that CSV needs around it.
+table Mark | spelling: Str {
+  nothing  | ""
+  ditto    | "\""
+  opening  | "\"soon"
+  closing  | "12\""
+  two      | "\"\""
+}
+
+type Marks = List<(Mark, Mark)> where 1 <= it.size <= 5
+
+// The first marks are the names of two ignored columns.
+test "stray quotes never hide a row, or join it to another" (marks: Marks) {
+  separator = each(";", ",", "\t")
+  (first, second) = each((0, 0), (0, 3), (1, 2), (3, 3))
+  ending = each("\n", "\r\n")
+  rows = plain_table(marks.size - 1)
+  var text = ""
+  for at, (one, other) in marks {
+    var cells = copy rows[at]
+    cells.insert(second, other.spelling)
+    cells.insert(first, one.spelling)
+    text.add(cells.join(separator) + ending)
+  }
+
+  found = read(text) catch _ { none }
+  expect found is none or found == rows[1..]
+}
