@@ -21,11 +21,13 @@ None.
 15. A UID that's made in a run with a register doesn't show how many events other tenancies have had.
 16. My coming bookings remind me when I chose, whatever any other tenant chose. That takes `--tenants` and `--site` on every run.
 17. Choosing a reminder never adds, moves or cancels a booking.
+18. Stray quotes never hide my row, or join it to my neighbor's. That takes rows with the header's number of separators.
 
 ## Other rules
 - The list is taken to hold every slot that hasn't begun. A booking that it lacks is canceled, and comes back only if a later list has it before it's over.
 - One bad row refuses the whole list, and so does a repeat of one of the five column names that are read. Other names may repeat. A list with only its header is valid, and cancels every booking that hasn't begun, unless that's too many.
 - A list's or a register's separator is the one, of semicolons, commas and tabs, with which its header has the needed columns. If none or several fit, the shape of the first rows decides, and then bars may be found too.
+- A lone carriage return in a cell counts as a line break.
 - In judging whether a run cancels too much, a move isn't a cancellation, and the events that the run adds aren't part of the total. A merged event counts as canceled, and so do one whose booking moved to another tenancy and one in a calendar that then can't be saved. A refused run reports only the refusal, and not any calendars that it couldn't read.
 - If the last column is the apartment or the room, the last row has to end with a line break. Otherwise it may have been cut short, as 1102 to 110, and the list is refused.
 - An apartment's number has digits, A to Z and hyphens. Small letters count as capitals, and leading zeros matter. Rooms are compared exactly, apart from spaces around them.

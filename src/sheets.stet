@@ -5,7 +5,17 @@ import unicode
 const separators: List<csv.Separator> = [';', ',', '\t']
 
 // It stands at one row at a time.
-pub type Sheet { pub readonly names: List<Text>, rows: csv.Reader }
+pub type Sheet { pub readonly names: List<Text>, rows: csv.Reader, separator: csv.Separator }
+  claim @separator == @rows.separator_byte()
+
+// The row that begins on this line seems to have taken in the next.
+pub data HiddenRow { line: Int }
+
+HiddenRow is Shown {
+  fn text(self) -> Text {
+    "line {@line}: a cell has a line break and a whole row's separators, as if from a stray quote"
+  }
+}
 
 // Whether each cell is too small to hold the end of one row and the start of the next.
 spec fn hides_no_row(rows: csv.Reader, width: Int) -> Bool {
@@ -21,15 +31,18 @@ spec fn hides_no_row(rows: csv.Reader, width: Int) -> Bool {
 pub fn Sheet.open(text: Str, columns: [Text], optional: [Text] = []) -> Sheet? {
   claim if succeeds and result is some(sheet) { hides_no_row(sheet.rows, sheet.names.size) }
 
+  separator = find_separator(text, columns)
+
   // A `csv.named_reader` would refuse any repeated name, even of a column that's ignored.
-  var rows = csv.reader(text, find_separator(text, columns))
+  var rows = csv.reader(text, separator)
   names = read_header(edit rows)
+  check_cells(rows, separator, names.size)
   if (columns + optional).any(column => names.count(name => name == column) > 1) {
     fail csv.ParseError { line: rows.line, kind: :duplicate_column }
   }
 
   if not columns.all(column => names.has(column)) { return none }
-  Sheet { names, rows }
+  Sheet { names, rows, separator }
 }
 
 // A guess goes by the shape of the rows, which an ignored column can spoil. So it only decides
@@ -54,11 +67,27 @@ pub fn Sheet.next(edit self) -> Bool {
   claim if succeeds and result { hides_no_row(@rows, @names.size) }
 
   if not @rows.next() { return false }
+  check_cells(@rows, @separator, @names.size)
   if @rows.row.size != @names.size {
     fail csv.ParseError { line: @rows.line, kind: :wrong_cell_count }
   }
 
   true
+}
+
+// Two stray quotes in one column make a valid cell of all that's between them.
+fn check_cells(rows: csv.Reader, separator: csv.Separator, width: Int) {
+  for cell in rows.row {
+    if has_line_break(cell) and separators_in(cell, separator) >= width - 1 {
+      fail HiddenRow { line: rows.line }
+    }
+  }
+}
+
+fn has_line_break(cell: Str) -> Bool { cell.has('\n') or cell.has('\r') }
+
+fn separators_in(text: Str, separator: csv.Separator) -> Int {
+  text.bytes.count(byte => byte == separator)
 }
 
 pub fn Sheet.line(self) -> Int { @rows.line }

@@ -85,6 +85,31 @@ test "stray quotes never hide a row, or join it to another" (marks: Marks) {
     text.add(cells.join(separator) + ending)
   }
 
-  found = read(text) catch _ { none }
-  expect found is none or found == rows[1..]
+  found = (read(text) catch _ { none }) else return
+  expect found.size == rows.size - 1
+
+  // A name is trimmed of tabs, so quotes on both sides of it can join cells within a row.
+  if separator != "\t" or marks[0] != (:ditto, :ditto) { expect found == rows[1..] }
+}
+
+test "a cell with a line break may have fewer separators than the header, but not as many" {
+  separator = each(";", ",", "\t")
+  count = each(0..=4)
+  line_break = each("", "\n", "\r\n", "\r")
+  cell = each(line_break + separator.repeat(count), separator.repeat(count) + line_break)
+
+  // A blank line and a cell of two lines come first, so that rows and lines are counted apart.
+  rows = plain_table(2)
+  (place, first_line) = each((0, 2), (1, 3), (2, 5))
+  var notes: List<Text> = ["note", "a\nb", ""], text = "\n"
+  notes[place] = cell
+  for at, row in rows {
+    text.add(row.join(separator) + separator + "\"{notes[at]}\"\n")
+  }
+
+  if line_break.is_empty() or count < 3 {
+    expect read(text) == rows[1..]
+  } else {
+    expect read(text) fails HiddenRow { line } and line == first_line
+  }
 }
