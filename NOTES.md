@@ -1,7 +1,7 @@
 # Notes
 
 ## Open questions
-None.
+- The ticket on slips allows an ignored cell to have line breaks if it has fewer separators than the header, but also says that stray quotes never hide a row (rule 18). The two clash when a quote opens in the header and closes in an earlier column of a row, since that widens the header. Rule 18 wins there: a file is also refused if a name after the needed ones has a line break, and yet every line has the same number of separators. Is that right?
 
 ## Rules that must always hold
 1. My event's revision number rises by one when the event changes, and at no other time. A new reminder is a change, and counts as one with any other in the same run.

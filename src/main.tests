@@ -1050,7 +1050,7 @@ fn expect_refused(arguments: Str, message: Str) {
   }
 }
 
-const hidden_row = "a cell has a line break and a whole row's separators, as if from a stray quote"
+const hidden_row = "a quoted cell seems to run on into the next row, so look for a stray quote"
 
 test "ditto marks in the list don't give me my neighbor's booking, or cancel it" with scenarios {
   list = each(

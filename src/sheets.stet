@@ -13,7 +13,7 @@ pub data HiddenRow { line: Int }
 
 HiddenRow is Shown {
   fn text(self) -> Text {
-    "line {@line}: a cell has a line break and a whole row's separators, as if from a stray quote"
+    "line {@line}: a quoted cell seems to run on into the next row, so look for a stray quote"
   }
 }
 
@@ -41,7 +41,16 @@ pub fn Sheet.open(text: Str, columns: [Text], optional: [Text] = []) -> Sheet? {
     fail csv.ParseError { line: rows.line, kind: :duplicate_column }
   }
 
-  if not columns.all(column => names.has(column)) { return none }
+  if not has_all(names, columns) { return none }
+
+  // A quote that opens after the needed names and closes in an earlier column widens the header, so
+  // that no one cell has enough separators. But then each line of the file is as wide as the first.
+  if rows.row.find_where(name => has_line_break(name)) is some(at)
+      and has_all(names[..at], columns)
+      and has_even_lines(text, separator) {
+    fail HiddenRow { line: rows.line }
+  }
+
   Sheet { names, rows, separator }
 }
 
@@ -51,7 +60,7 @@ fn find_separator(text: Str, columns: [Text]) -> csv.Separator {
   fitting = separators.filter(separator => {
     var rows = csv.reader(text, separator)
     names = read_header(edit rows) catch _ { return false }
-    columns.all(column => names.has(column))
+    has_all(names, columns)
   })
 
   guess = csv.guess_separator(text)
@@ -60,6 +69,14 @@ fn find_separator(text: Str, columns: [Text]) -> csv.Separator {
 
 fn read_header(edit rows: csv.Reader) -> List<Text> {
   if rows.next() { rows.row.map(name => name.trim().lower_ascii()) } else { [] }
+}
+
+fn has_all(names: [Text], columns: [Text]) -> Bool { columns.all(column => names.has(column)) }
+
+// Whether each line that isn't blank has the same number of separators.
+fn has_even_lines(text: Str, separator: csv.Separator) -> Bool {
+  lines = text.lines().filter(line => not line.is_empty())
+  lines.all(line => separators_in(line, separator) == separators_in(lines[0], separator))
 }
 
 // Moves to the next row, or returns false if there are no more.

@@ -113,3 +113,23 @@ test "a cell with a line break may have fewer separators than the header, but no
     expect read(text) fails HiddenRow { line } and line == first_line
   }
 }
+
+test "a quote that opens in the header hides no row, wherever it closes" {
+  rows = each(
+    "1;A;today;\";\n",
+    "1\";A;today;;\n",
+    "1;A;today;;\n\n2\";B;today;;\n",
+    "1;A;today;\";\n2;B;today;;\"\n3;C;today;\";\n",
+  )
+  expect read("apartment;room;date;note;\"\n" + rows) fails HiddenRow { line: 1 }
+}
+
+test "a name may have a line break, even in the middle of the header" {
+  expect read("apartment;room;date;\"a\nb\";c;d;e\n1;A;today;;;;\n") == [["1", "A", "today"]]
+  expect read(each("apartment;room;date;\"a\nb\"\n", "apartment;room;\"a\nb\";date;c\n")) == []
+}
+
+// This is where rule 18 in NOTES.md stops.
+test "a row that lacks a separator can be hidden" {
+  expect read("apartment;room;date;note\n1;A;today;\"\n2;B;today\"\n") == [["1", "A", "today"]]
+}
