@@ -1074,3 +1074,28 @@ test "ditto marks in the register don't give me my neighbor's feed, or remove it
     expect_refused("list out {with_site}", "the register: line 2: {hidden_row}")
   })
 }
+
+fn wrong_feed(line: Int) -> Text {
+  "the register: line {line}: this key's feed in SITE is for another apartment. "
+    + "If the row is right, give it a new key or delete that feed"
+}
+
+test "two keys that change places are refused" with scenarios {
+  after_neighbors(() => {
+    write_file(
+      "tenants",
+      register_header + "1102;2020-01-01;;{key(1)}\n1101;2020-01-01;;{key(2)}\n",
+    )
+    expect_refused("list out {with_site}", wrong_feed(2))
+  })
+}
+
+test "a number that loses its leading zero is refused" with scenarios {
+  after_neighbors(() => {
+    list = neighbors + each("", "0901;A;2027-01-30;07:00;10:00\n")
+    register = neighbors_register() + "\n0901;2020-01-01;;{key(3)}\n"
+    expect publish_site_at("25T06:00", list, register).exit_code == 0
+    write_file("tenants", register_header + register.replace("0901", "901"))
+    expect_refused("list out {with_site}", wrong_feed(5))
+  })
+}
