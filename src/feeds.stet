@@ -130,6 +130,16 @@ pub fn update(site: io.Folder, tenancy: Tenancy, saved: Calendar) -> Bool {
       and every io.Folder.read returned found { found != contents }
   }
 
+  // No apartment's feed is replaced by another's, and nor is one that couldn't be read.
+  claim before io.Folder.save(_, _, _, _, _) {
+    io.Folder.read failed io.Error { reason: :missing, .. }
+      or last io.Folder.read returned found and every other: Calendar {
+        if found.utf8() is some(text) and ics.spells(text, other) {
+          other.apartment == saved.apartment
+        }
+      }
+  }
+
   claim if succeeds {
     io.Folder.save returned _
       or last io.Folder.read returned found and found == ics.write(feed(tenancy, saved))

@@ -1099,3 +1099,46 @@ test "a number that loses its leading zero is refused" with scenarios {
     expect_refused("list out {with_site}", wrong_feed(5))
   })
 }
+
+// Which apartment each of three keys is for, if it's in the register at all.
+type Lettings = [Flat?; 3]
+
+table Flat     | number: Str {
+  with_zero    | "0901"
+  without_zero | "901"
+  unbooked     | "7"
+}
+
+test "a run is refused just if it would pass a feed to another apartment" (registers: [Lettings; 3])
+    with scenarios {
+  list = "0901;A;2027-01-28;07:00;10:00\n901;B;2027-01-29;16:00;19:00\n"
+  scenarios.run(main, autostart: false, () => {
+    var owners: Lettings = [none; 3]
+    for lettings in registers {
+      var rows = "", wrong_lines = List<Int>()
+      for at, letting in lettings {
+        flat = letting else continue
+        rows.add("{flat.number};{2027 + at}-01-01;{2027 + at}-12-31;{key(at)}\n")
+        if owners[at] is some(owner) and owner != flat { wrong_lines.push(rows.count("\n") + 1) }
+      }
+
+      if wrong_lines.first() is some(line) {
+        write_file("tenants", register_header + rows)
+        expect_refused("list out {with_site}", wrong_feed(line))
+      } else {
+        expect publish_site_at("25T06:00", list, rows).exit_code == 0
+        owners = lettings
+      }
+    }
+  })
+}
+
+test "whatever fails, my feed is never given another apartment's bookings" with scenarios {
+  set_time_limit(120s)
+  after_neighbors(() => {
+    before = feed(1)
+    write_file("tenants", register_header + "1102;2020-01-01;;{key(1)}\n")
+    outcome = simulate(() => run_command("list out --now 2027-01-25T07:00 {with_site}"))
+    expect outcome.exit_code != 0 and feed(1) == before
+  })
+}
