@@ -22,6 +22,7 @@
 16. My coming bookings remind me when I chose, whatever any other tenant chose. That takes `--tenants` and `--site` on every run.
 17. Choosing a reminder never adds, moves or cancels a booking.
 18. Stray quotes never hide my row, or join it to my neighbor's. That takes rows with the header's number of separators.
+19. While my feed names my apartment, it's never given another apartment's bookings.
 
 ## Other rules
 - The list is taken to hold every slot that hasn't begun. A booking that it lacks is canceled, and comes back only if a later list has it before it's over.
@@ -56,6 +57,7 @@
 - A SITE that can't be made doesn't refuse the run. The calendars are saved, and it exits with 1.
 - A SITE whose path can't be followed far enough to tell what it contains, as with `missing/../site`, refuses the run.
 - No link in SITE is followed. A feed that's a link or a folder, or can't be read, is left alone and counts as one that can't be written. A link or an empty folder that's named like a withdrawn feed is removed.
+- A feed names its apartment by its X-LAUNDRY-APARTMENT line, even if the rest is damaged. If a feed turns out to be another apartment's only when it's to be written, as after a read that failed once, it's left alone and the run exits with 1.
 - A register's row is bad if its apartment looks like a key, since the report would print it.
 - If FOLDER can't be synced to the disk, no feed is written, but withdrawn ones are still removed.
 - A `remind` cell may have spaces around it, leading zeros, or mixed letters as in `Off`.

@@ -37,6 +37,31 @@ fn holds(site: Path, path: Path) -> Bool {
   }
 }
 
+// The key on this line of the register has another apartment's feed. The message doesn't say
+// whose, since an earlier version could have published a number with a key in it.
+pub data WrongFeed { line: Int }
+
+WrongFeed is Shown {
+  fn text(self) -> Text {
+    "the register: line {@line}: this key's feed in SITE is for another apartment. If the row is "
+      + "right, give it a new key or delete that feed"
+  }
+}
+
+// Fails for the first row whose key has another apartment's feed. What can't be read is passed
+// over, since `update` reports it, and checks again before it writes.
+pub fn check_keys(path: Path, register: Register) {
+  site = io.Folder.open_to_read(path) catch _ { return }
+  for tenancy in register.rows {
+    contents = site.read("{tenancy.key}.ics") catch _ { continue }
+    check_apartment(contents, tenancy)
+  }
+}
+
+fn check_apartment(contents: [u8], tenancy: Tenancy) {
+  if ics.names_another(contents, tenancy.apartment) { fail WrongFeed { line: tenancy.line } }
+}
+
 // Returns the tenancy's part of its apartment's calendar.
 fn feed(tenancy: Tenancy, calendar: Calendar) -> Calendar {
   claim every event: Event {
@@ -148,7 +173,12 @@ pub fn update(site: io.Folder, tenancy: Tenancy, saved: Calendar) -> Bool {
   file = "{tenancy.key}.ics"
   wanted = ics.write(feed(tenancy, saved))
   existing = some(site.read(file)) catch io.Error { reason: :missing, .. } { none }
-  if not (existing is some(bytes) and bytes == wanted.bytes) { site.save(file, wanted) }
+  if existing is some(bytes) {
+    if bytes == wanted.bytes { return false }
+    check_apartment(bytes, tenancy)
+  }
+
+  site.save(file, wanted)
   existing is none
 }
 

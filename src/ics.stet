@@ -257,6 +257,37 @@ pub fn parse(contents: [u8], apartment: Apartment) -> Calendar {
   Calendar { apartment, events }
 }
 
+// Whether a file says that it's for some other apartment, however damaged the rest of it is.
+pub fn names_another(contents: [u8], apartment: Apartment) -> Bool {
+  claim every calendar: Calendar {
+    if contents.utf8() is some(file) and spells(file, calendar) {
+      result == (calendar.apartment != apartment)
+    }
+  }
+
+  text = contents.utf8_lossy()
+  prove if contents.utf8() is some(file) { text == file }
+  prove not apartment.ends_with("\r")
+  lines = content_lines.parse(text)
+  header = lines[..lines.find("BEGIN:VEVENT") else lines.size]
+  prove every calendar: Calendar {
+    if spells(text, calendar) {
+      lines.last() == "END:VCALENDAR"
+        and values_of(header, "X-LAUNDRY-APARTMENT") == [calendar.apartment]
+    }
+  }
+
+  values(header, "X-LAUNDRY-APARTMENT").any(stated => {
+    number = stated.trim_suffix("\r")
+
+    // If 1102's file ends inside its number, that doesn't make it 110's.
+    is_cut_short = lines.last() == "X-LAUNDRY-APARTMENT:{number}"
+      and not text.ends_with("\n")
+      and apartment.starts_with(number)
+    number != apartment and Apartment.of(number) is not none and not is_cut_short
+  })
+}
+
 fn parse_event(lines: [Text]) -> Event {
   claim every event: Event {
     if fits(event) and are_properties(lines, event) { succeeds and result == event }

@@ -190,3 +190,16 @@ test "a damaged byte never causes a panic, or loses an event" (at: u16, byte: u8
   calendar = parse(contents, "1102") catch _ { return }
   expect calendar.events.size == 2
 }
+
+test "a file that's cut short still names its apartment, and never another" {
+  text = write(Calendar { apartment: "1102" })
+  for size in 0..=text.size {
+    start = text[..size]
+    expect not names_another(start, "1102")
+    if start.contains("APARTMENT:1102") {
+      expect names_another(start, "1101") and names_another(start, "110")
+    }
+
+    if start.contains("APARTMENT:1102\r") { expect names_another(start, "11020") }
+  }
+}

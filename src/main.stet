@@ -130,6 +130,13 @@ fn publish(options: Options) -> Outcome {
     }
   }
 
+  // Nothing is saved until the register's keys have been checked against the site.
+  claim before published.update(_, _) {
+    if options.site is some(site) {
+      last registers.load returned register and feeds.check_keys(site.path(), register) returned _
+    }
+  }
+
   // No calendar is updated for a time that any calendar in the folder shows to be past.
   claim before published.update(_, _) {
     last published.apartments returned apartments
@@ -192,6 +199,7 @@ fn publish(options: Options) -> Outcome {
   // The clock is read after the list, so that a slot that the panel has dropped has begun by then.
   _lock = io.lock("{folder}/")
   register = if options.tenants is some(file) { some(registers.load(file.path())) } else { none }
+  if register is some(known) and options.site is some(site) { feeds.check_keys(site.path(), known) }
   list = panel_list.parse(io.read_text(options.list_path()))
   now = (options.now.map(given => swedish_time.moment(given.local)) else Clock.now()).round_down(1s)
 
@@ -363,7 +371,12 @@ fn update_feeds(
     calendar = saved.get(tenancy.apartment) else continue
     from = swedish_time.date(tenancy.term.start)
     was_missing = feeds.update(site, tenancy, calendar) catch e {
-      outcome.problems.push("couldn't update {tenancy.apartment}'s feed from {from}: {e.reason}")
+      reason = match e {
+        io.Error(error) => "{error.reason}"
+        feeds.WrongFeed(_) => "it's another apartment's"
+      }
+
+      outcome.problems.push("couldn't update {tenancy.apartment}'s feed from {from}: {reason}")
       continue
     }
 

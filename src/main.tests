@@ -1142,3 +1142,44 @@ test "whatever fails, my feed is never given another apartment's bookings" with 
     expect outcome.exit_code != 0 and feed(1) == before
   })
 }
+
+test "a feed that's damaged still counts as its apartment's, and one that names none doesn't"
+    with scenarios {
+  after_neighbors(() => {
+    own = feed(1) else panic("it was published")
+    write_file("tenants", register_header + "1102;2020-01-01;;{key(1)}\n")
+    write_file("site/{key(1)}.ics", concat([own.first_bytes(300), [0xff]]))
+    expect run_command("list out --now 2027-01-25T07:00 {with_site}")
+      == CommandResult { exit_code: 2, stderr: "laundry-calendar: {wrong_feed(2)}\n" }
+
+    write_file(
+      "site/{key(1)}.ics",
+      each("", "damaged", own.replace("APARTMENT:1101", "APARTMENT:")),
+    )
+    expect run_command("list out --now 2027-01-25T07:00 {with_site}")
+      == CommandResult { stdout: "feeds removed: 1\n" }
+    expect feed(1) == file("1102")
+  })
+}
+
+test "a number is corrected by a new key, or by deleting its feed" with scenarios {
+  after_neighbors(() => {
+    number = each(2, 3)
+    if number == 2 { io.remove("site/{key(2)}.ics") }
+    register = "1101;2020-01-01;;{key(1)}\n1103;2020-01-01;;{key(number)}\n"
+    expect publish_site_at("25T07:00", neighbors, register).exit_code == 0
+    expect feed(number) == ics.write(Calendar { apartment: "1103" })
+  })
+}
+
+test "of two runs at once that give a key to different apartments, the second is refused"
+    with scenarios {
+  after_neighbors(() => {
+    for apartment in ["7", "8"] {
+      write_file(apartment, register_header + "{apartment};2020-01-01;;{key(3)}\n")
+    }
+
+    command = "list out --now 2027-01-25T07:00 --site site --tenants"
+    check_concurrent("{command} 7", "{command} 8")
+  })
+}

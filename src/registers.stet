@@ -9,7 +9,7 @@ import ./sheets { Sheet }
 import ./tenancies { Tenancies, Term }
 
 // One line of the register.
-pub data Tenancy { apartment: Apartment, term: Term, key: FeedKey, reminder: Reminder }
+pub data Tenancy { apartment: Apartment, term: Term, key: FeedKey, reminder: Reminder, line: Int }
 
 pub type Register { pub readonly rows: List<Tenancy> = [] }
   claim @rows.all_distinct(row => row.key)
@@ -155,7 +155,7 @@ fn parse_row(sheet: Sheet) -> Tenancy {
 
   key = FeedKey.of(sheet.cell("key")) else fail Problem.bad_key
   reminder = parse_reminder(sheet.optional_cell("remind") else "")
-  Tenancy { apartment, term: Term.from_dates(from, until), key, reminder }
+  Tenancy { apartment, term: Term.from_dates(from, until), key, reminder, line: sheet.line() }
 }
 
 fn parse_date(text: Str) -> time.Date { time.Date.parse(text) else fail Problem.bad_date }

@@ -25,6 +25,7 @@ test "the register is read like the list" {
       term: Term { start: hour(-1), end: none },
       key: key(1),
       reminder: :ahead(60),
+      line: 3,
     },
   ]
 }
