@@ -1183,3 +1183,34 @@ test "of two runs at once that give a key to different apartments, the second is
     check_concurrent("{command} 7", "{command} 8")
   })
 }
+
+const looks_like_site = "FOLDER looks like a site, since it has a file that's named like a feed"
+
+fn strays_in_site(count: Str) -> Text {
+  "laundry-calendar: SITE has {count} named like an apartment's calendar, whose address anyone can "
+    + "guess\n"
+}
+
+test "SITE isn't taken for FOLDER" with scenarios {
+  after_neighbors(() => {
+    expect_refused(each("list site", "list site --tenants tenants --site out"), looks_like_site)
+  })
+}
+
+test "a calendar that's in SITE is reported by every run, after the usual work" with scenarios {
+  after_neighbors(() => {
+    stray = file("1101")
+    write_file("site/1101.ics", stray)
+    list = neighbors.replace(";A;", ";C;")
+    expect publish_site_at("25T07:00", list, neighbors_register()) == CommandResult {
+      exit_code: 1,
+      stdout: "1101 moved: C, 2027-01-28 07:00–10:00 (was A, 2027-01-28 07:00–10:00)\n",
+      stderr: strays_in_site("1 file"),
+    }
+
+    expect read_file("site/1101.ics") == stray and feed(1) == file("1101")
+    write_file("site/1102.ics", "")
+    expect publish_site_at("25T08:00", list, neighbors_register())
+      == CommandResult { exit_code: 1, stderr: strays_in_site("2 files") }
+  })
+}
