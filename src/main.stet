@@ -311,6 +311,15 @@ fn publish_site(
     }
   }
 
+  // A calendar in the site never goes unreported, unless it could be a feed.
+  claim if succeeds and outcome.problems.is_empty() {
+    last io.Folder.list_names returned names and every apartment: Apartment {
+      if names.has(apartment + ".ics") {
+        apartment.size == 32 and apartment.bytes.all(byte => byte.is_digit())
+      }
+    }
+  }
+
   // A Folder follows no links. By path, the runtime would log the name of one that leads outside.
   site = io.Folder.open_or_create(path)
 

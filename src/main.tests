@@ -1214,3 +1214,57 @@ test "a calendar that's in SITE is reported by every run, after the usual work" 
       == CommandResult { exit_code: 1, stderr: strays_in_site("2 files") }
   })
 }
+
+// A file's name, whose stem is digits and then one more character.
+data Name { size: StemSize, last: Last, is_ics: Bool }
+
+table StemSize | count: Int {
+  one          | 1
+  short        | 31
+  exact        | 32
+  long         | 33
+}
+
+table Last | spelling: Str {
+  digit    | "7"
+  small    | "k"
+  capital  | "K"
+  hyphen   | "-"
+  dot      | "."
+}
+
+type Names = List<Name> where it.size <= 4
+
+fn Name.spelling(self) -> Text {
+  "1".repeat(@size.count - 1) + @last.spelling + if @is_ics { ".ics" } else { ".ics.bak" }
+}
+
+fn Name.is_like_feed(self) -> Bool { @is_ics and @size is :exact and @last is :digit | :small }
+fn Name.is_like_calendar(self) -> Bool { @is_ics and @last is :digit | :capital | :hyphen }
+
+test "FOLDER is refused just if it has a name that only a feed could have" (name: Name)
+    with scenarios {
+  arguments = each("list out", "list out {with_site}")
+  after_neighbors(() => {
+    apartment = Apartment.of(name.spelling().trim_suffix(".ics")) else "7"
+    write_file("out/{name.spelling()}", ics.write(Calendar { apartment }))
+    if name.is_like_feed() and not name.is_like_calendar() {
+      expect_refused(arguments, looks_like_site)
+    } else {
+      expect run_command("{arguments} --now 2027-01-25T07:00") == CommandResult {}
+    }
+  })
+}
+
+test "SITE's names that only a calendar could have are counted, and left alone" (names: Names)
+    with scenarios {
+  after_neighbors(() => {
+    for name in names { write_file("site/{name.spelling()}", "mine") }
+    strays = names.filter(name => name.is_like_calendar() and not name.is_like_feed())
+    count = Set.of(strays.map(name => name.spelling())).size
+    outcome = publish_site_at("25T07:00", neighbors, neighbors_register())
+    expect (outcome.exit_code, outcome.stderr)
+      == if count == 0 { (0, "") } else { (1, strays_in_site(count.with_noun("file", "files"))) }
+    expect strays.all(name => read_file("site/{name.spelling()}") == "mine")
+  })
+}

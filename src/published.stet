@@ -1,6 +1,7 @@
 // The folder of published calendars, which has a file such as 1102.ics for each apartment.
 import io
 import ./calendars { Apartment, Calendar, Reservation }
+import ./feed_keys { FeedKey }
 import ./ics
 import ./plans { Plan }
 import ./report
@@ -39,6 +40,13 @@ pub fn apartments(folder: Path, list: [Reservation], registered: [Apartment]) ->
   claim if succeeds {
     last io.list_names(folder) returned names and every apartment: Apartment {
       if names.has(apartment + ".ics") { result.has(apartment) }
+    }
+  }
+
+  // A folder that has a feed is never taken for the calendars', unless that could be a calendar.
+  claim if succeeds {
+    last io.list_names(folder) returned names and every key: FeedKey {
+      if names.has(key + ".ics") { key.bytes.all(byte => byte.is_digit()) }
     }
   }
 
