@@ -43,7 +43,7 @@
 - When a booking is split, one part keeps the event and the other is new. When two are merged, one keeps its event and the other is canceled. If both have begun, the earlier keeps its event and takes in all the slots, and the later is canceled and never moved.
 - A booking whose slots change within the same room and time gets a new revision, since its description lists them. That's printed as "slots changed".
 - Past and canceled events stay in the file for good, and a canceled one has no reminders. Deleting a file starts that apartment afresh, and takes its old events from its feeds. An old UID then recurs only for the same booking, published with the same `--now`.
-- An apartment has no file until it has an event, and a file is rewritten only when an event changes. Files in the folder that aren't named like 1102.ics are ignored.
+- An apartment has no file until it has an event, and a file is rewritten only when an event changes. Files in the folder that aren't named like 1102.ics or like a feed are ignored.
 - One calendar that's dated in the future stops the whole run, until that time comes or the file is restored or deleted.
 - A calendar has no checksum, so damage that leaves a well-formed file is taken for what was published, and rule 6 can't cover it.
 - The calendars are in English.
@@ -58,6 +58,7 @@
 - A SITE whose path can't be followed far enough to tell what it contains, as with `missing/../site`, refuses the run.
 - No link in SITE is followed. A feed that's a link or a folder, or can't be read, is left alone and counts as one that can't be written. A link or an empty folder that's named like a withdrawn feed is removed.
 - A feed names its apartment by its X-LAUNDRY-APARTMENT line, even if the rest is damaged. If a feed turns out to be another apartment's only when it's to be written, as after a read that failed once, it's left alone and the run exits with 1.
+- A feed in FOLDER, or a calendar in SITE, is known by its name alone, so a link or a folder with such a name counts too. Folders below them aren't searched.
 - A register's row is bad if its apartment looks like a key, since the report would print it.
 - If FOLDER can't be synced to the disk, no feed is written, but withdrawn ones are still removed.
 - A `remind` cell may have spaces around it, leading zeros, or mixed letters as in `Off`.

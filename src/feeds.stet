@@ -5,6 +5,7 @@ import system { FsError }
 import ./calendars { Calendar, Reservation }
 import ./events { Event }
 import ./feed_keys { FeedKey }
+import ./file_names
 import ./ics
 import ./registers { Register, Tenancy }
 import ./reminders { Reminders }
@@ -194,6 +195,5 @@ pub fn is_withdrawn(name: Str, register: Register) -> Bool {
     any key: FeedKey { name == key + ".ics" }
   }
 
-  stem = name.strip_suffix(".ics") else return false
-  FeedKey.of(stem) is some(key) and not register.rows.any(row => row.key == key)
+  file_names.key(name) is some(key) and not register.rows.any(row => row.key == key)
 }

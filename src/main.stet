@@ -6,6 +6,7 @@ import system
 import ./calendars { Apartment, Calendar }
 import ./feed_keys
 import ./feeds
+import ./file_names
 import ./panel_list
 import ./plans { Plan, check_cancellations }
 import ./published
@@ -322,29 +323,40 @@ fn publish_site(
 
   // A Folder follows no links. By path, the runtime would log the name of one that leads outside.
   site = io.Folder.open_or_create(path)
+  files = site.list_names() catch e {
+    outcome.problems.push("couldn't look for withdrawn feeds: {e.reason}")
+    []
+  }
 
   // A leaked address goes first, since that's the most urgent and frees space for the rest.
-  removed = remove_feeds(site, register, edit outcome.problems)
+  removed = remove_feeds(site, files, register, edit outcome.problems)
   update_feeds(site, register, saved, edit outcome)
   if removed > 0 { outcome.changes.push("feeds removed: {removed}") }
+
+  // They aren't named, since one could be a key in capitals.
+  strays = files.count(file_names.is_only_calendar)
+  if strays > 0 {
+    outcome.problems.push(
+      "SITE has {strays.with_noun("file", "files")} named like an apartment's calendar, whose "
+        + "address anyone can guess"
+    )
+  }
 
   site.sync()  // As with the calendars, this finishes the work of a run that was killed.
 }
 
 // Returns how many withdrawn feeds it removed.
-fn remove_feeds(site: io.Folder, register: Register, edit problems: List<Text>) -> Int {
+fn remove_feeds(
+  site: io.Folder,
+  names: [Text],
+  register: Register,
+  edit problems: List<Text>,
+) -> Int {
   claim problems.size >= old problems.size
   claim if problems.is_empty() {
-    any io.Folder.list_names returned names {
-      every name in names {
-        not feeds.is_withdrawn(name, register) or io.Folder.remove(_, name, _) returned _
-      }
+    every name in names {
+      not feeds.is_withdrawn(name, register) or io.Folder.remove(_, name, _) returned _
     }
-  }
-
-  names = site.list_names() catch e {
-    problems.push("couldn't look for withdrawn feeds: {e.reason}")
-    return 0
   }
 
   var removed = 0
@@ -375,6 +387,13 @@ fn update_feeds(
   edit outcome: Outcome,
 ) {
   proved require every apartment, calendar in saved { calendar.apartment == apartment }
+
+  claim outcome.problems.size >= old outcome.problems.size
+  claim if outcome.problems.is_empty() {
+    every row in register.rows {
+      not saved.has(row.apartment) or feeds.update(_, row, _) returned _
+    }
+  }
 
   for tenancy in register.rows.sorted_by(row => (row.apartment[..], row.term.start)) {
     calendar = saved.get(tenancy.apartment) else continue

@@ -724,8 +724,12 @@ test "files in the site that aren't named like feeds are left alone" with scenar
   ]
   after_handover(() => {
     for name in names { write_file("site/{name}", "mine") }
-    expect publish_site_at("25T07:00", both_tenants, "")
-      == CommandResult { stdout: "feeds removed: 2\n" }
+    expect publish_site_at("25T07:00", both_tenants, "") == CommandResult {
+      exit_code: 1,
+      stdout: "feeds removed: 2\n",
+      stderr: strays_in_site("2 files"),
+    }
+
     expect names.all(name => read_file("site/{name}") == "mine")
   })
 }

@@ -2,6 +2,7 @@
 import io
 import ./calendars { Apartment, Calendar, Reservation }
 import ./feed_keys { FeedKey }
+import ./file_names
 import ./ics
 import ./plans { Plan }
 import ./report
@@ -23,6 +24,15 @@ pub data OutOfRange {}
 OutOfRange is Shown {
   fn text(self) -> Text {
     "it would have a time or a revision that a calendar's file can't hold"
+  }
+}
+
+// A calendar that was saved there would be public. The message gives no name, since that's a key.
+pub data LooksLikeSite {}
+
+LooksLikeSite is Shown {
+  fn text(self) -> Text {
+    "FOLDER looks like a site, since it has a file that's named like a feed"
   }
 }
 
@@ -50,7 +60,10 @@ pub fn apartments(folder: Path, list: [Reservation], registered: [Apartment]) ->
     }
   }
 
-  with_files = io.list_names(folder).filter_map(name => Apartment.of(try name.strip_suffix(".ics")))
+  files = io.list_names(folder)
+  if files.any(file_names.is_only_feed) { fail LooksLikeSite {} }
+
+  with_files = files.filter_map(file_names.apartment)
   Set.of(with_files + list.map(row => row.apartment) + registered).keys().sorted()
 }
 
