@@ -1272,3 +1272,11 @@ test "SITE's names that only a calendar could have are counted, and left alone" 
     expect strays.all(name => read_file("site/{name.spelling()}") == "mine")
   })
 }
+
+test "a key that's pasted beside an apartment's number isn't printed" with scenarios {
+  after_neighbors(() => {
+    row = "1103{each("", "-")}{key(3)};2020-01-01;;{key(3)}\n"
+    write_file("tenants", register_header + neighbors_register() + row)
+    expect_refused("list out {with_site}", "the register: line 4: the apartment looks like a key")
+  })
+}
