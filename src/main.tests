@@ -1280,3 +1280,36 @@ test "a key that's pasted beside an apartment's number isn't printed" with scena
     expect_refused("list out {with_site}", "the register: line 4: the apartment looks like a key")
   })
 }
+
+// A key that's pasted into one of a register's cells, with or without what was there.
+data Paste { is_in_capitals: Bool, before: Filler, after: Filler, place: Place }
+
+table Filler | spelling: Str {
+  nothing    | ""
+  letter     | "x"
+  hyphen     | "-"
+  space      | " "
+  quote      | "\""
+}
+
+type Place = ahead | behind | instead
+
+test "no key is printed, wherever in the register it's pasted" (paste: Paste) with scenarios {
+  var cells: List<Text> = ["apartment", "from", "until", "key", "remind", "note"]
+  cells += ["1101", "2020-01-01", "", key(1), "30", ""]
+  pasted = paste.before.spelling
+    + (if paste.is_in_capitals { key(1).upper_ascii() } else { key(1) })
+    + paste.after.spelling
+  at = each(0..12)
+  cells[at] = match paste.place {
+    :ahead => pasted + cells[at]
+    :behind => cells[at] + pasted
+    :instead => pasted
+  }
+
+  scenarios.run(main, autostart: false, () => {
+    write_file("tenants", cells[..6].join(";") + "\n" + cells[6..].join(";") + "\n")
+    outcome = publish_at("25T06:00", header + neighbors, with_site)
+    expect not (outcome.stdout + outcome.stderr).lower_ascii().contains(key(1))
+  })
+}

@@ -17,6 +17,12 @@ pub type Register { pub readonly rows: List<Tenancy> = [] }
   claim every j in 0..@rows.size {
     every i in 0..j { not @rows[i].shares_time_with(@rows[j]) }
   }
+  // A run prints apartments, so none has a key in it, even in capitals.
+  claim every row in @rows { has_no_key(row.apartment) }
+
+spec fn has_no_key(apartment: Apartment) -> Bool {
+  every key: FeedKey { not apartment.lower_ascii().contains(key) }
+}
 
 spec fn Tenancy.shares_time_with(self, other: Tenancy) -> Bool {
   @apartment == other.apartment
@@ -169,6 +175,8 @@ fn parse_reminder(text: Str) -> Reminder {
 }
 
 fn Register.add(edit self, take tenancy: Tenancy) {
+  proved require has_no_key(tenancy.apartment)
+
   if @rows.any(row => row.key == tenancy.key) { fail Problem.repeated_key }
   if @rows.any(row => row.apartment == tenancy.apartment and row.term.overlaps(tenancy.term)) {
     fail Problem.shared_day
