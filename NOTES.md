@@ -17,7 +17,7 @@
 11. My feed is never given another tenancy's event, and while the register is unchanged, none of mine leaves it. That takes `--tenants` and `--site` on every run.
 12. Even after a crash, my feed shows no revision that wasn't saved in my apartment's file. After a run that exits with 0, it's up to date.
 13. Changing a key or deleting a feed changes no event's UID or revision.
-14. A run never prints a key, even in an error. That doesn't cover one that's typed into the list, or into a path on the command line.
+14. A run never prints a key, even in an error, in capitals or inside a longer word, whatever slip the register has. That doesn't cover one that's typed into the list, or into a path on the command line.
 15. A UID that's made in a run with a register doesn't show how many events other tenancies have had.
 16. My coming bookings remind me when I chose, whatever any other tenant chose. That takes `--tenants` and `--site` on every run.
 17. Choosing a reminder never adds, moves or cancels a booking.
@@ -59,7 +59,7 @@
 - No link in SITE is followed. A feed that's a link or a folder, or can't be read, is left alone and counts as one that can't be written. A link or an empty folder that's named like a withdrawn feed is removed.
 - A feed names its apartment by its X-LAUNDRY-APARTMENT line, even if the rest is damaged. If a feed turns out to be another apartment's only when it's to be written, as after a read that failed once, it's left alone and the run exits with 1.
 - A feed in FOLDER, or a calendar in SITE, is known by its name alone, so a link or a folder with such a name counts too. Folders below them aren't searched.
-- A register's row is bad if its apartment looks like a key, since the report would print it.
+- A register's row is bad if its apartment has 32 or more letters or digits in a row, since that could be a key and the report would print it. The list's apartments may be that long.
 - If FOLDER can't be synced to the disk, no feed is written, but withdrawn ones are still removed.
 - A `remind` cell may have spaces around it, leading zeros, or mixed letters as in `Off`.
 - An event gets its tenancy's reminder even if it's under way, or the time to ring has passed. So does one that's booked again, or that a changed register passes to another tenancy.

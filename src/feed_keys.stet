@@ -6,6 +6,23 @@ const alphabet = "abcdefghijklmnopqrstuvwxyz0123456789"
 
 pub type FeedKey = Text where it.size == key_size and it.bytes.all(b => b is 'a'..='z' | '0'..='9')
 
+// Whether any part of the text could be a key.
+pub fn could_be_in(text: Str) -> Bool {
+  claim every key: FeedKey {
+    if text.contains(key) { result }
+  }
+
+  for start in 0..text.size - key_size + 1 {
+    invariant every key: FeedKey {
+      every earlier in 0..start { text.bytes[earlier..earlier + key_size] != key.bytes }
+    }
+
+    if text.bytes[start..start + key_size].all(b => b is 'a'..='z' | '0'..='9') { return true }
+  }
+
+  false
+}
+
 pub fn generate() -> FeedKey {
   var key = ""
   for _ in 0..key_size { key.push(alphabet[clock.random_id(alphabet.size)]) }

@@ -153,7 +153,7 @@ fn parse_row(sheet: Sheet) -> Tenancy {
   apartment = Apartment.of(sheet.cell("apartment").upper_ascii()) else fail Problem.bad_apartment
 
   // The report names apartments, so it would print a key that was pasted in the wrong column.
-  if FeedKey.of(apartment.lower_ascii()) is not none { fail Problem.misplaced_key }
+  if feed_keys.could_be_in(apartment.lower_ascii()) { fail Problem.misplaced_key }
 
   from = parse_date(sheet.cell("from"))
   until = if sheet.cell("until").is_empty() { none } else { some(parse_date(sheet.cell("until"))) }

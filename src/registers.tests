@@ -137,3 +137,14 @@ test "an ignored column may have commas and line breaks" {
     + "1102;2020-01-01;;{key(2)};\"Ek, Cia\nEk, Dan\"\n"
   expect parse(text).apartments() == ["1101", "1102"]
 }
+
+test "an apartment may have 31 letters or digits in a row, but not 32" {
+  run = each("7", "x", "X").repeat(31)
+  around = each("*", "*-1", "1-*", "{run}-*-{run}")
+  row = "{around};2020-01-01;;{key(1)}\n"
+  expect parse(header + row.replace("*", run)).rows.size == 1
+  expect parse(header + row.replace("*", run + each("1", "12"))) fails BadLine {
+    line: 2,
+    problem: :misplaced_key,
+  }
+}
