@@ -1313,3 +1313,72 @@ test "no key is printed, wherever in the register it's pasted" (paste: Paste) wi
     expect not (outcome.stdout + outcome.stderr).lower_ascii().contains(key(1))
   })
 }
+
+test "a morning with residents' names, ditto marks, swapped keys and a stray calendar"
+    with scenarios {
+  first = "apartment;room;date;start;end;residents\n"
+    + "1102;Tvättstuga 2;2027-01-29;16:00;19:00;\"Ek, Cia\nEk, Dan\"\n"
+    + "0901;Tvättstuga 1;2027-01-28;07:00;10:00;\"Berg, Anna\nBerg, Bo\"\n"
+    + "1201;Tvättstuga 1;2027-01-30;10:00;13:00;\"Lind, Eva\nLind, Per\"\n"
+  with_dittos = "apartment;note;room;date;start;end\n"
+    + "1102;paid;Tvättstuga 2;2027-01-31;16:00;19:00\n"
+    + "0901;\";Tvättstuga 1;2027-01-28;07:00;10:00\n1201;\";Tvättstuga 1;2027-01-30;10:00;13:00\n"
+  moved = "1102;Tvättstuga 2;2027-01-31;16:00;19:00\n0901;Tvättstuga 1;2027-01-28;07:00;10:00\n"
+    + "1201;Tvättstuga 1;2027-01-30;10:00;13:00\n"
+  (ek, berg, lind) =
+    ("1102;2025-06-01;;{key(1)}", "0901;2020-01-01;;{key(2)}", "1021;2024-03-01;;{key(3)}")
+  register = register_header + "{ek}\n{berg}\n{lind}\n"
+  scenarios.run(main, autostart: false, () => {
+    write_file(
+      "tenants",
+      "apartment;from;until;key;residents\n{ek};\"Ek, Cia\nEk, Dan\"\n"
+        + "{berg};\"Berg, Anna\nBerg, Bo\"\n{lind};\"Lind, Eva\nLind, Per\"\n",
+    )
+    expect publish_at("25T06:00", first, with_site) == CommandResult {
+      stdout: "0901 added: Tvättstuga 1, 2027-01-28 07:00–10:00\n"
+        + "1102 added: Tvättstuga 2, 2027-01-29 16:00–19:00\n"
+        + "1201 added: Tvättstuga 1, 2027-01-30 10:00–13:00 [no tenant]\n"
+        + "0901 feed created: from 2020-01-01\n"
+        + "1021 feed created: from 2024-03-01\n"
+        + "1102 feed created: from 2025-06-01\n",
+    }
+
+    write_file("list", with_dittos)
+    write_file("tenants", register)
+    expect_refused("list out {with_site}", "line 3: {hidden_row}")
+
+    write_file("list", header + moved)
+    expect_refused("list site", looks_like_site)
+    for (slip, message) in [
+      (
+        "apartment;from;until;key;note\n{ek};paid\n{berg};\"\n{lind};\"\n",
+        "the register: line 3: {hidden_row}",
+      ),
+      (
+        register_header + "1102;2025-06-01;;{key(2)}\n0901;2020-01-01;;{key(1)}\n{lind}\n",
+        wrong_feed(2),
+      ),
+      (register.replace("0901", "901"), wrong_feed(3)),
+      (
+        register + "1202-{key(4)};2024-03-01;;{key(4)}\n",
+        "the register: line 5: the apartment looks like a key",
+      ),
+    ] {
+      write_file("tenants", slip)
+      expect_refused("list out {with_site}", message)
+    }
+
+    stray = "BEGIN:VCALENDAR\r\nEND:VCALENDAR\r\n"
+    write_file("site/1102.ics", stray)
+    expect publish_site_at("25T13:00", moved, "{ek}\n{berg}\n1201;2024-03-01;;{key(5)}\n")
+      == CommandResult {
+        exit_code: 1,
+        stdout: "1102 moved: Tvättstuga 2, 2027-01-31 16:00–19:00 "
+          + "(was Tvättstuga 2, 2027-01-29 16:00–19:00)\n"
+          + "1201 feed created: from 2024-03-01\nfeeds removed: 1\n",
+        stderr: strays_in_site("1 file"),
+      }
+
+    expect read_file("site/1102.ics") == stray and feed(1) == file("1102")
+  })
+}

@@ -33,6 +33,15 @@ test "$(grep -c '^BEGIN:VEVENT' site/*.ics | grep -c ':25$')" = 1200
 cat tenants.csv | publish /dev/fd/3 3<&0
 test ! -s printed
 
+# The last apartment's number is mistyped, which is found before anything is saved.
+before=$(cat out/*.ics site/*.ics | cksum)
+sed 's/^1300;/130;/' tenants.csv > mistyped.csv
+status=0
+publish mistyped.csv || status=$?
+test "$status" = 2
+grep -q "line 1198: this key's feed in SITE is for another apartment" printed
+test "$(cat out/*.ics site/*.ics | cksum)" = "$before"
+
 before=$(cat out/*.ics | cksum)
 tail -n 1200 keys | register > tenants.csv
 publish tenants.csv
