@@ -1382,3 +1382,13 @@ test "a morning with residents' names, ditto marks, swapped keys and a stray cal
     expect read_file("site/1102.ics") == stray and feed(1) == file("1102")
   })
 }
+
+test "a key of 32 digits isn't printed when SITE is taken for FOLDER" with scenarios {
+  scenarios.run(main, autostart: false, () => {
+    expect publish_site_at("25T06:00", "", "1101;2020-01-01;;{"7".repeat(32)}\n").exit_code == 0
+    expect run_command("list site --now 2027-01-25T07:00") == CommandResult {
+      exit_code: 1,
+      stderr: "laundry-calendar: couldn't update (32 digits).ics: it's another apartment's calendar\n",
+    }
+  })
+}
