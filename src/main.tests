@@ -1392,3 +1392,14 @@ test "a key of 32 digits isn't printed when SITE is taken for FOLDER" with scena
     }
   })
 }
+
+test "no name that could be a feed's is printed, whatever has it and in either folder"
+    with scenarios {
+  stem = each("7".repeat(32), key(3))
+  path = "{each("out", "site")}/{stem}.ics{each("", "/in the way")}"
+  after_neighbors(() => {
+    write_file(path, each("damaged", file("1101")))
+    outcome = publish_site_at("25T07:00", neighbors, neighbors_register())
+    expect not (outcome.stdout + outcome.stderr).contains(stem)
+  })
+}
