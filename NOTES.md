@@ -59,6 +59,7 @@
 - No link in SITE is followed. A feed that's a link or a folder, or can't be read, is left alone and counts as one that can't be written. A link or an empty folder that's named like a withdrawn feed is removed.
 - A feed names its apartment by its X-LAUNDRY-APARTMENT line, even if the rest is damaged. If a feed turns out to be another apartment's only when it's to be written, as after a read that failed once, it's left alone and the run exits with 1.
 - A feed in FOLDER, or a calendar in SITE, is known by its name alone, so a link or a folder with such a name counts too. Folders below them aren't searched.
+- If a file in FOLDER has a name of 32 digits and can't be read as a calendar, the message has `(32 digits)` in place of its name, which may be a key.
 - A register's row is bad if its apartment has 32 or more letters or digits in a row, since that could be a key and the report would print it. The list's apartments may be that long.
 - If FOLDER can't be synced to the disk, no feed is written, but withdrawn ones are still removed.
 - A `remind` cell may have spaces around it, leading zeros, or mixed letters as in `Off`.

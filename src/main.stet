@@ -4,7 +4,7 @@ import cli
 import io
 import system
 import ./calendars { Apartment, Calendar }
-import ./feed_keys
+import ./feed_keys { FeedKey }
 import ./feeds
 import ./file_names
 import ./panel_list
@@ -225,7 +225,7 @@ fn publish(options: Options) -> Outcome {
     }
 
     calendar = published.load(folder, apartment) catch e {
-      outcome.problems.push("couldn't update {apartment}.ics: {e}")
+      outcome.problems.push(without_key("couldn't update {apartment}.ics: {e}", apartment))
       continue
     }
 
@@ -419,6 +419,11 @@ fn check_site(options: Options) {
   feeds.check_outside(site, "FOLDER", options.folder_path())
   feeds.check_outside(site, "LIST", options.list_path())
   if options.tenants is some(file) { feeds.check_outside(site, "REGISTER", file.path()) }
+}
+
+// A file that can't be read as this apartment's calendar may be a feed whose key is all digits.
+fn without_key(message: Str, apartment: Apartment) -> Text {
+  if FeedKey.of(apartment) is none { message } else { message.replace(apartment, "(32 digits)") }
 }
 
 fn complain(message: Str) {
