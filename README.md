@@ -58,8 +58,8 @@ cancellations, so a list that's cut near its end still cancels what it lacks.
 | Exit code | Meaning |
 |-|-|
 | 0 | Every calendar is up to date, and with `--site` so is every feed. |
-| 1 | Some calendars or feeds couldn't be updated or removed, as when a file is damaged. The others were. |
-| 2 | The command line, the list, the register, the folder or the time couldn't be used, the site would serve private files, or the run would cancel too much. No calendar or feed was changed. |
+| 1 | Some calendars or feeds couldn't be updated or removed, as when a file is damaged. The others were. Or SITE has files that are named like calendars. |
+| 2 | The command line, the list, the register, the folder or the time couldn't be used, the site would serve private files, a key's feed is another apartment's, or the run would cancel too much. No calendar or feed was changed. |
 | 101 | The report couldn't be printed, as on a full disk, but the calendars were still saved. If some couldn't be updated as well, the code is 1. A panic also exits with 101, and says so. |
 | 141 | The report's reader had gone, as after `\| head`, but the calendars were still saved. |
 
@@ -104,7 +104,7 @@ the register, and prints a line such as `feeds removed: 1`.
   can join two tenants' slots or move one's event to the other's booking, and its UIDs count all of the
   apartment's events. It also puts every coming reminder in FOLDER back to an hour.
 - **Never reuse a key,** even one that was withdrawn. Whoever had it would see the new tenant's bookings,
-  and no run can notice, since old keys aren't remembered.
+  and once its feed is gone no run can notice, since old keys aren't remembered.
 - **Turn off the host's folder listing,** or anyone can read all the keys.
 
 A run that's killed may leave a hidden draft of a feed in SITE, with a name that ends in `.saving~`. It's
@@ -131,6 +131,39 @@ end stays, even with `off`.
 The next run gives the new reminder to each of the tenancy's confirmed events that isn't over, in the
 feed and in the apartment's file. That raises their revisions, so that calendar apps take the change, but
 it gets no line in the report. Canceled and past events stay as they are.
+
+## Slips
+
+Three kinds of slip could show bookings to the wrong people, so a run looks for them. Each refusal exits
+with 2 and changes no calendar or feed, even with `--allow-mass-cancel`.
+
+**Stray quotes.** To CSV, all that's between two ditto marks is one cell, even across rows. So a list or
+register is refused if any cell, in the header too, has a line break and at least as many of the file's
+separators as stand between the header's columns. So is one whose header has a line break after the needed
+names, if every line of the file has equally many separators. The message gives the line where the row
+begins. Any other ignored cell may have line breaks. It all goes by counting separators, so a real note
+with that many is refused too, and quotes can still hide a row if the lines have too few or too many.
+
+**A key in the wrong row.** A run is refused if a row's key already has a feed in SITE that says it's for
+another apartment, as after sorting just one column, or when 0901 is saved as 901. The message gives the
+first such row's line. To correct a number on purpose, give the row a new key or delete its feed. These
+go unnoticed: keys that change places within one apartment, a wrong number in the list or beside a new
+key, and a key whose feed is missing or names no apartment. A feed that can't be read is left alone, and
+the run exits with 1.
+
+**SITE in FOLDER's place.** A run is refused if FOLDER has a file that's named like a feed, with or without
+the options. If SITE has files that are named like an apartment's calendar, such as 1101.ics, a run with
+`--site` does its usual work, says how many there are and exits with 1. They stay public until you remove
+them. Only the names directly in each folder count, and a name of 32 digits could be either, so it sets
+off neither rule. A SITE that has no feeds yet can still be taken for FOLDER.
+
+No run notices these, so take care:
+
+- **A mistyped FOLDER** is made afresh. The feeds lose their past events, and the coming ones get new
+  UIDs, until a run with the right FOLDER.
+- **Two buildings that share a SITE** remove each other's feeds.
+- **Restoring an older calendar** lowers its revisions, so calendar apps may ignore the next changes.
+- **A link in SITE** to FOLDER or REGISTER gives away every calendar or key, if the host follows links.
 
 ## What's proved
 
@@ -199,6 +232,9 @@ touch, and no run checks that.
 - Without `--allow-mass-cancel`, it saves nothing if it would cancel at least five events that are more
   than half of the confirmed ones that don't count as begun, over all the calendars that it read. No
   other run is refused for that reason.
+- It saves nothing if it finds a name like a feed's in FOLDER, other than one of 32 digits.
+- No row or header that it accepts has a cell with a line feed and as many separators as the header has
+  between its columns.
 - Calendars and feeds are all that's ever saved, and a refused run changes neither.
 - It tries to read every calendar first, and saves nothing if any that it read was changed later than
   the run's time. So however the clock is set, it never cancels a booking that had begun by the latest
@@ -210,7 +246,10 @@ then set back to Monday at 07:00, the next run cancels the booking, though it ha
 
 **The feeds:**
 
-- A register that's accepted repeats no key, and never gives an apartment two tenancies at once.
+- A register that's accepted repeats no key, and never gives an apartment two tenancies at once. None
+  of its apartments has a key in it, even in capitals or inside a longer word.
+- A feed is written only if it was found missing or has just been read, and never over one that was read
+  as an undamaged feed of another apartment.
 - KEY.ics is given just the events of its apartment's calendar that start in its tenancy. Each goes in
   whole, so a canceled or past one that was joined before the register had a move-in can still show the
   next tenant's adjoining slots.
@@ -218,7 +257,7 @@ then set back to Monday at 07:00, the next run cancels the booking, though it ha
 - A feed is written only from a calendar that the run has saved or found unchanged, and only after FOLDER
   has been synced to the disk.
 - If a run reports no problem, every row's feed is up to date, and every withdrawn feed that it found
-  has been removed.
+  has been removed. SITE then had no name like a calendar's, other than one of 32 digits.
 - A run removes nothing but names like KEY.ics whose keys aren't in the register.
 - Events are the same whatever the keys are.
 
@@ -240,7 +279,11 @@ event taken out, isn't noticed.
 - That the feeds go to the SITE that the command names, and that one that's already right isn't
   written again.
 - That a SITE that is FOLDER, or contains FOLDER, LIST or REGISTER, is refused.
-- That no key is printed. REVIEWS.md has a case in which one is.
+- That no key is printed.
+- That the right separator is found, and that the rules on stray quotes keep any row from being hidden.
+- That a key with another apartment's feed refuses the whole run, and that a damaged feed still counts as
+  its apartment's.
+- That no other names set off the rules on FOLDER and SITE, and that the count is right.
 - That new keys differ, and that with a register a new UID counts no earlier events.
 - That the first part of a split event keeps it, and that deleting a feed changes no event.
 - That an apartment's file is named by its number. The proofs show that it's read and saved by one
