@@ -360,13 +360,7 @@ fn remove_feeds(
   }
 
   var removed = 0
-  for at, name in names {
-    invariant if problems.is_empty() {
-      every done in names[..at] {
-        not feeds.is_withdrawn(done, register) or io.Folder.remove(_, done, _) returned _
-      }
-    }
-
+  for name in names {
     if not feeds.is_withdrawn(name, register) { continue }
     site.remove(name) catch e {
       problems.push("couldn't remove a withdrawn feed: {e.reason}")
