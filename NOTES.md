@@ -1,69 +1,65 @@
 # Notes
 
-## Open questions
-- The ticket on slips allows an ignored cell to have line breaks if it has fewer separators than the header, but also says that stray quotes never hide a row (rule 18). The two clash when a quote opens in the header and closes in an earlier column of a row, since that widens the header. Rule 18 wins there: a file is also refused if a name after the needed ones has a line break, and yet every line has the same number of separators. Is that right?
-
 ## Rules that must always hold
 1. My event's revision number rises by one when the event changes, and at no other time. A new reminder is a change, and counts as one with any other in the same run.
-2. Once my booking's time has come, it's never marked canceled, whether or not it's still on the list. That stops at a clock or a `--now` that's set back: a booking that had begun by the last change to any readable calendar is safe whatever the time, but one that began after it can be canceled by a run whose time is between that change and its start.
-3. My file reveals nothing about another apartment's bookings.
-4. An event keeps its identity for good: it never leaves my file, and its UID never changes or is given to another.
-5. My calendar shows every slot that I still hold, and no coming slot that I've given up, apart from those that rule 9 keeps.
-6. An unreadable list, a damaged calendar or a crash never cancels my bookings or starts their history again.
-7. Within my tenancy, my back-to-back slots in one room are one event, and no time that's still to come is shown twice.
-8. A booking that I haven't changed keeps its event, and is never canceled and added anew. If the register splits it, its first part keeps the event.
-9. From five minutes before a published slot starts, no list takes it from my calendar: it stays confirmed, in its room and at its time.
-10. A run that's refused for canceling too much changes nobody's calendar, and the next run behaves as if it had never happened. No refused run changes any calendar or feed.
-11. My feed is never given another tenancy's event, and while the register is unchanged, none of mine leaves it. That takes `--tenants` and `--site` on every run.
-12. Even after a crash, my feed shows no revision that wasn't saved in my apartment's file. After a run that exits with 0, it's up to date.
-13. Changing a key or deleting a feed changes no event's UID or revision.
-14. A run never prints a key, even in an error, in capitals or inside a longer word, whatever slip the register has. That doesn't cover one that's typed into the list, or into a path on the command line.
-15. A UID that's made in a run with a register doesn't show how many events other tenancies have had.
-16. My coming bookings remind me when I chose, whatever any other tenant chose. That takes `--tenants` and `--site` on every run.
-17. Choosing a reminder never adds, moves or cancels a booking.
-18. Stray quotes never hide my row, or join it to my neighbor's. That takes rows with the header's number of separators.
-19. While my feed names my apartment, it's never given another apartment's bookings.
+2. From five minutes before my published slot starts, no list takes it from my calendar: it stays confirmed, in its room and at its time. Once my booking's time has come, it's never marked canceled. That stops at a clock or a `--now` that's set back: a booking that had begun by the last change to any readable calendar is safe whatever the time, but one that began after it can be canceled by a run whose time is between that change and its start.
+3. My file reveals nothing about another apartment's bookings, and while my feed names my apartment, it's never given any of them.
+4. An event keeps its identity for good: it never leaves my file, and its UID never changes or is given to another. Changing a key or deleting a feed changes no event.
+5. My calendar shows every slot that I still hold, and no coming slot that I've given up, apart from those that rule 2 keeps. Within my tenancy, my back-to-back slots in one room are one event, and no time that's still to come is shown twice.
+6. A booking that I haven't changed keeps its event, and is never canceled and added anew. If the register splits it, its first part keeps the event.
+7. An unreadable list, a damaged calendar or a crash never cancels my bookings or starts their history again. A refused run changes no calendar or feed, and the next run behaves as if it had never happened.
+8. My feed is never given another tenancy's event, and while the register is unchanged, none of mine leaves it. That takes `--tenants` and `--site` on every run. A UID that's made in such a run doesn't show how many events other tenancies have had.
+9. Even after a crash, my feed shows no revision that wasn't saved in my apartment's file. After a run with `--site` that exits with 0, it's up to date.
+10. A run never prints a key, even in an error, in capitals or inside a longer word, whatever slip the register has. That doesn't cover one that's typed into the list, or into a path on the command line.
+11. My coming bookings remind me when I chose, whatever any other tenant chose. That takes `--tenants` and `--site` on every run. Choosing a reminder never adds, moves or cancels a booking.
+12. Stray quotes never hide my row, or join it to my neighbor's. That takes rows with the header's number of separators.
 
 ## Other rules
-- The list is taken to hold every slot that hasn't begun. A booking that it lacks is canceled, and comes back only if a later list has it before it's over.
-- One bad row refuses the whole list, and so does a repeat of one of the five column names that are read. Other names may repeat. A list with only its header is valid, and cancels every booking that hasn't begun, unless that's too many.
-- A list's or a register's separator is the one, of semicolons, commas and tabs, with which its header has the needed columns. If none or several fit, the shape of the first rows decides, and then bars may be found too.
-- A lone carriage return in a cell counts as a line break.
-- In judging whether a run cancels too much, a move isn't a cancellation, and the events that the run adds aren't part of the total. A merged event counts as canceled, and so do one whose booking moved to another tenancy and one in a calendar that then can't be saved. A refused run reports only the refusal, and not any calendars that it couldn't read.
-- If the last column is the apartment or the room, the last row has to end with a line break. Otherwise it may have been cut short, as 1102 to 110, and the list is refused.
-- An apartment's number has digits, A to Z and hyphens. Small letters count as capitals, and leading zeros matter. Rooms are compared exactly, apart from spaces around them.
+
+### Reading the list and the register
+- The separator is the one, of semicolons, commas and tabs, with which the header has the needed columns. If none or several fit, the shape of the first rows decides, and then bars may be found too.
+- One bad row refuses the whole file, and so does a repeat of a column name that's read. Other names may repeat. If two of the register's rows clash, the message gives the later one's line.
+- A file with only its header is valid. Such a list cancels every booking that hasn't begun, unless that's too many, and such a register withdraws every feed.
+- If the list's last column is the apartment or the room, its last row has to end with a line break. Otherwise it may have been cut short, as 1102 to 110, and the list is refused.
+- A file is refused for a stray quote if any cell, in the header too, has a line break and at least as many of the file's separators as stand between the header's columns. So is one whose header has a line break after the needed names, if every line of the file has equally many separators. The message gives the line where the row begins. A lone carriage return in a cell counts as a line break, and any other ignored cell may have them.
+- An apartment's number has digits, A to Z and hyphens. Small letters count as capitals, and leading zeros matter. In the register, but not in the list, it can't have 32 letters or digits in a row, since that could be a key and the report would print it.
+- Rooms are compared exactly, apart from spaces around them.
 - A time in the list may have seconds. A slot may end at 24:00, and one whose end is before its start ends the next day.
 - A time that the clocks repeat is the first of the two. One that they skip is the moment that they jump, so a slot that lies wholly in the skipped hour is left out.
-- Slots are joined only within one room and one tenancy. Repeated and overlapping slots are joined too.
-- A slot that's already over is never added to a calendar, and a new slot isn't joined to an event that's over.
-- A slot in a confirmed event counts as begun from five minutes before its start (06:55:00, for 07:00), and so does an event that starts with it. That's what "begun" and "under way" mean below. A slot that's new on the list gets no such margin, and when a slot is over goes by the clock.
-- A booking that's under way keeps the slots that have begun, and can still gain or lose later ones. A row that has begun keeps its length, so if 07:00–13:00 is relisted at 08:00 as 07:00–10:00, the calendar still shows it until 13:00.
-- A booking is matched to an event of its own tenancy by the first of these that fits: it's unchanged; it continues one that's under way; it overlaps one in the same room; it has a canceled one's room and time, which then comes back; it starts within 169 hours (a week, and a clock change) of one that vanished before it began.
-- Among equal matches the nearest start wins, then the same room, and then the event that was published first.
+- A `remind` cell may have spaces around it, leading zeros, or mixed letters as in `Off`.
+
+### Bookings and events
+- The list is taken to hold every slot that hasn't begun. A booking that it lacks is canceled, and comes back only if a later list has it before it's over.
+- Repeated and overlapping slots are joined like back-to-back ones. A slot that's already over is never added to a calendar, and a new slot isn't joined to an event that's over.
+- A slot in a confirmed event counts as begun from five minutes before its start (06:55:00, for 07:00), and so does an event that starts with it. That's what "begun" and "under way" mean here. A slot that's new on the list gets no such margin, and when a slot is over goes by the clock.
+- A booking that's under way can still gain or lose later slots. A row that has begun keeps its length, so if 07:00–13:00 is relisted at 08:00 as 07:00–10:00, the calendar still shows it until 13:00.
+- A booking is matched to an event of its own tenancy by the first of these that fits: it's unchanged; it continues one that's under way; it overlaps one in the same room; it has a canceled one's room and time, which then comes back; it starts within 169 hours (a week, and a clock change) of one that vanished before it began. Among equal matches the nearest start wins, then the same room, and then the event that was published first.
 - When a booking is split, one part keeps the event and the other is new. When two are merged, one keeps its event and the other is canceled. If both have begun, the earlier keeps its event and takes in all the slots, and the later is canceled and never moved.
 - A booking whose slots change within the same room and time gets a new revision, since its description lists them. That's printed as "slots changed".
-- Past and canceled events stay in the file for good, and a canceled one has no reminders. Deleting a file starts that apartment afresh, and takes its old events from its feeds. An old UID then recurs only for the same booking, published with the same `--now`.
-- An apartment has no file until it has an event, and a file is rewritten only when an event changes. Files in the folder that aren't named like 1102.ics or like a feed are ignored.
-- One calendar that's dated in the future stops the whole run, until that time comes or the file is restored or deleted.
-- A calendar has no checksum, so damage that leaves a well-formed file is taken for what was published, and rule 6 can't cover it.
-- The calendars are in English.
-- A change isn't saved if it would take a time outside the years 0 to 9999 in UTC, or a revision above 2,147,483,646, since the file couldn't be read again. The run exits with 1.
+- In judging whether a run cancels too much, only the calendars that could be read count. A move isn't a cancellation, and the events that the run adds aren't part of the total. A merged event counts as canceled, and so do one whose booking moved to another tenancy and one in a calendar that then can't be saved.
+
+### Tenancies and reminders
 - A slot belongs to the tenancy in which it starts, and an event goes with its first slot. An apartment's vacant days are all one tenancy, so a booking can move from before a tenant's stay to after it. An apartment that the register lacks is always vacant.
 - A canceled or past event isn't trimmed if the register puts a boundary between its slots. It goes whole to its first slot's feed, where it shows the next tenancy's adjoining slots.
-- A register with only its header is valid, and withdraws every feed. If two rows clash, the message gives the later one's line.
-- If a changed register takes away the boundary between two events that touch, they're merged like any others. But if they overlap and both have begun by the clock, rule 2 outranks rule 7: the later stays confirmed with just its first slot, which is then shown twice.
+- If a changed register takes away the boundary between two events that touch, they're merged like any others. But if they overlap and both have begun by the clock, rule 2 outranks rule 5: the later stays confirmed with just its first slot, which is then shown twice.
+- A run with no register puts a running number in each new UID, and a feed shows that UID as it is.
+- An event gets its tenancy's reminder even if it's under way, or the time to ring has passed. So does one that's booked again, or that a changed register passes to another tenancy. A canceled event has no reminders.
+- A reminder counts elapsed time, so across a clock change 1440 minutes isn't the same time of day.
+
+### FOLDER
+- The calendars are in English. An apartment has no file until it has an event, and a file is rewritten only when an event changes. Files that aren't named like 1102.ics or like a feed are ignored.
+- Deleting a file starts that apartment afresh, and takes its old events from its feeds. An old UID then recurs only for the same booking, published with the same `--now`.
+- Any change dates its calendar, even a new reminder. One calendar that's dated in the future stops the whole run, until that time comes or the file is restored or deleted.
+- A calendar has no checksum, so damage that leaves a well-formed file is taken for what was published, and rule 7 can't cover it.
+- A confirmed event's reminder is read back from its alarm. If that has lost its trigger, or has one that no row could ask for, the calendar counts as damaged. If the whole alarm is gone, it's taken for `off`.
+- If a file has a name of 32 digits and can't be read as a calendar, the message has `(32 digits)` in place of its name, which may be a key.
+- A refused run reports only the refusal, and not any calendars that it couldn't read.
+- A change isn't saved if it would take a time outside the years 0 to 9999 in UTC, or a revision above 2,147,483,646, since the file couldn't be read again. The run exits with 1.
+- If FOLDER can't be synced to the disk, no feed is written, but withdrawn ones are still removed.
+
+### SITE
+- A SITE whose path can't be followed far enough to tell what it contains, as with `missing/../site`, refuses the run. One that can't be made doesn't: the calendars are saved, and the run exits with 1.
 - A feed with no events has a definition of UTC instead, since iCalendar requires at least one component.
-- A run with no register still puts a running number in each new UID, and a feed shows that UID as it is.
-- A SITE that can't be made doesn't refuse the run. The calendars are saved, and it exits with 1.
-- A SITE whose path can't be followed far enough to tell what it contains, as with `missing/../site`, refuses the run.
 - No link in SITE is followed. A feed that's a link or a folder, or can't be read, is left alone and counts as one that can't be written. A link or an empty folder that's named like a withdrawn feed is removed.
 - A feed names its apartment by its X-LAUNDRY-APARTMENT line, even if the rest is damaged. If a feed turns out to be another apartment's only when it's to be written, as after a read that failed once, it's left alone and the run exits with 1.
 - A feed in FOLDER, or a calendar in SITE, is known by its name alone, so a link or a folder with such a name counts too. Folders below them aren't searched.
-- If a file in FOLDER has a name of 32 digits and can't be read as a calendar, the message has `(32 digits)` in place of its name, which may be a key.
-- A register's row is bad if its apartment has 32 or more letters or digits in a row, since that could be a key and the report would print it. The list's apartments may be that long.
-- If FOLDER can't be synced to the disk, no feed is written, but withdrawn ones are still removed.
-- A `remind` cell may have spaces around it, leading zeros, or mixed letters as in `Off`.
-- An event gets its tenancy's reminder even if it's under way, or the time to ring has passed. So does one that's booked again, or that a changed register passes to another tenancy.
-- A reminder counts elapsed time, so across a clock change 1440 minutes isn't the same time of day.
-- A new reminder dates its calendar like any other change, so a later run for an earlier time is refused.
-- A confirmed event's reminder is read back from its alarm. If that has lost its trigger, or has one that no row could ask for, the calendar counts as damaged. If the whole alarm is gone, it's taken for `off`.

@@ -129,7 +129,7 @@ test "a name may have a line break, even in the middle of the header" {
   expect read(each("apartment;room;date;\"a\nb\"\n", "apartment;room;\"a\nb\";date;c\n")) == []
 }
 
-// This is where rule 18 in NOTES.md stops.
+// This is where rule 12 in NOTES.md stops.
 test "a row that lacks a separator can be hidden" {
   expect read("apartment;room;date;note\n1;A;today;\"\n2;B;today\"\n") == [["1", "A", "today"]]
 }
