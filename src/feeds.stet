@@ -1,42 +1,10 @@
-// The site, which has a feed such as KEY.ics for each tenancy, and is served to anyone who asks.
-// No message gives a path there, since that could hold a key.
+// One tenancy's feed, which has its part of the apartment's calendar.
 import io
-import system { FsError }
 import ./calendars { Calendar, Reservation }
 import ./events { Event }
-import ./feed_keys { FeedKey }
-import ./file_names
 import ./ics
 import ./registers { Register, Tenancy }
 import ./reminders { Reminders }
-
-// The site holds one of the command's operands, or might for all that can be told.
-pub type UnsafeSite = holds(Text) | may_hold(Text, FsError)
-
-UnsafeSite is Shown {
-  fn text(self) -> Text {
-    match self {
-      :holds(operand) => "SITE can't be or contain {operand}, which would then be public"
-      :may_hold(operand, reason) => "couldn't tell whether SITE contains {operand}: {reason}"
-    }
-  }
-}
-
-// Neither path has to exist yet.
-pub fn check_outside(site: Path, operand: Str, path: Path) {
-  is_held = holds(site, path) catch e { fail UnsafeSite.may_hold(operand, e.reason) }
-  if is_held { fail UnsafeSite.holds(operand) }
-}
-
-fn holds(site: Path, path: Path) -> Bool {
-  // An input that comes through a pipe has no full path to compare.
-  if io.stat(path) is some(found) and found.kind is not :file | :folder { return false }
-
-  (io.is_same_file(path, site)
-      or io.is_within(path, site)) catch io.Error { reason: :not_folder, .. } {
-    false
-  }
-}
 
 // The key on this line of the register has another apartment's feed. The message doesn't say
 // whose, since an earlier version could have published a number with a key in it.
@@ -49,17 +17,7 @@ WrongFeed is Shown {
   }
 }
 
-// Fails for the first row whose key has another apartment's feed. What can't be read is passed
-// over, since `update` reports it, and checks again before it writes.
-pub fn check_keys(path: Path, register: Register) {
-  site = io.Folder.open_to_read(path) catch _ { return }
-  for tenancy in register.rows {
-    contents = site.read("{tenancy.key}.ics") catch _ { continue }
-    check_apartment(contents, tenancy)
-  }
-}
-
-fn check_apartment(contents: [u8], tenancy: Tenancy) {
+pub fn check_apartment(contents: [u8], tenancy: Tenancy) {
   if ics.names_another(contents, tenancy.apartment) { fail WrongFeed { line: tenancy.line } }
 }
 
@@ -181,19 +139,4 @@ pub fn update(site: io.Folder, tenancy: Tenancy, saved: Calendar) -> Bool {
 
   site.save(file, wanted)
   existing is none
-}
-
-// Whether a file is named like a feed, but for a key that the register doesn't have.
-pub fn is_withdrawn(name: Str, register: Register) -> Bool {
-  claim every key: FeedKey {
-    if name == key + ".ics" {
-      result == every row in register.rows { row.key != key }
-    }
-  }
-
-  claim if result {
-    any key: FeedKey { name == key + ".ics" }
-  }
-
-  file_names.key(name) is some(key) and not register.rows.any(row => row.key == key)
 }

@@ -12,6 +12,8 @@ import ./plans { Plan, check_cancellations }
 import ./published
 import ./registers { Register }
 import ./reminders { Reminders }
+import ./report { Outcome }
+import ./sites { Site }
 import ./swedish_time { FullTime }
 import ./tenancies { Tenancies }
 
@@ -47,8 +49,8 @@ claim never uses files except [
 
 claim never uses io.save except [published.update]
 claim never uses io.Folder.save except [feeds.update]
-claim never uses io.Folder.remove except [remove_feeds]
-claim never uses feeds.update except [publish_site]
+claim never uses io.Folder.remove except [sites.remove_feeds]
+claim never uses feeds.update except [sites.publish]
 
 // Publishes the laundry panel's list as one iCalendar file for each apartment.
 data Options {
@@ -80,7 +82,12 @@ Options is cli.Cli {
 fn Options.list_path(self) -> Path { (@list else panic("only --new-keys goes without")).path() }
 fn Options.folder_path(self) -> Path { (@folder else panic("only --new-keys goes without")).path() }
 
-data Outcome { changes: List<Text> = [], problems: List<Text> = [] }
+// The register and the site come together or not at all.
+data SitePaths { register: Path, site: Path }
+
+fn Options.site_paths(self) -> SitePaths? {
+  SitePaths { register: (try @tenants).path(), site: (try @site).path() }
+}
 
 fn main() -> u8 {
   options = cli.read<Options>("laundry-calendar") catch e { return cli.report(e) }
@@ -104,7 +111,7 @@ fn main() -> u8 {
 fn publish(options: Options) -> Outcome {
   claim before io.read_text(_, _) { io.lock returned _ }
   claim before Clock.now { io.read_text returned _ }
-  claim if fails { published.update never called and publish_site never called }
+  claim if fails { published.update never called and sites.publish never called }
 
   // What's updated is the calendar that was read from the apartment's file.
   claim before Plan.new(was, _, _, _, _) {
@@ -124,8 +131,8 @@ fn publish(options: Options) -> Outcome {
   }
 
   // The feeds go by the same register, and by calendars that were saved and then synced.
-  claim before publish_site(_, register, saved, _) {
-    last registers.load returned register and every _, calendar in saved {
+  claim before sites.publish(site, saved, _) {
+    last registers.load returned site.register and every _, calendar in saved {
       (any published.update(_, plan) returned _ { plan.next == calendar })
         and after published.update returned _ { io.sync(options.folder_path()) returned _ }
     }
@@ -133,8 +140,10 @@ fn publish(options: Options) -> Outcome {
 
   // Nothing is saved until the register's keys have been checked against the site.
   claim before published.update(_, _) {
-    if options.site is some(site) {
-      last registers.load returned register and feeds.check_keys(site.path(), register) returned _
+    if options.site is some(file) {
+      any sites.check_keys(site) returned _ {
+        site.path == file.path() and last registers.load returned site.register
+      }
     }
   }
 
@@ -186,8 +195,8 @@ fn publish(options: Options) -> Outcome {
   }
 
   claim if succeeds and result.problems.is_empty() and options.site is not none {
-    any publish_site(_, register, saved, outcome) returned _ {
-      outcome.problems.is_empty() and every row in register.rows { saved.has(row.apartment) }
+    any sites.publish(site, saved, outcome) returned _ {
+      outcome.problems.is_empty() and every row in site.register.rows { saved.has(row.apartment) }
     }
   }
 
@@ -199,15 +208,14 @@ fn publish(options: Options) -> Outcome {
   // The inputs are read under the lock, so that a run that had to wait doesn't publish older ones.
   // The clock is read after the list, so that a slot that the panel has dropped has begun by then.
   _lock = io.lock("{folder}/")
-  register = if options.tenants is some(file) { some(registers.load(file.path())) } else { none }
-  if register is some(known) and options.site is some(site) { feeds.check_keys(site.path(), known) }
+  site = load_site(options)
   list = panel_list.parse(io.read_text(options.list_path()))
   now = (options.now.map(given => swedish_time.moment(given.local)) else Clock.now()).round_down(1s)
 
   // One apartment's trouble doesn't hold up the others. But a clock that's behind for one calendar
   // is behind for all, and a short list shows only in the total, so nothing is saved yet.
   var outcome = Outcome {}, planned = List<Plan>()
-  all_apartments = published.apartments(folder, list, register?.apartments() else [])
+  all_apartments = published.apartments(folder, list, site?.register.apartments() else [])
   for at, apartment in all_apartments {
     invariant every done in all_apartments[..at] { published.load(_, done) called }
     invariant every published.load returned loaded {
@@ -230,8 +238,8 @@ fn publish(options: Options) -> Outcome {
     }
 
     published.check_clock(calendar, now)
-    tenancies = register?.tenancies_of(apartment) else Tenancies.unknown()
-    reminders = register?.reminders_of(apartment) else Reminders {}
+    tenancies = site?.register.tenancies_of(apartment) else Tenancies.unknown()
+    reminders = site?.register.reminders_of(apartment) else Reminders {}
     planned.push(Plan(calendar, list, tenancies, reminders, now))
   }
 
@@ -269,12 +277,12 @@ fn publish(options: Options) -> Outcome {
     saved.clear()  // A feed mustn't show what a power cut could still undo.
   }
 
-  if register is some(known) and options.site is some(site) {
+  if site is some(known) {
     prove if outcome.problems.is_empty() {
-      every row in known.rows { saved.has(row.apartment) }
+      every row in known.register.rows { saved.has(row.apartment) }
     }
 
-    publish_site(site.path(), known, saved, edit outcome) catch e {
+    sites.publish(known, saved, edit outcome) catch e {
       outcome.problems.push("couldn't update the site: {e.reason}")
     }
   }
@@ -282,137 +290,18 @@ fn publish(options: Options) -> Outcome {
   outcome
 }
 
-fn publish_site(
-  path: Path,
-  register: Register,
-  saved: Map<Apartment, Calendar>,
-  edit outcome: Outcome,
-) {
-  proved require every apartment, calendar in saved { calendar.apartment == apartment }
-
-  claim before feeds.update(_, tenancy, calendar) {
-    register.rows.has(tenancy) and saved.get(tenancy.apartment) == calendar
-  }
-
-  claim before io.Folder.remove(_, name, _) { feeds.is_withdrawn(name, register) }
-
-  // No feed is left out, and no failure goes unreported.
-  claim outcome.problems.size >= old outcome.problems.size
-  claim if succeeds and outcome.problems.is_empty() {
-    every row in register.rows {
-      not saved.has(row.apartment) or feeds.update(_, row, _) returned _
-    }
-  }
-
-  claim if succeeds and outcome.problems.is_empty() {
-    any io.Folder.list_names returned names {
-      every name in names {
-        not feeds.is_withdrawn(name, register) or io.Folder.remove(_, name, _) returned _
-      }
-    }
-  }
-
-  // A calendar in the site never goes unreported, unless it could be a feed.
-  claim if succeeds and outcome.problems.is_empty() {
-    last io.Folder.list_names returned names and every apartment: Apartment {
-      if names.has(apartment + ".ics") {
-        apartment.size == 32 and apartment.bytes.all(byte => byte.is_digit())
-      }
-    }
-  }
-
-  // A Folder follows no links. By path, the runtime would log the name of one that leads outside.
-  site = io.Folder.open_or_create(path)
-  files = site.list_names() catch e {
-    outcome.problems.push("couldn't look for withdrawn feeds: {e.reason}")
-    []
-  }
-
-  // A leaked address goes first, since that's the most urgent and frees space for the rest.
-  removed = remove_feeds(site, files, register, edit outcome.problems)
-  update_feeds(site, register, saved, edit outcome)
-  if removed > 0 { outcome.changes.push("feeds removed: {removed}") }
-
-  // They aren't named, since one could be a key in capitals.
-  strays = files.count(file_names.is_only_calendar)
-  if strays > 0 {
-    outcome.problems.push(
-      "SITE has {strays.with_noun("file", "files")} named like an apartment's calendar, whose "
-        + "address anyone can guess"
-    )
-  }
-
-  site.sync()  // As with the calendars, this finishes the work of a run that was killed.
-}
-
-// Returns how many withdrawn feeds it removed.
-fn remove_feeds(
-  site: io.Folder,
-  names: [Text],
-  register: Register,
-  edit problems: List<Text>,
-) -> Int {
-  claim problems.size >= old problems.size
-  claim if problems.is_empty() {
-    every name in names {
-      not feeds.is_withdrawn(name, register) or io.Folder.remove(_, name, _) returned _
-    }
-  }
-
-  var removed = 0
-  for name in names {
-    if not feeds.is_withdrawn(name, register) { continue }
-    site.remove(name) catch e {
-      problems.push("couldn't remove a withdrawn feed: {e.reason}")
-      continue
-    }
-
-    removed += 1
-  }
-
-  removed
-}
-
-// An apartment that isn't among the `saved` keeps its feeds as they were.
-fn update_feeds(
-  site: io.Folder,
-  register: Register,
-  saved: Map<Apartment, Calendar>,
-  edit outcome: Outcome,
-) {
-  proved require every apartment, calendar in saved { calendar.apartment == apartment }
-
-  claim outcome.problems.size >= old outcome.problems.size
-  claim if outcome.problems.is_empty() {
-    every row in register.rows {
-      not saved.has(row.apartment) or feeds.update(_, row, _) returned _
-    }
-  }
-
-  for tenancy in register.rows.sorted_by(row => (row.apartment[..], row.term.start)) {
-    calendar = saved.get(tenancy.apartment) else continue
-    from = swedish_time.date(tenancy.term.start)
-    was_missing = feeds.update(site, tenancy, calendar) catch e {
-      reason = match e {
-        io.Error(error) => "{error.reason}"
-        feeds.WrongFeed(_) => "it's another apartment's"
-      }
-
-      outcome.problems.push("couldn't update {tenancy.apartment}'s feed from {from}: {reason}")
-      continue
-    }
-
-    if was_missing {
-      outcome.changes.push("{tenancy.apartment} feed created: from {from}")
-    }
-  }
-}
-
 fn check_site(options: Options) {
-  site = options.site?.path() else return
-  feeds.check_outside(site, "FOLDER", options.folder_path())
-  feeds.check_outside(site, "LIST", options.list_path())
-  if options.tenants is some(file) { feeds.check_outside(site, "REGISTER", file.path()) }
+  paths = options.site_paths() else return
+  sites.check_outside(paths.site, "FOLDER", options.folder_path())
+  sites.check_outside(paths.site, "LIST", options.list_path())
+  sites.check_outside(paths.site, "REGISTER", paths.register)
+}
+
+fn load_site(options: Options) -> Site? {
+  paths = try options.site_paths()
+  site = Site { path: paths.site, register: registers.load(paths.register) }
+  sites.check_keys(site)
+  site
 }
 
 // A file that can't be read as this apartment's calendar may be a feed whose key is all digits.

@@ -5,6 +5,9 @@ import ./events { Event }
 import ./swedish_time
 import ./tenancies { Tenancies }
 
+// A line for each thing that a run changed, and for each that it couldn't do.
+pub data Outcome { changes: List<Text> = [], problems: List<Text> = [] }
+
 // Returns a line for each event whose booking or status differs between a calendar and the one
 // that follows it.
 pub fn changes(before: Calendar, after: Calendar, tenancies: Tenancies) -> List<Text> {
