@@ -147,6 +147,12 @@ fn publish(options: Options) -> Outcome {
     }
   }
 
+  // The apartments are found among all of the folder's files, once those are known to be no site's.
+  claim before published.apartments(files, _, _) {
+    last io.list_names(options.folder_path()) returned files
+      and published.check_no_feeds(files) returned _
+  }
+
   // No calendar is updated for a time that any calendar in the folder shows to be past.
   claim before published.update(_, _) {
     last published.apartments returned apartments
@@ -178,7 +184,7 @@ fn publish(options: Options) -> Outcome {
   // No apartment is left out, and no failure goes unreported.
   claim if succeeds {
     last panel_list.parse returned list
-      and last published.apartments(options.folder_path(), list, _) returned apartments
+      and last published.apartments(_, list, _) returned apartments
       and every apartment in apartments { published.load(_, apartment) called }
   }
 
@@ -215,7 +221,9 @@ fn publish(options: Options) -> Outcome {
   // One apartment's trouble doesn't hold up the others. But a clock that's behind for one calendar
   // is behind for all, and a short list shows only in the total, so nothing is saved yet.
   var outcome = Outcome {}, planned = List<Plan>()
-  all_apartments = published.apartments(folder, list, site?.register.apartments() else [])
+  files = io.list_names(folder)
+  published.check_no_feeds(files)
+  all_apartments = published.apartments(files, list, site?.register.apartments() else [])
   for at, apartment in all_apartments {
     invariant every done in all_apartments[..at] { published.load(_, done) called }
     invariant every published.load returned loaded {

@@ -36,32 +36,26 @@ LooksLikeSite is Shown {
   }
 }
 
+// Refuses a folder that has a feed among its files, unless that could be a calendar. It's the
+// mirror of `sites.report_calendars`.
+pub fn check_no_feeds(files: [Text]) {
+  claim if succeeds {
+    every key: FeedKey {
+      if files.has(key + ".ics") { key.bytes.all(byte => byte.is_digit()) }
+    }
+  }
+
+  if files.any(file_names.is_only_feed) { fail LooksLikeSite {} }
+}
+
 // Returns the apartments to publish, in order. One that's no longer on the list but has a file is
 // among them, since its last booking may have been canceled.
-pub fn apartments(folder: Path, list: [Reservation], registered: [Apartment]) -> List<Apartment> {
-  claim if succeeds {
-    every row in list { result.has(row.apartment) }
+pub fn apartments(files: [Text], list: [Reservation], registered: [Apartment]) -> List<Apartment> {
+  claim every row in list { result.has(row.apartment) }
+  claim every apartment in registered { result.has(apartment) }
+  claim every apartment: Apartment {
+    if files.has(apartment + ".ics") { result.has(apartment) }
   }
-
-  claim if succeeds {
-    every apartment in registered { result.has(apartment) }
-  }
-
-  claim if succeeds {
-    last io.list_names(folder) returned names and every apartment: Apartment {
-      if names.has(apartment + ".ics") { result.has(apartment) }
-    }
-  }
-
-  // A folder that has a feed is never taken for the calendars', unless that could be a calendar.
-  claim if succeeds {
-    last io.list_names(folder) returned names and every key: FeedKey {
-      if names.has(key + ".ics") { key.bytes.all(byte => byte.is_digit()) }
-    }
-  }
-
-  files = io.list_names(folder)
-  if files.any(file_names.is_only_feed) { fail LooksLikeSite {} }
 
   with_files = files.filter_map(file_names.apartment)
   Set.of(with_files + list.map(row => row.apartment) + registered).keys().sorted()
