@@ -5,6 +5,7 @@ import server/scenarios {
   write_file,
 }
 import sim
+import ./calendars { Apartment, Calendar }
 import ./ics
 import ./samples { SmallSlot, key }
 
