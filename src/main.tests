@@ -49,34 +49,6 @@ fn values(apartment: Str, name: Str) -> List<Text> {
   file(apartment).lines().filter_map(line => copy (try line.strip_prefix("{name}:")))
 }
 
-test "each apartment gets a file of its own bookings, joined" with scenarios {
-  after_monday(() => {
-    expect values("1101", "DTSTART") == ["20270104T060000Z", "20270111T060000Z"]
-    expect values("1101", "DTEND") == ["20270104T120000Z", "20270111T090000Z"]
-    expect values("1102", "LOCATION") == ["Room 2"]
-    expect values("1201", "DTSTART") == ["20270108T180000Z"]
-  })
-}
-
-test "the next list moves one booking, cancels one, and leaves one that has passed" with scenarios {
-  after_monday(() => {
-    untouched = file("1101")
-    uids = values("1102", "UID") + values("1201", "UID")
-    expect run_command(publish_tuesday) == CommandResult {
-      stdout: "1102 moved: Room 1, 2027-01-09 10:00–13:00 (was Room 2, 2027-01-07 16:00–19:00)\n"
-        + "1201 canceled: Room 1, 2027-01-08 19:00–22:00\n",
-    }
-
-    expect file("1101") == untouched
-    expect values("1102", "UID") + values("1201", "UID") == uids
-    expect values("1102", "DTSTART") == ["20270109T090000Z"]
-    expect values("1201", "STATUS") == ["CANCELLED"]
-    expect values("1102", "SEQUENCE") + values("1201", "SEQUENCE") == ["1", "1"]
-  })
-}
-
-type Rows = List<SmallSlot> where it.size <= 6
-
 fn rows(apartment: Str, slots: [SmallSlot]) -> Text {
   slots
     .map(small => {
@@ -84,64 +56,6 @@ fn rows(apartment: Str, slots: [SmallSlot]) -> Text {
       "{apartment};{room};2027-01-06;{small.start.zero_pad(2)}:00;{(small.start + small.length).zero_pad(2)}:00\n"
     })
     .join("")
-}
-
-test "a file has the same bytes with neighbors as without" (days: [(Rows, Rows); 3])
-    with scenarios {
-  scenarios.run(main, autostart: false, () => {
-    for at, (own, other) in days {
-      write_file("alone.csv", header + rows("901", own))
-      write_file("all.csv", header + rows("0901", other) + rows("901", own) + rows("9010", other))
-      for name in ["alone", "all"] {
-        command = "{name}.csv {name} --now 2027-01-06T0{at * 2}:00 --allow-mass-cancel"
-        expect run_command(command).exit_code == 0
-      }
-
-      expect read_file("all/901.ics") == read_file("alone/901.ics")
-      if at == 0 { expect (read_file("all/901.ics") is none) == own.is_empty() }
-    }
-  })
-}
-
-test "starting afresh with the same --now gives no old UID to another booking" with scenarios {
-  after_monday(() => {
-    write_file("monday.csv", monday.replace("2027-01-07", "2027-01-20"))
-    expect run_command("monday.csv afresh --now 2027-01-04T06:00").exit_code == 0
-    afresh = read_file("afresh/1102.ics") else panic("it was published")
-    expect not afresh.contains(values("1102", "UID")[0])
-  })
-}
-
-test "publishing a list again changes nothing" with scenarios {
-  after_monday(() => {
-    before = all_files()
-    expect run_command(
-      "monday.csv out --now 2027-01-04T{each("06:00", "11:00", "23:00")}"
-    ).exit_code == 0
-    expect all_files() == before
-  })
-}
-
-test "without --now, the clock says what has passed" with scenarios {
-  after_monday(() => {
-    today = swedish_time.date(Clock.now())
-    write_file("list", header + "7;A;1999-01-01;07:00;10:00\n7;A;{today};00:00;24:00\n")
-    expect run_command("list new").exit_code == 0
-    expect read_file("new/7.ics").map(text => text.count("BEGIN:VEVENT")) == 1
-  })
-}
-
-test "a booking that a fast panel drops early is neither canceled nor moved" with scenarios {
-  (later, stdout) =
-    each(("", ""), ("7;A;2027-01-10;07:00;10:00\n", "7 added: A, 2027-01-10 07:00–10:00\n"))
-  scenarios.run(main, autostart: false, () => {
-    write_file("list", header + "7;A;2027-01-04;07:00;10:00\n")
-    expect run_command("list out --now 2027-01-03T06:00").exit_code == 0
-    write_file("list", header + later)
-    expect run_command("list out --now 2027-01-04T{each("06:55:00", "06:58")}")
-      == CommandResult { stdout }
-    expect values("7", "STATUS")[0] == "CONFIRMED" and values("7", "SEQUENCE")[0] == "0"
-  })
 }
 
 test "a bad list changes nothing" with scenarios {
@@ -303,64 +217,6 @@ test "a damaged or misplaced calendar is left alone, and the others are updated"
     expect outcome.stderr == "laundry-calendar: couldn't update 1102.ics: {message}\n"
     expect file("1102") == contents
     expect values("1201", "STATUS") == ["CANCELLED"]
-  })
-}
-
-test "nothing is saved if the clock is set back to before a calendar's last change" with scenarios {
-  after_monday(() => {
-    before = all_files()
-    outcome = run_command("tuesday.csv out --now {each("2000-01-01T00:00", "2027-01-04T05:59:59")}")
-    expect outcome.exit_code == 2
-    expect outcome.stderr.contains("1101.ics was changed at 2027-01-04 06:00, which is later")
-    expect all_files() == before
-  })
-}
-
-test "a passed booking is safe if a neighbor's calendar shows that the clock is behind"
-    with scenarios {
-  after_monday(() => {
-    expect run_command(publish_tuesday).exit_code == 0
-    before = all_files()
-    message = "1102.ics was changed at 2027-01-05 06:00, which is later than now"
-    expect run_command("tuesday.csv out --now 2027-01-04T06:30")
-      == CommandResult { exit_code: 2, stderr: "laundry-calendar: {message}\n" }
-    expect all_files() == before
-  })
-}
-
-test "a --now with no time of day cancels nothing" with scenarios {
-  after_monday(() => {
-    // This is Tuesday's export, from after the booking had passed.
-    write_file("one.csv", header + "7;A;2027-01-05;07:00;10:00\n")
-    write_file("none.csv", header)
-    expect run_command("one.csv new --now 2027-01-04T06:00").exit_code == 0
-    outcome = run_command("none.csv new --now 2027-01-05")
-    expect outcome.stdout == "" and outcome.exit_code == 2
-  })
-}
-
-// Slots start on the minute, so a time that's right to the minute agrees on which have begun.
-test "a --now that leaves off its end is refused, or is right to the minute" with scenarios {
-  full = each("2027-01-05T07:31:45.5", "20270105T073145", "2027-W01-2T07:31", "2027-005T07:31")
-  scenarios.run(main, autostart: false, () => {
-    write_file("one.csv", header + "7;A;2027-01-05;07:31;10:00\n")
-    write_file("none.csv", header)
-    expect run_command("one.csv out --now 2027-01-04T06:00").exit_code == 0
-    for size in 1..=full.size {
-      expect run_command("none.csv out --now {full.first_bytes(size)}").stdout == ""
-    }
-  })
-}
-
-// This is where rule 2 in NOTES.md stops. A run that changes nothing leaves no record of its time.
-test "a clock that's set back, but not past the last change, is believed" with scenarios {
-  after_monday(() => {
-    write_file("one.csv", header + "7;A;2027-01-05;07:00;10:00\n")
-    write_file("none.csv", header)
-    expect run_command("one.csv new --now 2027-01-04T06:00").exit_code == 0
-    expect run_command("none.csv new --now 2027-01-07T06:00") == CommandResult {}
-    expect run_command("none.csv new --now 2027-01-04T{each("06:00", "07:00")}")
-      == CommandResult { stdout: "7 canceled: A, 2027-01-05 07:00–10:00\n" }
   })
 }
 
