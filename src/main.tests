@@ -27,7 +27,6 @@ const tuesday = header + """
 
 const publish_monday = "monday.csv out --now 2027-01-04T06:00"
 const publish_tuesday = "tuesday.csv out --now 2027-01-05T06:00"
-const out_of_range = "it would have a time or a revision that a calendar's file can't hold"
 
 // Runs a test's commands on a machine where Monday's list has been published.
 fn after_monday(scene: fn()) {
@@ -72,127 +71,9 @@ test "a bad list changes nothing" with scenarios {
   })
 }
 
-test "a list with only its header doesn't cancel the building's bookings" with scenarios {
-  after_monday(() => {
-    write_file("list", monday + "\n1201;Room 1;2027-01-15;19:00;22:00\n")
-    expect run_command("list out --now 2027-01-04T06:00").exit_code == 0
-    before = all_files()
-    write_file("list", header)
-    outcome = run_command("list out --now 2027-01-04T06:30")
-    expect outcome.exit_code == 2 and outcome.stdout == ""
-    expect all_files() == before
-  })
-}
-
-// How many of a building's bookings the next list keeps, lacks or moves. Some others have begun,
-// or were canceled by an earlier list.
-data Building { kept: Some, lost: Some, moved: Few, begun: Few, canceled: Few }
-type Some = Int where 0 <= it <= 8
-type Few = Int where 0 <= it <= 3
-
-// Returns bookings of two slots each, spread over three apartments. They're ten days apart, and
-// each kind has a year of its own, so that none can be taken for another.
-fn coming(count: Int, year: Int, room: Str = "A") -> Text {
-  var text = ""
-  for i in 0..count {
-    row = "{i % 3};{room};{year}-0{i / 3 + 1}-{i % 3}1"
-    text.add("{row};07:00;10:00\n{row};10:00;13:00\n")
-  }
-
-  text
-}
-
 fn refusal(canceled: Int, total: Int) -> Text {
   "laundry-calendar: the list may be cut short, since it would cancel {canceled} events, with "
     + "{total} confirmed and not yet begun. If that's right, run again with --allow-mass-cancel\n"
-}
-
-fn files_in(folder: Str) -> List<Text?> {
-  ["0", "1", "2"].map(apartment => read_file("{folder}/{apartment}.ics"))
-}
-
-test "a run is refused, and leaves no trace, just if it cancels five and most of what's to come" (
-  building: Building,
-) with scenarios {
-  kept = header + coming(building.kept, 2028)
-  begun = List.filled_by(building.begun, i => "{i};A;2027-01-06;07:00;10:00\n").join("")
-  whole = kept + coming(building.lost, 2029) + coming(building.moved, 2030) + begun
-  total = building.kept + building.lost + building.moved
-  scenarios.run(main, autostart: false, () => {
-    for list in [whole + coming(building.canceled, 2031), whole] {
-      write_file("list", list)
-      for folder in ["out", "twin"] {
-        expect run_command("list {folder} --now 2027-01-05T06:00").exit_code == 0
-      }
-    }
-
-    write_file("list", kept + coming(building.moved, 2030, "B"))
-    outcome = run_command("list out --now 2027-01-06T06:55")
-    if building.lost < 5 or building.lost <= total - building.lost {
-      expect outcome.exit_code == 0 and outcome.stdout.count(" canceled: ") == building.lost
-      return
-    }
-
-    expect outcome == CommandResult { exit_code: 2, stderr: refusal(building.lost, total) }
-    expect files_in("out") == files_in("twin")
-
-    // The next run may even be for an earlier time.
-    write_file("list", whole.replace(";A;", ";C;"))
-    outcome_in_twin = run_command("list twin --now 2027-01-06T06:00")
-    expect outcome_in_twin.exit_code == 0
-    expect run_command("list out --now 2027-01-06T06:00") == outcome_in_twin
-    expect files_in("out") == files_in("twin")
-  })
-}
-
-// Runs a test's commands on a machine where nine coming bookings have been published.
-fn after_nine(scene: fn()) {
-  scenarios.run(main, autostart: false, () => {
-    write_file("nine.csv", header + coming(9, 2028))
-    write_file("none.csv", header)
-    expect run_command("nine.csv out --now 2027-01-05T06:00").exit_code == 0
-    scene()
-  })
-}
-
-test "a calendar that can't be read counts toward neither number" with scenarios {
-  after_nine(() => {
-    write_file("out/0.ics", "damaged")
-    expect run_command("none.csv out --now 2027-01-06T06:00")
-      == CommandResult { exit_code: 2, stderr: refusal(6, 6) }
-
-    outcome = run_command("none.csv out --now 2027-01-06T06:00 --allow-mass-cancel")
-    expect outcome.exit_code == 1 and outcome.stdout.count(" canceled: ") == 6
-    expect file("0") == "damaged"
-  })
-}
-
-test "bookings that a run adds don't excuse those that it cancels" with scenarios {
-  after_nine(() => {
-    write_file("list", header + coming(4, 2028) + coming(9, 2029))
-    expect run_command("list out --now 2027-01-06T06:00")
-      == CommandResult { exit_code: 2, stderr: refusal(5, 9) }
-  })
-}
-
-test "--allow-mass-cancel lifts no other refusal" with scenarios {
-  after_nine(() => {
-    before = files_in("out")
-    write_file("bad.csv", header + "0;A;2028-01-01;07:00;1")
-    command = each("none.csv out --now 2027-01-05T05:59", "bad.csv out --now 2027-01-06T06:00")
-    outcome = run_command("{command} --allow-mass-cancel")
-    expect outcome.exit_code == 2 and outcome.stdout == ""
-    expect files_in("out") == before
-  })
-}
-
-test "a run that had to wait counts what the other run left" with scenarios {
-  after_nine(() => {
-    // By itself the second is refused, but after the first it cancels only three.
-    write_file("six.csv", header + coming(6, 2028))
-    write_file("three.csv", header + coming(3, 2028))
-    check_concurrent("six.csv out --now 2027-01-06T06:00", "three.csv out --now 2027-01-06T06:00")
-  })
 }
 
 test "a list that's cut inside an apartment's number gives a neighbor nothing" with scenarios {
@@ -202,89 +83,6 @@ test "a list that's cut inside an apartment's number gives a neighbor nothing" w
     outcome = run_command("list out --now 2027-01-05T06:00")
     expect read_file("out/110.ics") == none
     expect outcome.exit_code == 2 and all_files() == before
-  })
-}
-
-test "a damaged or misplaced calendar is left alone, and the others are updated" with scenarios {
-  after_monday(() => {
-    (contents, message) = each(
-      (copy file("1102").first_bytes(300), "it's damaged or cut short"),
-      (file("1101"), "it's another apartment's calendar"),
-    )
-    write_file("out/1102.ics", contents)
-    outcome = run_command(publish_tuesday)
-    expect outcome.exit_code == 1
-    expect outcome.stderr == "laundry-calendar: couldn't update 1102.ics: {message}\n"
-    expect file("1102") == contents
-    expect values("1201", "STATUS") == ["CANCELLED"]
-  })
-}
-
-test "a time that a file can't hold isn't saved" with scenarios {
-  after_monday(() => {
-    // In UTC, this is in the year before 0.
-    write_file("list", header + "7;A;0000-01-01;00:00;00:30\n")
-    expect run_command("list new --now 0000-01-01T00:00") == CommandResult {
-      exit_code: 1,
-      stderr: "laundry-calendar: couldn't update 7.ics: {out_of_range}\n",
-    }
-
-    expect read_file("new/7.ics") == none
-  })
-}
-
-test "a revision that a file can't hold isn't saved" with scenarios {
-  after_monday(() => {
-    contents = file("1102").replace("SEQUENCE:0", "SEQUENCE:2147483646")
-    write_file("out/1102.ics", contents)
-    outcome = run_command(publish_tuesday)
-    expect outcome.exit_code == 1
-    expect outcome.stderr == "laundry-calendar: couldn't update 1102.ics: {out_of_range}\n"
-    expect file("1102") == contents
-  })
-}
-
-test "other files in the folder are ignored" with scenarios {
-  after_monday(() => {
-    write_file("out/holidays.ics", "not ours")
-    expect run_command(publish_tuesday).exit_code == 0
-    expect read_file("out/holidays.ics") == "not ours"
-  })
-}
-
-test "a wrong command line" with scenarios {
-  after_monday(() => {
-    expect run_command("x out")
-      == CommandResult { exit_code: 2, stderr: "laundry-calendar: \"x\": no such file or folder\n" }
-    expect run_command(each("monday.csv", "monday.csv out --now soon")).exit_code == 2
-  })
-}
-
-test "whatever fails, a calendar is the old one or the new one" with scenarios {
-  after_monday(() => {
-    write_file("tuesday.csv", monday.replace("2027-01-07", "2027-01-09"))
-    check_all_or_nothing(publish_tuesday)
-  })
-}
-
-test "a run that breaks off is finished by the next, and no revision rises twice" with scenarios {
-  after_monday(() => {
-    untouched = file("1101")
-    uids = values("1102", "UID") + values("1201", "UID")
-    _ = simulate(() => run_command(publish_tuesday))
-    expect run_command("tuesday.csv out --now 2027-01-05T07:00").exit_code == 0
-
-    expect file("1101") == untouched
-    expect values("1102", "UID") + values("1201", "UID") == uids
-    expect values("1102", "SEQUENCE") + values("1201", "SEQUENCE") == ["1", "1"]
-    expect values("1102", "STATUS") + values("1201", "STATUS") == ["CONFIRMED", "CANCELLED"]
-  })
-}
-
-test "two runs at once act as if one ran after the other" with scenarios {
-  after_monday(() => {
-    write_file("other.csv", monday.replace("2027-01-07", "2027-01-06"))
-    check_concurrent(publish_tuesday, each(publish_tuesday, "other.csv out --now 2027-01-05T06:00"))
   })
 }
 
@@ -353,36 +151,6 @@ test "a second room column is refused, even with --allow-mass-cancel" with scena
   })
 }
 
-test "--new-keys prints that many keys, which differ and draw on the whole alphabet"
-    with scenarios {
-  scenarios.run(main, autostart: false, () => {
-    outcome = run_command("--new-keys 100")
-    keys = outcome.stdout.lines()
-    expect outcome.exit_code == 0 and keys.size == 100 and Set.of(keys).size == 100
-    expect keys.all(key => key.size == 32)
-    expect Set.of(keys.join("").bytes) == Set.of("0123456789abcdefghijklmnopqrstuvwxyz".bytes)
-
-    another = run_command("--new-keys=1").stdout
-    expect another.size == 33 and not outcome.stdout.contains(another)
-  })
-}
-
-test "--new-keys takes a number from 1 to 10,000, and nothing else" with scenarios {
-  command = each(
-    "--new-keys",
-    "--new-keys 0",
-    "--new-keys 10001",
-    "--new-keys many",
-    "--new-keys 1 --allow-mass-cancel",
-    "--new-keys 1 --tenants tenants --site site",
-    "tuesday.csv out --new-keys 1",
-  )
-  after_monday(() => {
-    outcome = run_command(command)
-    expect outcome.exit_code == 2 and outcome.stdout == ""
-  })
-}
-
 const register_header = "apartment;from;until;key\n"
 const with_site = "--tenants tenants --site site"
 
@@ -395,17 +163,6 @@ fn handover() -> Text {
 fn publish_site_at(time: Str, list: Str, register: Str) -> CommandResult {
   write_file("tenants", register_header + register)
   publish_at(time, header + list, with_site)
-}
-
-test "--tenants and --site go together" with scenarios {
-  after_monday(() => {
-    write_file("tenants", register_header)
-    expect run_command("{publish_tuesday} {each("--tenants tenants", "--site site")}")
-      == CommandResult {
-        exit_code: 2,
-        stderr: "laundry-calendar: --tenants and --site have to be given together (see --help)\n",
-      }
-  })
 }
 
 test "a site that would serve the calendars, the list or the register is refused" with scenarios {
@@ -428,15 +185,6 @@ test "a site that would serve the calendars, the list or the register is refused
       exit_code: 2,
       stderr: "laundry-calendar: SITE can't be or contain {operand}, which would then be public\n",
     }
-  })
-}
-
-test "a booking that moves to another tenancy counts toward the limit" with scenarios {
-  list = List.filled_by(5, i => "1101;Room {i};2027-01-31;07:00;10:00\n").join("")
-  scenarios.run(main, autostart: false, () => {
-    expect publish_site_at("25T06:00", list, handover()).exit_code == 0
-    expect publish_site_at("25T07:00", list.replace("01-31", "02-01"), handover())
-      == CommandResult { exit_code: 2, stderr: refusal(5, 5) }
   })
 }
 

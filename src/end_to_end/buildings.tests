@@ -1,5 +1,6 @@
 // The runs that tests start from.
-import ./harness { Run, header }
+import ../samples { key }
+import ./harness { Run, header, register_header }
 
 pub const monday = Run {
   now: "2027-01-04T06:00",
@@ -19,4 +20,14 @@ pub const tuesday = Run {
     1101;Room 1;2027-01-11;07:00;10:00
     1102;Room 1;2027-01-09;10:00;13:00
     """,
+}
+
+// 1101 changes hands at the end of January.
+pub const handover_rows: Text = "1101;2027-02-01;;{key(2)}\n1101;2020-01-01;2027-01-31;{key(1)}\n"
+
+// Each of its tenants has a booking and a feed.
+pub const handover = Run {
+  now: "2027-01-25T06:00",
+  list: header + "1101;A;2027-01-31;07:00;10:00\n1101;A;2027-02-01;07:00;10:00\n",
+  register: register_header + handover_rows,
 }
