@@ -43,11 +43,6 @@ fn file(apartment: Str) -> Text {
 
 fn all_files() -> List<Text> { ["1101", "1102", "1201"].map(file) }
 
-// Returns the values of a property in an apartment's file.
-fn values(apartment: Str, name: Str) -> List<Text> {
-  file(apartment).lines().filter_map(line => copy (try line.strip_prefix("{name}:")))
-}
-
 fn rows(apartment: Str, slots: [SmallSlot]) -> Text {
   slots
     .map(small => {
@@ -196,222 +191,6 @@ fn events_in(contents: Text?) -> List<Text> {
   text.split_text("BEGIN:VEVENT").list()[1..].map(rest => copy rest.cut_text("END:VEVENT").0)
 }
 
-// Each of 1101's tenants has a booking.
-const both_tenants = "1101;A;2027-01-31;07:00;10:00\n1101;A;2027-02-01;07:00;10:00\n"
-
-// Runs a test's commands on a machine where those have been published to their feeds.
-fn after_handover(scene: fn()) {
-  scenarios.run(main, autostart: false, () => {
-    expect publish_site_at("25T06:00", both_tenants, handover()).exit_code == 0
-    scene()
-  })
-}
-
-fn handover_files() -> List<Text?> { [read_file("out/1101.ics"), feed(1), feed(2)] }
-
-fn expect_feeds_up_to_date() {
-  saved = events_in(file("1101"))
-  expect events_in(feed(1)) == saved[..1] and events_in(feed(2)) == saved[1..]
-}
-
-test "each tenancy gets a feed of just its own events, even if it has none" with scenarios {
-  after_handover(() => {
-    register = handover() + "7;2030-01-01;;{key(3)}\n1101;1999-01-01;1999-12-31;{key(4)}\n"
-    expect publish_site_at("25T07:00", both_tenants, register) == CommandResult {
-      stdout: "1101 feed created: from 1999-01-01\n7 feed created: from 2030-01-01\n",
-    }
-
-    expect_feeds_up_to_date()
-    expect feed(3) == ics.write(Calendar { apartment: "7" }) and read_file("out/7.ics") == none
-    expect feed(4) == ics.write(Calendar { apartment: "1101" })
-  })
-}
-
-test "a feed is written only if it's missing or differs" with scenarios {
-  after_handover(() => {
-    before = handover_files()
-    untouched = io.stat("site/{key(2)}.ics")
-    write_file("site/{key(1)}.ics", each("", file("1101")))
-    expect publish_site_at("25T07:00", both_tenants, handover()) == CommandResult {}
-    expect handover_files() == before
-
-    io.remove("site/{key(1)}.ics")
-    expect publish_site_at("25T08:00", both_tenants, handover())
-      == CommandResult { stdout: "1101 feed created: from 2020-01-01\n" }
-    expect handover_files() == before and io.stat("site/{key(2)}.ics") == untouched
-  })
-}
-
-test "an event that passes to another tenancy changes feeds, and nothing else" with scenarios {
-  after_handover(() => {
-    before = file("1101")
-    sooner = handover().replace("01-31", "01-30").replace("02-01", "01-31")
-    expect publish_site_at("25T07:00", both_tenants, sooner) == CommandResult {}
-    expect file("1101") == before
-    expect events_in(feed(1)) == [] and events_in(feed(2)) == events_in(before)
-  })
-}
-
-test "a refused run changes no calendar or feed" with scenarios {
-  (row, message) = each(
-    ("7;2027-01-01;;{key(3)}\n", "line 3: an earlier row has the same key"),
-    (
-      "7;2027-01-01;;{key(4)}",
-      "line 3: it may be cut short, since its last line has no line break",
-    ),
-    ("7;{key(4)};;2027-01-01\n", "line 3: expected a date such as 2027-01-31"),
-  )
-  after_handover(() => {
-    before = handover_files()
-    register = "1101;2020-01-01;;{key(3)}\n"
-    expect publish_site_at("25T07:00", "", register + row)
-      == CommandResult { exit_code: 2, stderr: "laundry-calendar: the register: {message}\n" }
-    expect publish_site_at("25T07:00", "bad", register).exit_code == 2
-    expect publish_site_at("25T05:00", "", register).exit_code == 2
-    expect handover_files() == before and feed(3) == none
-  })
-}
-
-test "an apartment's feeds stay as they were if its calendar can't be read or saved"
-    with scenarios {
-  after_handover(() => {
-    before = feed(1)
-    io.remove("site/{key(2)}.ics")
-    write_file(
-      "out/1101.ics",
-      each("damaged", file("1101").replace("SEQUENCE:0", "SEQUENCE:2147483646")),
-    )
-    outcome = publish_site_at("25T07:00", "", handover() + "7;2030-01-01;;{key(3)}\n")
-    expect outcome.exit_code == 1 and outcome.stdout == "7 feed created: from 2030-01-01\n"
-    expect feed(1) == before and feed(2) == none
-  })
-}
-
-test "a feed that can't be written holds up nothing else, and its key isn't printed"
-    with scenarios {
-  scenarios.run(main, autostart: false, () => {
-    write_file("site/{key(1)}.ics/in the way", "")
-    outcome = publish_site_at("25T06:00", both_tenants, handover())
-    expect outcome.exit_code == 1 and outcome.stdout.count("feed created") == 1
-    expect outcome.stderr
-      == "laundry-calendar: couldn't update 1101's feed from 2020-01-01: it's a folder\n"
-    expect events_in(feed(2)) == events_in(file("1101"))[1..]
-  })
-}
-
-test "a site that can't be made doesn't hold up the calendars" with scenarios {
-  scenarios.run(main, autostart: false, () => {
-    write_file("site", "")
-    outcome = publish_site_at("25T06:00", both_tenants, handover())
-    expect outcome.stderr == "laundry-calendar: couldn't update the site: it isn't a folder\n"
-    expect outcome.exit_code == 1 and values("1101", "SEQUENCE") == ["0", "0"]
-  })
-}
-
-test "a new key moves a feed, and changes no event" with scenarios {
-  after_handover(() => {
-    (calendar, leaked) = (file("1101"), feed(1))
-    expect publish_site_at("25T07:00", both_tenants, handover().replace(key(1), key(3)))
-      == CommandResult { stdout: "1101 feed created: from 2020-01-01\nfeeds removed: 1\n" }
-    expect file("1101") == calendar and feed(3) == leaked and feed(1) == none
-  })
-}
-
-test "files in the site that aren't named like feeds are left alone" with scenarios {
-  names: List<Text> = [
-    "index.html",
-    "1101.ics",
-    key(3),
-    "{key(3)}0.ics",
-    "{key(3)}.ics.bak",
-    "{key(3).upper_ascii()}.ics",
-    "old/{key(3)}.ics",
-  ]
-  after_handover(() => {
-    for name in names { write_file("site/{name}", "mine") }
-    expect publish_site_at("25T07:00", both_tenants, "") == CommandResult {
-      exit_code: 1,
-      stdout: "feeds removed: 2\n",
-      stderr: strays_in_site("2 files"),
-    }
-
-    expect names.all(name => read_file("site/{name}") == "mine")
-  })
-}
-
-test "a feed is withdrawn even if its calendar is damaged, and another can't be removed"
-    with scenarios {
-  after_handover(() => {
-    write_file("out/1101.ics", "damaged")
-    write_file("site/{key(0)}.ics/in the way", "")
-    expect publish_site_at("25T07:00", both_tenants, handover().replace(key(1), key(3)))
-      == CommandResult {
-        exit_code: 1,
-        stdout: "feeds removed: 1\n",
-        stderr: "laundry-calendar: couldn't update 1101.ics: it wasn't published by this program\n"
-          + "laundry-calendar: couldn't remove a withdrawn feed: the folder isn't empty\n",
-      }
-
-    expect feed(1) == none and feed(2) != none and feed(3) == none
-  })
-}
-
-// Both tenants move their bookings to the evening.
-fn move_both() -> Text {
-  write_file("list", header + both_tenants.replace("07:00;10:00", "19:00;22:00"))
-  "list out --now 2027-01-25T07:00 {with_site}"
-}
-
-fn cut_power(seed: Int) { main_host().edit_disk(disk => disk.restart(seed)) }
-
-test "whatever fails, a feed shows only its own saved revisions, and the next run finishes"
-    with scenarios {
-  set_time_limit(120s)
-  after_handover(() => {
-    before = events_in(file("1101"))
-    command = move_both()
-    outcome = simulate(() => run_command(command))
-    cut_power(Sim.below(9))
-    if outcome.exit_code == 0 { expect_feeds_up_to_date() }
-    for at, saved in events_in(file("1101")) {
-      expect events_in(feed(at + 1)) == [saved] or events_in(feed(at + 1)) == [before[at]]
-    }
-
-    expect not (outcome.stdout + outcome.stderr).contains("secret")
-    expect run_command(command).exit_code == 0
-    expect values("1101", "SEQUENCE") == ["1", "1"]
-    expect_feeds_up_to_date()
-  })
-}
-
-test "a feed doesn't show what a killed run left unsynced, until that's on the disk"
-    with scenarios {
-  after_handover(() => {
-    before = feed(1)
-    write_file("out/draft", file("1101").replace("SEQUENCE:0", "SEQUENCE:1"))
-    io.sync("out/draft")
-    io.rename("out/draft", "out/1101.ics", durable: false)
-
-    // One of the run's changes to the disk fails, which may be the sync of the folder.
-    failing = each(0..20)
-    main_host().edit_disk(disk => { disk.failing_changes = [failing] })
-    _ = run_command("list out --now 2027-01-25T07:00 {with_site}")
-    cut_power(each(0..3))
-    expect feed(1) == before or values("1101", "SEQUENCE") == ["1", "1"]
-  })
-}
-
-test "two runs at once with different registers act as if one ran after the other" with scenarios {
-  after_handover(() => {
-    write_file("other.csv", header + both_tenants)
-    write_file("others", register_header + handover().replace(key(1), key(3)))
-    check_concurrent(
-      move_both(),
-      "other.csv out --now 2027-01-25T07:00 --tenants others --site site",
-    )
-  })
-}
-
 const before_midnight = "1101;Tvättstuga 1;2027-01-31;21:00;24:00\n"
 const after_midnight = "1101;Tvättstuga 1;2027-02-01;00:00;03:00\n"
 
@@ -453,179 +232,6 @@ test "a morning with a move-in, a vacancy, a bad register and withdrawn keys" wi
       == CommandResult { exit_code: 2, stderr: "laundry-calendar: {message}\n" }
     expect publish_site_at("25T10:00", whole, handover() + "1102;2025-06-01;;{key(5)}\n")
       == CommandResult { stdout: "1102 feed created: from 2025-06-01\nfeeds removed: 2\n" }
-  })
-}
-
-test "the first run with a register splits an event that spans a move-in" with scenarios {
-  list = before_midnight + after_midnight
-  scenarios.run(main, autostart: false, () => {
-    expect publish_at("25T06:00", header + list)
-      == CommandResult { stdout: "1101 added: Tvättstuga 1, 2027-01-31 21:00–03:00\n" }
-    uid = values("1101", "UID")[0]
-    expect publish_site_at("25T07:00", list, handover()) == CommandResult {
-      stdout: "1101 moved: Tvättstuga 1, 2027-01-31 21:00–00:00 "
-        + "(was Tvättstuga 1, 2027-01-31 21:00–03:00)\n"
-        + "1101 added: Tvättstuga 1, 2027-02-01 00:00–03:00\n"
-        + "1101 feed created: from 2020-01-01\n"
-        + "1101 feed created: from 2027-02-01\n",
-    }
-
-    expect values("1101", "UID")[0] == uid
-    expect_feeds_up_to_date()
-  })
-}
-
-// As `publish_site_at`, for rows that end with a reminder.
-fn publish_reminders_at(time: Str, list: Str, register: Str) -> CommandResult {
-  write_file("tenants", "apartment;from;until;key;remind\n" + register)
-  publish_at(time, header + list, with_site)
-}
-
-// The handover, with each tenant's reminder.
-fn choosing(leaving: Str, arriving: Str) -> Text {
-  "1101;2020-01-01;2027-01-31;{key(1)};{leaving}\n1101;2027-02-01;;{key(2)};{arriving}\n"
-}
-
-test "a new reminder revises just that tenant's published booking, and prints nothing"
-    with scenarios {
-  (choice, triggers) = each(("720", "-PT12H -PT1H"), ("off", "-PT1H"))
-  after_handover(() => {
-    (uids, other) = (values("1101", "UID"), feed(2))
-    for time in ["25T07:00", "25T08:00"] {
-      expect publish_reminders_at(time, both_tenants, choosing(choice, "")) == CommandResult {}
-      expect values("1101", "TRIGGER").join(" ") == triggers
-      expect values("1101", "SEQUENCE") == ["1", "0"]
-      expect values("1101", "DTSTAMP")[0] == "20270125T060000Z"
-      expect values("1101", "UID") == uids and feed(2) == other
-      expect_feeds_up_to_date()
-    }
-  })
-}
-
-test "where everyone goes by 60, no file changes" with scenarios {
-  after_handover(() => {
-    before = handover_files()
-    expect publish_reminders_at("25T07:00", both_tenants, choosing("60", "")) == CommandResult {}
-    expect handover_files() == before
-  })
-}
-
-test "without the column or the register, only a past event keeps its chosen reminder"
-    with scenarios {
-  after_handover(() => {
-    expect publish_reminders_at("25T07:00", both_tenants, choosing("90", "off")).exit_code == 0
-    past = events_in(file("1101"))[0]
-    write_file("tenants", register_header + handover())
-    expect publish_at("31T10:00", header + both_tenants, each(with_site, "")) == CommandResult {}
-    expect values("1101", "TRIGGER") == ["-PT90M", "-PT1H"]
-    expect values("1101", "SEQUENCE") == ["1", "2"] and events_in(file("1101"))[0] == past
-  })
-}
-
-test "an event that passes to another tenancy gets that one's reminder" with scenarios {
-  after_handover(() => {
-    register = choosing("720", "5")
-    expect publish_reminders_at("25T07:00", both_tenants, register).exit_code == 0
-    sooner = register.replace("01-31", "01-30").replace("02-01", "01-31")
-    expect publish_reminders_at("25T08:00", both_tenants, sooner) == CommandResult {}
-    expect values("1101", "TRIGGER") == ["-PT5M", "-PT5M"]
-    expect values("1101", "SEQUENCE") == ["2", "1"]
-    expect events_in(feed(2)) == events_in(file("1101"))
-  })
-}
-
-test "two runs at once with different reminders act as if one ran after the other" with scenarios {
-  after_handover(() => {
-    for at, choice in ["720", "off"] {
-      write_file("tenants{at}", "apartment;from;until;key;remind\n" + choosing(choice, "90"))
-    }
-
-    command = "list out --now 2027-01-25T07:00 --site site --tenants"
-    check_concurrent("{command} tenants0", "{command} tenants1")
-  })
-}
-
-// Five tenancies, of which 1102's has this reminder.
-fn five_choices(choice: Str) -> Text {
-  choosing("720", "off")
-    + "1102;2025-06-01;;{key(3)};{choice}\n1201;2024-03-01;;{key(4)};5\n1202;2024-03-01;;{key(5)};1440\n"
-}
-
-test "a morning with five tenants' reminders, some of them mistyped" with scenarios {
-  kept = "1101;Tvättstuga 1;2027-02-02;16:00;19:00\n1102;Tvättstuga 2;2027-01-28;10:00;13:00\n"
-    + "1202;Tvättstuga 2;2027-01-30;07:00;10:00\n"
-  first =
-    kept + "1101;Tvättstuga 1;2027-01-28;07:00;10:00\n1201;Tvättstuga 1;2027-01-29;19:00;22:00\n"
-  second =
-    kept + "1101;Tvättstuga 1;2027-01-29;07:00;10:00\n1202;Tvättstuga 2;2027-02-06;13:00;16:00\n"
-  third = second + "1102;Tvättstuga 1;2027-02-04;07:00;10:00\n"
-  scenarios.run(main, autostart: false, () => {
-    expect publish_reminders_at("25T06:00", first, five_choices("")) == CommandResult {
-      stdout: "1101 added: Tvättstuga 1, 2027-01-28 07:00–10:00\n"
-        + "1101 added: Tvättstuga 1, 2027-02-02 16:00–19:00\n"
-        + "1102 added: Tvättstuga 2, 2027-01-28 10:00–13:00\n"
-        + "1201 added: Tvättstuga 1, 2027-01-29 19:00–22:00\n"
-        + "1202 added: Tvättstuga 2, 2027-01-30 07:00–10:00\n"
-        + "1101 feed created: from 2020-01-01\n"
-        + "1101 feed created: from 2027-02-01\n"
-        + "1102 feed created: from 2025-06-01\n"
-        + "1201 feed created: from 2024-03-01\n"
-        + "1202 feed created: from 2024-03-01\n",
-    }
-
-    expect ["1101", "1102", "1201", "1202"].map(apartment => values(apartment, "TRIGGER").join(" "))
-      == ["-PT12H", "-PT1H", "-PT5M", "-PT24H"]
-
-    expect publish_reminders_at("25T07:00", second, five_choices("")) == CommandResult {
-      stdout: "1101 moved: Tvättstuga 1, 2027-01-29 07:00–10:00 "
-        + "(was Tvättstuga 1, 2027-01-28 07:00–10:00)\n"
-        + "1201 canceled: Tvättstuga 1, 2027-01-29 19:00–22:00\n"
-        + "1202 added: Tvättstuga 2, 2027-02-06 13:00–16:00\n",
-    }
-
-    before = all_files()
-    message = "line 4: remind has to be a whole number of minutes from 5 to 1440, off or empty"
-    for (time, choice) in [("25T08:00", "1441"), ("25T09:00", "4"), ("25T10:00", "+30")] {
-      expect publish_reminders_at(time, third, five_choices(choice))
-        == CommandResult { exit_code: 2, stderr: "laundry-calendar: the register: {message}\n" }
-      expect all_files() == before
-    }
-
-    expect publish_reminders_at("25T11:00", third, five_choices(""))
-      == CommandResult { stdout: "1102 added: Tvättstuga 1, 2027-02-04 07:00–10:00\n" }
-  })
-}
-
-test "a second remind column is refused" with scenarios {
-  scenarios.run(main, autostart: false, () => {
-    write_file(
-      "tenants",
-      "apartment;from;until;key;remind;remind\n1101;2020-01-01;;{key(1)};30;90\n",
-    )
-    expect publish_at("25T06:00", header + "1101;Tvättstuga 1;2027-01-28;07:00;10:00\n", with_site)
-      == CommandResult {
-        exit_code: 2,
-        stderr: "laundry-calendar: the register: two columns have the same name, on line 1\n",
-      }
-  })
-}
-
-test "remind may be the first column, and a vacant day goes by 60" with scenarios {
-  list = "1101;Tvättstuga 1;2027-01-28;07:00;10:00\n1101;Tvättstuga 1;2027-01-31;07:00;10:00\n"
-    + "1101;Tvättstuga 1;2027-02-02;16:00;19:00\n"
-  register = "remind,key,apartment,from,until\n"
-    + "OFF,{key(1)},1101,2020-01-01,2027-01-30\n90,{key(2)},1101,2027-02-01,\n"
-  scenarios.run(main, autostart: false, () => {
-    write_file("tenants", register)
-    expect publish_at("25T06:00", header + list, with_site) == CommandResult {
-      stdout: "1101 added: Tvättstuga 1, 2027-01-28 07:00–10:00\n"
-        + "1101 added: Tvättstuga 1, 2027-01-31 07:00–10:00 [no tenant]\n"
-        + "1101 added: Tvättstuga 1, 2027-02-02 16:00–19:00\n"
-        + "1101 feed created: from 2020-01-01\n"
-        + "1101 feed created: from 2027-02-01\n",
-    }
-
-    expect values("1101", "TRIGGER") == ["-PT1H", "-PT90M"]
   })
 }
 

@@ -1,6 +1,6 @@
 // The runs that tests start from.
 import ../samples { key }
-import ./harness { Run, header, register_header }
+import ./harness { Run, calendar, events_in, feed, header, register_header }
 
 pub const monday = Run {
   now: "2027-01-04T06:00",
@@ -30,4 +30,12 @@ pub const handover = Run {
   now: "2027-01-25T06:00",
   list: header + "1101;A;2027-01-31;07:00;10:00\n1101;A;2027-02-01;07:00;10:00\n",
   register: register_header + handover_rows,
+}
+
+pub const handover_again = Run { ..handover, now: "2027-01-25T07:00" }
+
+// Expects the old tenant's feed to have 1101's first event, and the new one's to have the rest.
+pub fn expect_feeds_up_to_date() {
+  saved = events_in(calendar("1101"))
+  expect events_in(feed(1)) == saved[..1] and events_in(feed(2)) == saved[1..]
 }

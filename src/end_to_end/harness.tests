@@ -3,6 +3,7 @@
 import io
 import server/scenarios { CommandResult, read_file, read_file_bytes, run_command, write_file }
 import ../main
+import ../samples { key }
 
 pub const header = "apartment;room;date;start;end\n"
 pub const register_header = "apartment;from;until;key\n"
@@ -75,4 +76,12 @@ pub fn calendar(apartment: Str) -> Text {
 // Returns the values of a property in an apartment's calendar.
 pub fn values(apartment: Str, name: Str) -> List<Text> {
   calendar(apartment).lines().filter_map(line => copy (try line.strip_prefix("{name}:")))
+}
+
+pub fn feed(number: Int) -> Text? { read_file("site/{key(number)}.ics") }
+
+// Returns the text of each event in a file, which may be missing.
+pub fn events_in(contents: Text?) -> List<Text> {
+  text = contents else return []
+  text.split_text("BEGIN:VEVENT").list()[1..].map(rest => copy rest.cut_text("END:VEVENT").0)
 }
