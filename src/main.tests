@@ -19,66 +19,13 @@ const monday = header + """
   1201;Room 1;2027-01-08;19:00;22:00
   """
 
-// 1101's first booking has passed, 1102 has moved its booking, and 1201 has canceled.
-const tuesday = header + """
-  1101;Room 1;2027-01-11;07:00;10:00
-  1102;Room 1;2027-01-09;10:00;13:00
-  """
-
-const publish_monday = "monday.csv out --now 2027-01-04T06:00"
-const publish_tuesday = "tuesday.csv out --now 2027-01-05T06:00"
-
-// Runs a test's commands on a machine where Monday's list has been published.
-fn after_monday(scene: fn()) {
-  files = [("monday.csv", monday.bytes), ("tuesday.csv", tuesday.bytes)]
-  scenarios.run(main, autostart: false, files: files, () => {
-    expect run_command(publish_monday).exit_code == 0
-    scene()
-  })
-}
-
 fn file(apartment: Str) -> Text {
   read_file("out/{apartment}.ics") else panic("it was published")
-}
-
-fn all_files() -> List<Text> { ["1101", "1102", "1201"].map(file) }
-
-fn rows(apartment: Str, slots: [SmallSlot]) -> Text {
-  slots
-    .map(small => {
-      room = if small.is_in_b { "B" } else { "A" }
-      "{apartment};{room};2027-01-06;{small.start.zero_pad(2)}:00;{(small.start + small.length).zero_pad(2)}:00\n"
-    })
-    .join("")
-}
-
-test "a bad list changes nothing" with scenarios {
-  (list, message) = each(
-    (tuesday + "\n1201;Room 1;2027-01-08;19:00;2", "line 4: expected a time such as 07:00"),
-    ("", "line 1: the header needs the columns apartment, room, date, start and end"),
-  )
-  after_monday(() => {
-    before = all_files()
-    write_file("tuesday.csv", list)
-    expect run_command(publish_tuesday)
-      == CommandResult { exit_code: 2, stderr: "laundry-calendar: {message}\n" }
-    expect all_files() == before
-  })
 }
 
 fn refusal(canceled: Int, total: Int) -> Text {
   "laundry-calendar: the list may be cut short, since it would cancel {canceled} events, with "
     + "{total} confirmed and not yet begun. If that's right, run again with --allow-mass-cancel\n"
-}
-
-test "a list that's cut inside an apartment's number gives a neighbor nothing" with scenarios {
-  after_monday(() => {
-    write_file("list", "room;date;start;end;apartment\nRoom 2;2027-01-07;16:00;19:00;110")
-    before = all_files()
-    outcome = run_command("list out --now 2027-01-05T06:00")
-    expect read_file("out/110.ics") == none
-    expect outcome.exit_code == 2 and all_files() == before
-  })
 }
 
 // Publishes a list to the folder `out`, at a time in January 2027.
@@ -131,17 +78,6 @@ test "a morning with repeated columns, a fast panel and short exports" with scen
     expect publish_at("04T12:00", header, "--allow-mass-cancel") == CommandResult {
       stdout: "1101 canceled: Tvättstuga 1, 2027-01-10 07:00–10:00\n"
         + evening_lines("canceled", 0, 4),
-    }
-  })
-}
-
-test "a second room column is refused, even with --allow-mass-cancel" with scenarios {
-  list = "apartment;room;date;start;end;room\n"
-    + "1101;Tvättstuga 1;2027-01-04;07:00;10:00;Tvättstuga 2\n"
-  scenarios.run(main, autostart: false, () => {
-    expect publish_at("03T06:00", list, "--allow-mass-cancel") == CommandResult {
-      exit_code: 2,
-      stderr: "laundry-calendar: two columns have the same name, on line 1\n",
     }
   })
 }
@@ -267,136 +203,9 @@ fn expect_refused(arguments: Str, message: Str) {
 
 const hidden_row = "a quoted cell seems to run on into the next row, so look for a stray quote"
 
-test "ditto marks in the list don't give me my neighbor's booking, or cancel it" with scenarios {
-  list = each(
-    "apartment;note;room;date;start;end\n"
-      + "1101;\";A;2027-01-28;07:00;10:00\n1102;\";B;2027-01-29;16:00;19:00\n",
-    "apartment;room;date;start;end;note\n" + neighbors.replace("\n", ";\"\n"),
-  )
-  after_neighbors(() => {
-    write_file("list", list)
-    expect_refused("list out {with_site}", "line 2: {hidden_row}")
-  })
-}
-
-test "ditto marks in the register don't give me my neighbor's feed, or remove it" with scenarios {
-  register = each(
-    "apartment;note;from;until;key\n" + neighbors_register().replace(";2020", ";\";2020"),
-    "apartment;from;until;key;note\n" + neighbors_register().replace("\n", ";\"\n"),
-  )
-  after_neighbors(() => {
-    write_file("tenants", register)
-    expect_refused("list out {with_site}", "the register: line 2: {hidden_row}")
-  })
-}
-
 fn wrong_feed(line: Int) -> Text {
   "the register: line {line}: this key's feed in SITE is for another apartment. "
     + "If the row is right, give it a new key or delete that feed"
-}
-
-test "two keys that change places are refused" with scenarios {
-  after_neighbors(() => {
-    write_file(
-      "tenants",
-      register_header + "1102;2020-01-01;;{key(1)}\n1101;2020-01-01;;{key(2)}\n",
-    )
-    expect_refused("list out {with_site}", wrong_feed(2))
-  })
-}
-
-test "a number that loses its leading zero is refused" with scenarios {
-  after_neighbors(() => {
-    list = neighbors + each("", "0901;A;2027-01-30;07:00;10:00\n")
-    register = neighbors_register() + "\n0901;2020-01-01;;{key(3)}\n"
-    expect publish_site_at("25T06:00", list, register).exit_code == 0
-    write_file("tenants", register_header + register.replace("0901", "901"))
-    expect_refused("list out {with_site}", wrong_feed(5))
-  })
-}
-
-// Which apartment each of three keys is for, if it's in the register at all.
-type Lettings = [Flat?; 3]
-
-table Flat     | number: Str {
-  with_zero    | "0901"
-  without_zero | "901"
-  unbooked     | "7"
-}
-
-test "a run is refused just if it would pass a feed to another apartment" (registers: [Lettings; 3])
-    with scenarios {
-  list = "0901;A;2027-01-28;07:00;10:00\n901;B;2027-01-29;16:00;19:00\n"
-  scenarios.run(main, autostart: false, () => {
-    var owners: Lettings = [none; 3]
-    for lettings in registers {
-      var rows = "", wrong_lines = List<Int>()
-      for at, letting in lettings {
-        flat = letting else continue
-        rows.add("{flat.number};{2027 + at}-01-01;{2027 + at}-12-31;{key(at)}\n")
-        if owners[at] is some(owner) and owner != flat { wrong_lines.push(rows.count("\n") + 1) }
-      }
-
-      if wrong_lines.first() is some(line) {
-        write_file("tenants", register_header + rows)
-        expect_refused("list out {with_site}", wrong_feed(line))
-      } else {
-        expect publish_site_at("25T06:00", list, rows).exit_code == 0
-        owners = lettings
-      }
-    }
-  })
-}
-
-test "whatever fails, my feed is never given another apartment's bookings" with scenarios {
-  set_time_limit(120s)
-  after_neighbors(() => {
-    before = feed(1)
-    write_file("tenants", register_header + "1102;2020-01-01;;{key(1)}\n")
-    outcome = simulate(() => run_command("list out --now 2027-01-25T07:00 {with_site}"))
-    expect outcome.exit_code != 0 and feed(1) == before
-  })
-}
-
-test "a feed that's damaged still counts as its apartment's, and one that names none doesn't"
-    with scenarios {
-  after_neighbors(() => {
-    own = feed(1) else panic("it was published")
-    write_file("tenants", register_header + "1102;2020-01-01;;{key(1)}\n")
-    write_file("site/{key(1)}.ics", concat([own.first_bytes(300), [0xff]]))
-    expect run_command("list out --now 2027-01-25T07:00 {with_site}")
-      == CommandResult { exit_code: 2, stderr: "laundry-calendar: {wrong_feed(2)}\n" }
-
-    write_file(
-      "site/{key(1)}.ics",
-      each("", "damaged", own.replace("APARTMENT:1101", "APARTMENT:")),
-    )
-    expect run_command("list out --now 2027-01-25T07:00 {with_site}")
-      == CommandResult { stdout: "feeds removed: 1\n" }
-    expect feed(1) == file("1102")
-  })
-}
-
-test "a number is corrected by a new key, or by deleting its feed" with scenarios {
-  after_neighbors(() => {
-    number = each(2, 3)
-    if number == 2 { io.remove("site/{key(2)}.ics") }
-    register = "1101;2020-01-01;;{key(1)}\n1103;2020-01-01;;{key(number)}\n"
-    expect publish_site_at("25T07:00", neighbors, register).exit_code == 0
-    expect feed(number) == ics.write(Calendar { apartment: "1103" })
-  })
-}
-
-test "of two runs at once that give a key to different apartments, the second is refused"
-    with scenarios {
-  after_neighbors(() => {
-    for apartment in ["7", "8"] {
-      write_file(apartment, register_header + "{apartment};2020-01-01;;{key(3)}\n")
-    }
-
-    command = "list out --now 2027-01-25T07:00 --site site --tenants"
-    check_concurrent("{command} 7", "{command} 8")
-  })
 }
 
 const looks_like_site = "FOLDER looks like a site, since it has a file that's named like a feed"
@@ -484,47 +293,6 @@ test "SITE's names that only a calendar could have are counted, and left alone" 
   })
 }
 
-test "a key that's pasted beside an apartment's number isn't printed" with scenarios {
-  after_neighbors(() => {
-    row = "1103{each("", "-")}{key(3)};2020-01-01;;{key(3)}\n"
-    write_file("tenants", register_header + neighbors_register() + row)
-    expect_refused("list out {with_site}", "the register: line 4: the apartment looks like a key")
-  })
-}
-
-// A key that's pasted into one of a register's cells, with or without what was there.
-data Paste { is_in_capitals: Bool, before: Filler, after: Filler, place: Place }
-
-table Filler | spelling: Str {
-  nothing    | ""
-  letter     | "x"
-  hyphen     | "-"
-  space      | " "
-  quote      | "\""
-}
-
-type Place = ahead | behind | instead
-
-test "no key is printed, wherever in the register it's pasted" (paste: Paste) with scenarios {
-  var cells: List<Text> = ["apartment", "from", "until", "key", "remind", "note"]
-  cells += ["1101", "2020-01-01", "", key(1), "30", ""]
-  pasted = paste.before.spelling
-    + (if paste.is_in_capitals { key(1).upper_ascii() } else { key(1) })
-    + paste.after.spelling
-  at = each(0..12)
-  cells[at] = match paste.place {
-    :ahead => pasted + cells[at]
-    :behind => cells[at] + pasted
-    :instead => pasted
-  }
-
-  scenarios.run(main, autostart: false, () => {
-    write_file("tenants", cells[..6].join(";") + "\n" + cells[6..].join(";") + "\n")
-    outcome = publish_at("25T06:00", header + neighbors, with_site)
-    expect not (outcome.stdout + outcome.stderr).lower_ascii().contains(key(1))
-  })
-}
-
 test "a morning with residents' names, ditto marks, swapped keys and a stray calendar"
     with scenarios {
   first = "apartment;room;date;start;end;residents\n"
@@ -591,26 +359,5 @@ test "a morning with residents' names, ditto marks, swapped keys and a stray cal
       }
 
     expect read_file("site/1102.ics") == stray and feed(1) == file("1102")
-  })
-}
-
-test "a key of 32 digits isn't printed when SITE is taken for FOLDER" with scenarios {
-  scenarios.run(main, autostart: false, () => {
-    expect publish_site_at("25T06:00", "", "1101;2020-01-01;;{"7".repeat(32)}\n").exit_code == 0
-    expect run_command("list site --now 2027-01-25T07:00") == CommandResult {
-      exit_code: 1,
-      stderr: "laundry-calendar: couldn't update (32 digits).ics: it's another apartment's calendar\n",
-    }
-  })
-}
-
-test "no name that could be a feed's is printed, whatever has it and in either folder"
-    with scenarios {
-  stem = each("7".repeat(32), key(3))
-  path = "{each("out", "site")}/{stem}.ics{each("", "/in the way")}"
-  after_neighbors(() => {
-    write_file(path, each("damaged", file("1101")))
-    outcome = publish_site_at("25T07:00", neighbors, neighbors_register())
-    expect not (outcome.stdout + outcome.stderr).contains(stem)
   })
 }

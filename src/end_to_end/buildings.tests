@@ -39,3 +39,15 @@ pub fn expect_feeds_up_to_date() {
   saved = events_in(calendar("1101"))
   expect events_in(feed(1)) == saved[..1] and events_in(feed(2)) == saved[1..]
 }
+
+pub const neighbors_bookings = "1101;A;2027-01-28;07:00;10:00\n1102;B;2027-01-29;16:00;19:00\n"
+pub const neighbors_rows: Text = "1101;2020-01-01;;{key(1)}\n1102;2020-01-01;;{key(2)}\n"
+
+// 1101 and 1102 each have a booking and a feed.
+pub const neighbors = Run {
+  now: "2027-01-25T06:00",
+  list: header + neighbors_bookings,
+  register: register_header + neighbors_rows,
+}
+
+pub const neighbors_again = Run { ..neighbors, now: "2027-01-25T07:00" }

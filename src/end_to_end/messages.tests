@@ -8,3 +8,12 @@ pub fn mass_cancel(canceled: Int, total: Int) -> Text {
 pub fn strays_in_site(count: Str) -> Text {
   "SITE has {count} named like an apartment's calendar, whose address anyone can guess"
 }
+
+pub fn hidden_row(line: Int) -> Text {
+  "line {line}: a quoted cell seems to run on into the next row, so look for a stray quote"
+}
+
+pub fn wrong_feed(line: Int) -> Text {
+  "the register: line {line}: this key's feed in SITE is for another apartment. "
+    + "If the row is right, give it a new key or delete that feed"
+}
