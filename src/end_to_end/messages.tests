@@ -17,3 +17,5 @@ pub fn wrong_feed(line: Int) -> Text {
   "the register: line {line}: this key's feed in SITE is for another apartment. "
     + "If the row is right, give it a new key or delete that feed"
 }
+
+pub const looks_like_site = "FOLDER looks like a site, since it has a file that's named like a feed"
