@@ -45,3 +45,8 @@ test "ditto marks in the register don't give me my neighbor's feed, or remove it
     expect_refused(Run { ..neighbors_again, register }.command(), "the register: {hidden_row(2)}")
   })
 }
+
+test "a quote that opens in the header and closes in a row is refused" with scenarios {
+  list = "apartment;room;date;start;end;note;\"\n1101;Tvättstuga 1;2027-01-28;07:00;10:00;\";\n"
+  given([], () => expect_refused(Run { now: "2027-01-25T06:00", list }.command(), hidden_row(1)))
+}

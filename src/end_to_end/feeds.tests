@@ -80,6 +80,20 @@ test "a new key moves a feed, and changes no event" with scenarios {
   })
 }
 
+test "a register with only its header withdraws every feed, whatever it holds" with scenarios {
+  list = header + "1101;Tvättstuga 1;2027-01-28;07:00;10:00\n"
+  given([], () => {
+    write_file("site/index.html", "Laundry\n")
+    for stem in ["abcd1234".repeat(4), "7".repeat(32)] { write_file("site/{stem}.ics", "old\n") }
+    expect publish(Run { now: "2027-01-25T06:00", list, register: register_header })
+      == CommandResult {
+        stdout: "1101 added: Tvättstuga 1, 2027-01-28 07:00–10:00 [no tenant]\nfeeds removed: 2\n",
+      }
+
+    expect io.list_names("site") == ["index.html"] and read_file("site/index.html") == "Laundry\n"
+  })
+}
+
 test "files in the site that aren't named like feeds are left alone" with scenarios {
   names: List<Text> = [
     "index.html",

@@ -155,6 +155,25 @@ test "a key of 32 digits isn't printed when SITE is taken for FOLDER" with scena
   })
 }
 
+test "a name of 32 digits that can't be read is left out of the message, and of its path"
+    with scenarios {
+  digits = "7".repeat(32)
+  (folder, below, reason) = each(
+    ("out", "", "it wasn't published by this program"),
+    ("out", "/in the way", "\"out/(32 digits).ics\": it's a folder"),
+    (digits, "/in the way", "\"(32 digits)/(32 digits).ics\": it's a folder"),
+  )
+  list = header + "1101;Tvättstuga 1;2027-01-28;07:00;10:00\n"
+  given([], () => {
+    write_file("{folder}/{digits}.ics{below}", "not a calendar\n")
+    expect publish(Run { now: "2027-01-25T06:00", list, folder }) == CommandResult {
+      exit_code: 1,
+      stdout: "1101 added: Tvättstuga 1, 2027-01-28 07:00–10:00\n",
+      stderr: complaint("couldn't update (32 digits).ics: {reason}"),
+    }
+  })
+}
+
 test "no name that could be a feed's is printed, whatever has it and in either folder"
     with scenarios {
   stem = each("7".repeat(32), key(3))

@@ -179,3 +179,76 @@ test "a morning with residents' names, ditto marks, swapped keys and a stray cal
     expect read_file("site/1102.ics") == stray and feed(1) == calendar("1102")
   })
 }
+
+test "a morning with three separators, odd slots, a clock that's set back and a damaged calendar"
+    with scenarios {
+  first = "\u{feff}End,Start,Date,Room,Apartment\r\n"
+    + "10:00:00,07:00:00,2027-03-23,Tvättstuga 1,12b\r\n"
+    + "13:00,09:00,2027-03-23,Tvättstuga 1,12B\r\n"
+    + "10:00,07:00,2027-03-23,Tvättstuga 1,12b\r\n"
+    + "02:30,01:00,2027-03-28,Tvättstuga 2,1102\r\n"
+    + "03:00,02:00,2027-03-28,Tvättstuga 1,1103\r\n"
+    + "24:00,00:00,2027-03-25,Tvättstuga 2,1201\r\n"
+    + "01:00,22:00,2027-03-26,Tvättstuga 1,1202\r\n"
+    + "13:00,07:00,2027-03-24,Tvättstuga 1,1101\r\n"
+    + "10:00,07:00,2027-04-05,Tvättstuga 1,1203\r\n"
+    + "10:00,07:00,2027-04-05,Tvättstuga 2,1204\r\n"
+  kept = header
+    + "12b;Tvättstuga 1;2027-03-23;07:00:00;10:00:00\n"
+    + "12B;Tvättstuga 1;2027-03-23;09:00;13:00\n"
+    + "12b;Tvättstuga 1;2027-03-23;07:00;10:00\n"
+    + "1102;Tvättstuga 2;2027-03-28;01:00;02:30\n"
+    + "1103;Tvättstuga 1;2027-03-28;02:00;03:00\n"
+    + "1201;Tvättstuga 2;2027-03-25;00:00;24:00\n"
+    + "1203;Tvättstuga 1;2027-04-12;08:00;11:00\n"
+    + "1204;Tvättstuga 2;2027-04-12;08:01;11:00\n"
+  divided =
+    kept + "1101;Tvättstuga 1;2027-03-24;07:00;10:00\n1101;Tvättstuga 1;2027-03-24;10:00;13:00\n"
+  split =
+    kept + "1101;Tvättstuga 1;2027-03-24;07:00;09:00\n1101;Tvättstuga 1;2027-03-24;10:00;13:00\n"
+  booked_again = split + "1202;Tvättstuga 1;2027-03-26;22:00;01:00\n"
+  moved = split + "1202;Tvättstuga 2;2027-03-26;22:00;01:00\n"
+  given([], () => {
+    expect publish(Run { now: "2027-03-22T06:00", list: first }) == CommandResult {
+      stdout: "1101 added: Tvättstuga 1, 2027-03-24 07:00–13:00\n"
+        + "1102 added: Tvättstuga 2, 2027-03-28 01:00–03:00\n"
+        + "1201 added: Tvättstuga 2, 2027-03-25 00:00–2027-03-26 00:00\n"
+        + "1202 added: Tvättstuga 1, 2027-03-26 22:00–01:00\n"
+        + "1203 added: Tvättstuga 1, 2027-04-05 07:00–10:00\n"
+        + "1204 added: Tvättstuga 2, 2027-04-05 07:00–10:00\n"
+        + "12B added: Tvättstuga 1, 2027-03-23 07:00–13:00\n",
+    }
+
+    expect publish(Run { now: "2027-03-22T07:00", list: divided.replace(";", "\t") })
+      == CommandResult {
+        stdout: "1101 slots changed: Tvättstuga 1, 2027-03-24 07:00–13:00\n"
+          + "1202 canceled: Tvättstuga 1, 2027-03-26 22:00–01:00\n"
+          + "1203 moved: Tvättstuga 1, 2027-04-12 08:00–11:00 "
+          + "(was Tvättstuga 1, 2027-04-05 07:00–10:00)\n"
+          + "1204 canceled: Tvättstuga 2, 2027-04-05 07:00–10:00\n"
+          + "1204 added: Tvättstuga 2, 2027-04-12 08:01–11:00\n",
+      }
+
+    expect publish(Run { now: "2027-03-22T08:00", list: booked_again }) == CommandResult {
+      stdout: "1101 moved: Tvättstuga 1, 2027-03-24 07:00–09:00 "
+        + "(was Tvättstuga 1, 2027-03-24 07:00–13:00)\n"
+        + "1101 added: Tvättstuga 1, 2027-03-24 10:00–13:00\n"
+        + "1202 booked again: Tvättstuga 1, 2027-03-26 22:00–01:00\n",
+    }
+
+    expect_refused(
+      Run { now: "2027-03-22T07:59", list: moved }.command(),
+      "1101.ics was changed at 2027-03-22 08:00, which is later than now",
+    )
+
+    write_file("out/1101.ics", "not a calendar\n")
+    expect publish(Run { now: "2027-03-22T09:00", list: moved }) == CommandResult {
+      exit_code: 1,
+      stdout: "1202 moved: Tvättstuga 2, 2027-03-26 22:00–01:00 "
+        + "(was Tvättstuga 1, 2027-03-26 22:00–01:00)\n",
+      stderr: complaint("couldn't update 1101.ics: it wasn't published by this program"),
+    }
+
+    expect calendar("1101") == "not a calendar\n"
+  })
+}
