@@ -62,8 +62,7 @@ proof fn replacing_escapes(text: [u8]) {
 
   swapping_escapes(text)
 
-  // Each of the four replacements is one of those swaps.
-  // There's one step for each of the four replacements that `escape` makes.
+  // Each of the four replacements that `escape` makes is one of those swaps.
   replace_swaps(text, '\\', `\\`)
   first = swapped(text, '\\', `\\`)
   replace_swaps(first, ';', `\;`)
