@@ -40,6 +40,108 @@ spec fn Calendar.has_begun(self, slot: Slot, now: Moment) -> Bool {
     and any event in @events { event.is_current(now) and event.booking.slots.has(slot) }
 }
 
+// Whether no event has passed to another tenancy.
+spec fn keeps_tenancies(before: Calendar, after: Calendar, tenancies: Tenancies) -> Bool {
+  after.events.size >= before.events.size and every at, was in before.events {
+    tenancies.holder(after.events[at].booking) == tenancies.holder(was.booking)
+  }
+}
+
+// Whether every slot that a tenancy holds, and that isn't over, is in a confirmed event of its own.
+spec fn Calendar.shows_held_slots(
+  self,
+  list: [Reservation],
+  tenancies: Tenancies,
+  now: Moment,
+) -> Bool {
+  every row in list {
+    if row.apartment == @apartment and now < row.slot.end {
+      any event in @events {
+        not event.is_canceled and is_part_of(row.slot, event.booking, tenancies)
+      }
+    }
+  }
+}
+
+// Whether each published slot stays in the calendar, from five minutes before it starts.
+spec fn keeps_begun_slots(before: Calendar, after: Calendar, now: Moment) -> Bool {
+  every was in before.events {
+    every slot in was.booking.slots {
+      if not was.is_canceled and slot.start - now <= 5m {
+        any event in after.events { not event.is_canceled and event.booking.covers(slot) }
+      }
+    }
+  }
+}
+
+// Whether each confirmed event that's still to come has only slots that are held or count as begun.
+spec fn drops_given_up_bookings(
+  before: Calendar,
+  list: [Reservation],
+  after: Calendar,
+  now: Moment,
+) -> Bool {
+  every event in after.events {
+    if not event.is_canceled and now < event.booking.start() {
+      every slot in event.booking.slots {
+        before.has_begun(slot, now) or is_held(list, before.apartment, slot)
+      }
+    }
+  }
+}
+
+// Whether even an event that's under way has lost the later slots that have been given up.
+spec fn drops_given_up_slots(
+  before: Calendar,
+  list: [Reservation],
+  after: Calendar,
+  now: Moment,
+) -> Bool {
+  every event in after.events {
+    if not event.is_canceled {
+      every slot in event.booking.slots {
+        slot.start <= now or before.has_begun(slot, now) or is_held(list, before.apartment, slot)
+      }
+    }
+  }
+}
+
+// Whether each confirmed event that isn't over has the reminder that was chosen for its start.
+spec fn Calendar.has_chosen_reminders(self, reminders: Reminders, now: Moment) -> Bool {
+  every event in @events {
+    if event.is_current(now) { event.reminder == reminders.at(event.booking.start()) }
+  }
+}
+
+// Whether no event has a boundary between its slots, unless it's canceled or over.
+spec fn Calendar.is_split_by(self, tenancies: Tenancies, now: Moment) -> Bool {
+  every event in @events {
+    if event.is_current(now) { tenancies.leave_whole(event.booking) }
+  }
+}
+
+// Whether each booking that hasn't changed keeps its event.
+spec fn keeps_unchanged_events(
+  before: Calendar,
+  list: [Reservation],
+  after: Calendar,
+  tenancies: Tenancies,
+  reminders: Reminders,
+  now: Moment,
+) -> Bool {
+  after.events.size >= before.events.size and every at, was in before.events {
+    if was.is_current(now) and is_unchanged(was.booking, list, before.apartment, tenancies, now) {
+      is_kept(was, after.events[at], reminders)
+    }
+  }
+}
+
+// Whether the event is just as it was, unless it has a new reminder.
+spec fn is_kept(before: Event, after: Event, reminders: Reminders) -> Bool {
+  after.confirms(before.booking)
+    and (after == before or before.reminder != reminders.at(before.booking.start()))
+}
+
 // Whether the apartment still holds each of the booking's slots that's more than five minutes off,
 // and they're all one tenancy's, which has gained none that touches it.
 spec fn is_unchanged(

@@ -1,5 +1,5 @@
 // An apartment's calendar, and how today's list changes it.
-part calendar_rules, calendar_guarantees
+part calendar_rules, calendar_guarantees, proofs/calendars
 
 import fnv
 import ./bookings { Booking, Slot }
@@ -29,44 +29,12 @@ pub fn Calendar.updated(
 ) -> Calendar {
   claim keeps_history(self, result, now)
   claim if @has_distinct_uids() { result.has_distinct_uids() }
-
-  // No event passes to another tenancy.
-  claim every at, was in @events {
-    tenancies.holder(result.events[at].booking) == tenancies.holder(was.booking)
-  }
-
-  // Every slot that a tenancy holds, and that isn't over, is in a confirmed event of its own.
-  claim every row in list {
-    if row.apartment == @apartment and now < row.slot.end {
-      any event in result.events {
-        not event.is_canceled and is_part_of(row.slot, event.booking, tenancies)
-      }
-    }
-  }
-
-  // From five minutes before a published slot starts, no list takes it from the calendar.
-  claim every was in @events {
-    every slot in was.booking.slots {
-      if not was.is_canceled and slot.start - now <= 5m {
-        any event in result.events { not event.is_canceled and event.booking.covers(slot) }
-      }
-    }
-  }
-
-  // A confirmed event that's still to come has only slots that are held or count as begun.
-  claim every event in result.events {
-    if not event.is_canceled and now < event.booking.start() {
-      every slot in event.booking.slots { @has_begun(slot, now) or is_held(list, @apartment, slot) }
-    }
-  }
-
-  // A booking that has moved isn't canceled and added anew.
+  claim keeps_tenancies(self, result, tenancies)
+  claim result.shows_held_slots(list, tenancies, now)
+  claim keeps_begun_slots(self, result, now)
+  claim drops_given_up_bookings(self, list, result, now)
   claim misses_no_move(self, result, tenancies, now)
-
-  // Each confirmed event that isn't over has the reminder that was chosen for its start.
-  claim every event in result.events {
-    if event.is_current(now) { event.reminder == reminders.at(event.booking.start()) }
-  }
+  claim result.has_chosen_reminders(reminders, now)
 
   // The reminders have no part in what becomes of the bookings.
   spec own_slots = list.filter(row => row.apartment == @apartment).map(row => row.slot)
@@ -77,61 +45,18 @@ pub fn Calendar.updated(
   // The rest hold if this calendar is joined, as an empty one is and each that follows it.
   spec is_joined = are_joined(@events, tenancies, now)
   claim if is_joined { are_joined(result.events, tenancies, now) }
-
-  // An event that has a boundary between its slots is split, unless it's canceled or over.
-  claim every event in result.events {
-    if is_joined and event.is_current(now) { tenancies.leave_whole(event.booking) }
-  }
-
-  // From five minutes before it starts, an event isn't moved, and only a merge can cancel it.
+  claim if is_joined { result.is_split_by(tenancies, now) }
   claim if is_joined { keeps_events_in_place(self, result, now) }
-
-  // A booking that hasn't changed keeps its event just as it was, unless it has a new reminder.
-  claim every at, was in @events {
-    if is_joined
-        and was.is_current(now)
-        and is_unchanged(was.booking, list, @apartment, tenancies, now) {
-      result.events[at].confirms(was.booking)
-        and (result.events[at] == was or was.reminder != reminders.at(was.booking.start()))
-    }
+  claim if is_joined {
+    keeps_unchanged_events(self, list, result, tenancies, reminders, now)
   }
 
-  // An event that's under way also loses the later slots that have been given up.
-  claim every event in result.events {
-    if is_joined and not event.is_canceled {
-      every slot in event.booking.slots {
-        slot.start <= now or @has_begun(slot, now) or is_held(list, @apartment, slot)
-      }
-    }
-  }
+  claim if is_joined { drops_given_up_slots(self, list, result, now) }
 
   own = list.filter(row => row.apartment == @apartment).map(row => row.slot)
   slots = @current_slots(own, now)
   bookings = join_by_tenancy(slots, tenancies)
-  prove every slot in own { is_held(list, @apartment, slot) }
-  prove every row in list { row.apartment != @apartment or own.has(row.slot) }
-  prove every row in list {
-    if row.apartment == @apartment and now < row.slot.end {
-      is_booked(row.slot, bookings, tenancies)
-    }
-  }
-
-  prove every booking in bookings {
-    every slot in booking.slots { @has_begun(slot, now) or is_held(list, @apartment, slot) }
-  }
-
-  prove every event in @events {
-    if event.is_under_way(now) { is_booked(event.booking.slots[0], bookings, tenancies) }
-  }
-
-  prove every was in @events {
-    if is_joined
-        and was.is_current(now)
-        and is_unchanged(was.booking, list, @apartment, tenancies, now) {
-      is_intact(was.booking, slots, tenancies)
-    }
-  }
-
+  proof bookings_follow_list(self, list, own, slots, bookings, tenancies, now)
   @with_bookings(bookings, tenancies, reminders, now)
 }
 
@@ -156,6 +81,9 @@ fn Calendar.current_slots(self, listed: [Slot], now: Moment) -> List<Slot> {
   begun + listed.filter(slot => now < slot.end)
 }
 
+// Gives each of today's bookings an event. The claims on `updated` are the rules, and speak of the
+// list. These speak of bookings, and are the step without which the prover can't reach those. A
+// rule that mentions neither is the same in both places.
 fn Calendar.with_bookings(
   self,
   bookings: [Booking],
@@ -165,44 +93,19 @@ fn Calendar.with_bookings(
 ) -> Calendar {
   claim keeps_history(self, result, now)
   claim if @has_distinct_uids() { result.has_distinct_uids() }
-  claim every booking in bookings {
-    any event in result.events { event.confirms(booking) }
-  }
-
-  claim every event in result.events {
-    event.is_canceled or event.booking.start() <= now or bookings.has(event.booking)
-  }
-
-  claim every at, was in @events {
-    tenancies.holder(result.events[at].booking) == tenancies.holder(was.booking)
-  }
-
-  // An event that's still on the list as it was published keeps its booking.
-  claim every at, was in @events {
-    if not was.is_canceled and bookings.has(was.booking) {
-      result.events[at].confirms(was.booking)
-        and (result.events[at] == was or was.reminder != reminders.at(was.booking.start()))
-    }
-  }
-
+  claim keeps_tenancies(self, result, tenancies)
+  claim result.confirms_just(bookings, now)
+  claim keeps_listed_events(self, bookings, result, reminders)
   claim misses_no_move(self, result, tenancies, now)
-  claim every event in result.events {
-    if event.is_current(now) { event.reminder == reminders.at(event.booking.start()) }
-  }
-
+  claim result.has_chosen_reminders(reminders, now)
   claim match_bookings(@events, bookings, tenancies, now) returns _
     and follows_matching(self, match_bookings(@events, bookings, tenancies, now), result, now)
 
-  spec is_joined = are_joined(@events, tenancies, now)
-    and tenancies.keep_all_apart(bookings)
-    and every event in @events {
-      if event.is_under_way(now) { is_booked(event.booking.slots[0], bookings, tenancies) }
-    }
-
-  claim if is_joined { are_joined(result.events, tenancies, now) }
-  claim if is_joined { keeps_events_in_place(self, result, now) }
+  spec can_stay_joined = @stays_joined_with(bookings, tenancies, now)
+  claim if can_stay_joined { are_joined(result.events, tenancies, now) }
+  claim if can_stay_joined { keeps_events_in_place(self, result, now) }
   claim every event in result.events {
-    if is_joined and event.is_current(now) { bookings.has(event.booking) }
+    if can_stay_joined and event.is_current(now) { bookings.has(event.booking) }
   }
 
   matching = match_bookings(@events, bookings, tenancies, now)
@@ -211,10 +114,10 @@ fn Calendar.with_bookings(
   var uids = Set.of(@events.map(event => event.uid))
   spec revised = events
   prove every at, event in revised {
-    if is_joined and event.is_current(now) { matching.listed[at] == event.booking }
+    if can_stay_joined and event.is_current(now) { matching.listed[at] == event.booking }
   }
 
-  prove if is_joined { are_joined(revised, tenancies, now) }
+  prove if can_stay_joined { are_joined(revised, tenancies, now) }
   for done, booking in matching.added {
     invariant events.size == revised.size + done
     invariant every at in revised.size..events.size {
