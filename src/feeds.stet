@@ -3,7 +3,7 @@ import io
 import ./calendars { Calendar, Reservation }
 import ./events { Event }
 import ./ics
-import ./registers { Register, Tenancy }
+import ./registers { Register, Row }
 import ./reminders { Reminders }
 
 // The key on this line of the register has another apartment's feed. The message doesn't say
@@ -17,28 +17,23 @@ WrongFeed is Shown {
   }
 }
 
-pub fn check_apartment(contents: [u8], tenancy: Tenancy) {
-  if ics.names_another(contents, tenancy.apartment) { fail WrongFeed { line: tenancy.line } }
+pub fn check_apartment(contents: [u8], row: Row) {
+  if ics.names_another(contents, row.apartment) { fail WrongFeed { line: row.line } }
 }
 
 // Returns the tenancy's part of its apartment's calendar.
-fn feed(tenancy: Tenancy, calendar: Calendar) -> Calendar {
+fn feed(row: Row, calendar: Calendar) -> Calendar {
   claim every event: Event {
     result.events.has(event)
-      == (calendar.events.has(event) and tenancy.term.includes(event.booking.slots[0].start))
+      == (calendar.events.has(event) and row.term.includes(event.booking.slots[0].start))
   }
 
-  events = calendar.events.filter(event => tenancy.term.includes(event.booking.start()))
+  events = calendar.events.filter(event => row.term.includes(event.booking.start()))
   Calendar { apartment: calendar.apartment, events }
 }
 
 // No event is in the feeds of two of an apartment's tenancies.
-pub proof fn feeds_share_nothing(
-  register: Register,
-  mine: Tenancy,
-  other: Tenancy,
-  calendar: Calendar,
-) {
+pub proof fn feeds_share_nothing(register: Register, mine: Row, other: Row, calendar: Calendar) {
   require register.rows.has(mine), register.rows.has(other)
   require mine.apartment == other.apartment, mine != other
 
@@ -49,7 +44,7 @@ pub proof fn feeds_share_nothing(
 // While the register is unchanged, no list takes an event out of a feed, or brings in an old one.
 pub proof fn events_stay_in_their_feeds(
   register: Register,
-  mine: Tenancy,
+  mine: Row,
   calendar: Calendar,
   list: [Reservation],
   reminders: Reminders,
@@ -80,7 +75,7 @@ pub proof fn events_stay_in_their_feeds(
 // My coming bookings remind me when I chose, whatever the register's other rows say.
 pub proof fn reminds_me_when_i_chose(
   register: Register,
-  mine: Tenancy,
+  mine: Row,
   calendar: Calendar,
   list: [Reservation],
   now: Moment,
@@ -104,13 +99,13 @@ pub proof fn reminds_me_when_i_chose(
 
 // Brings the tenancy's feed up to date with a calendar that has been saved. Returns true if the
 // feed was missing.
-pub fn update(site: io.Folder, tenancy: Tenancy, saved: Calendar) -> Bool {
-  proved require saved.apartment == tenancy.apartment
+pub fn update(site: io.Folder, row: Row, saved: Calendar) -> Bool {
+  proved require saved.apartment == row.apartment
 
-  claim before io.Folder.read(_, name, _) { name == tenancy.key + ".ics" }
+  claim before io.Folder.read(_, name, _) { name == row.key + ".ics" }
   claim before io.Folder.save(_, name, contents, _, _) {
-    name == tenancy.key + ".ics"
-      and contents == ics.write(feed(tenancy, saved))
+    name == row.key + ".ics"
+      and contents == ics.write(feed(row, saved))
       and every io.Folder.read returned found { found != contents }
   }
 
@@ -126,15 +121,15 @@ pub fn update(site: io.Folder, tenancy: Tenancy, saved: Calendar) -> Bool {
 
   claim if succeeds {
     io.Folder.save returned _
-      or last io.Folder.read returned found and found == ics.write(feed(tenancy, saved))
+      or last io.Folder.read returned found and found == ics.write(feed(row, saved))
   }
 
-  file = "{tenancy.key}.ics"
-  wanted = ics.write(feed(tenancy, saved))
+  file = "{row.key}.ics"
+  wanted = ics.write(feed(row, saved))
   existing = some(site.read(file)) catch io.Error { reason: :missing, .. } { none }
   if existing is some(bytes) {
     if bytes == wanted.bytes { return false }
-    check_apartment(bytes, tenancy)
+    check_apartment(bytes, row)
   }
 
   site.save(file, wanted)

@@ -8,10 +8,10 @@ import ./reminders { Choice, Minutes, Reminder, Reminders, usual_reminder }
 import ./sheets { Sheet }
 import ./tenancies { Tenancies, Term }
 
-// One line of the register.
-pub data Tenancy { apartment: Apartment, term: Term, key: FeedKey, reminder: Reminder, line: Int }
+// One line of the register: a tenancy's term, with its key and its reminder.
+pub data Row { apartment: Apartment, term: Term, key: FeedKey, reminder: Reminder, line: Int }
 
-pub type Register { pub readonly rows: List<Tenancy> = [] }
+pub type Register { pub readonly rows: List<Row> = [] }
   claim @rows.all_distinct(row => row.key)
   // An apartment never has two tenants at once.
   claim every j in 0..@rows.size {
@@ -24,7 +24,7 @@ spec fn has_no_key(apartment: Apartment) -> Bool {
   every key: FeedKey { not apartment.lower_ascii().contains(key) }
 }
 
-spec fn Tenancy.shares_time_with(self, other: Tenancy) -> Bool {
+spec fn Row.shares_time_with(self, other: Row) -> Bool {
   @apartment == other.apartment
     and any moment: Moment { @term.includes(moment) and other.term.includes(moment) }
 }
@@ -41,7 +41,7 @@ pub fn Register.reminders_of(self, apartment: Apartment) -> Reminders {
 }
 
 // A tenancy has just the moments of its own term.
-pub proof fn holds_its_term(register: Register, mine: Tenancy, moment: Moment) {
+pub proof fn holds_its_term(register: Register, mine: Row, moment: Moment) {
   require register.rows.has(mine)
 
   claim (register.tenancies_of(mine.apartment).at(moment) == mine.term)
@@ -78,7 +78,7 @@ pub proof fn keys_make_no_difference(one: Register, other: Register, apartment: 
   same_terms(one.rows, other.rows, apartment)
 }
 
-proof fn same_terms(one: [Tenancy], other: [Tenancy], apartment: Apartment) {
+proof fn same_terms(one: [Row], other: [Row], apartment: Apartment) {
   require one.size == other.size
   require every at, row in one {
     row.apartment == other[at].apartment and row.term == other[at].term
@@ -149,7 +149,7 @@ pub fn parse(text: Str) -> Register {
   register
 }
 
-fn parse_row(sheet: Sheet) -> Tenancy {
+fn parse_row(sheet: Sheet) -> Row {
   apartment = Apartment.of(sheet.cell("apartment").upper_ascii()) else fail Problem.bad_apartment
 
   // The report names apartments, so it would print a key that was pasted in the wrong column.
@@ -161,7 +161,7 @@ fn parse_row(sheet: Sheet) -> Tenancy {
 
   key = FeedKey.of(sheet.cell("key")) else fail Problem.bad_key
   reminder = parse_reminder(sheet.optional_cell("remind") else "")
-  Tenancy { apartment, term: Term.from_dates(from, until), key, reminder, line: sheet.line() }
+  Row { apartment, term: Term.from_dates(from, until), key, reminder, line: sheet.line() }
 }
 
 fn parse_date(text: Str) -> time.Date { time.Date.parse(text) else fail Problem.bad_date }
@@ -174,13 +174,13 @@ fn parse_reminder(text: Str) -> Reminder {
   :ahead(Minutes.of(number) else fail Problem.bad_reminder)
 }
 
-fn Register.add(edit self, take tenancy: Tenancy) {
-  proved require has_no_key(tenancy.apartment)
+fn Register.add(edit self, take added: Row) {
+  proved require has_no_key(added.apartment)
 
-  if @rows.any(row => row.key == tenancy.key) { fail Problem.repeated_key }
-  if @rows.any(row => row.apartment == tenancy.apartment and row.term.overlaps(tenancy.term)) {
+  if @rows.any(row => row.key == added.key) { fail Problem.repeated_key }
+  if @rows.any(row => row.apartment == added.apartment and row.term.overlaps(added.term)) {
     fail Problem.shared_day
   }
 
-  @rows.push(tenancy)
+  @rows.push(added)
 }

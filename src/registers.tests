@@ -20,7 +20,7 @@ test "the register is read like the list" {
   text =
     "\u{feff}Name;KEY; Until ;From;Apartment;name\r\n\r\n\"Ek; Åsa\"; {key(1)};;2027-01-06;12b;\r\n"
   expect parse(text.replace(";", each(";", ",", "\t"))).rows == [
-    Tenancy {
+    Row {
       apartment: "12B",
       term: Term { start: hour(-1), end: none },
       key: key(1),

@@ -45,9 +45,9 @@ fn holds(site: Path, path: Path) -> Bool {
 // over, since `feeds.update` reports it, and checks again before it writes.
 pub fn check_keys(site: Site) {
   folder = io.Folder.open_to_read(site.path) catch _ { return }
-  for tenancy in site.register.rows {
-    contents = folder.read("{tenancy.key}.ics") catch _ { continue }
-    feeds.check_apartment(contents, tenancy)
+  for row in site.register.rows {
+    contents = folder.read("{row.key}.ics") catch _ { continue }
+    feeds.check_apartment(contents, row)
   }
 }
 
@@ -55,8 +55,8 @@ pub fn check_keys(site: Site) {
 pub fn publish(site: Site, saved: Map<Apartment, Calendar>, edit outcome: Outcome) {
   proved require every apartment, calendar in saved { calendar.apartment == apartment }
 
-  claim before feeds.update(_, tenancy, calendar) {
-    site.register.rows.has(tenancy) and saved.get(tenancy.apartment) == calendar
+  claim before feeds.update(_, row, calendar) {
+    site.register.rows.has(row) and saved.get(row.apartment) == calendar
   }
 
   claim before io.Folder.remove(_, name, _) { is_withdrawn(name, site.register) }
@@ -160,21 +160,21 @@ fn update_feeds(
     }
   }
 
-  for tenancy in register.rows.sorted_by(row => (row.apartment[..], row.term.start)) {
-    calendar = saved.get(tenancy.apartment) else continue
-    from = swedish_time.date(tenancy.term.start)
-    was_missing = feeds.update(folder, tenancy, calendar) catch e {
+  for row in register.rows.sorted_by(row => (row.apartment[..], row.term.start)) {
+    calendar = saved.get(row.apartment) else continue
+    from = swedish_time.date(row.term.start)
+    was_missing = feeds.update(folder, row, calendar) catch e {
       reason = match e {
         io.Error(error) => "{error.reason}"
         feeds.WrongFeed(_) => "it's another apartment's"
       }
 
-      outcome.problems.push("couldn't update {tenancy.apartment}'s feed from {from}: {reason}")
+      outcome.problems.push("couldn't update {row.apartment}'s feed from {from}: {reason}")
       continue
     }
 
     if was_missing {
-      outcome.changes.push("{tenancy.apartment} feed created: from {from}")
+      outcome.changes.push("{row.apartment} feed created: from {from}")
     }
   }
 }
