@@ -3,31 +3,16 @@
 import time
 import zone
 import ./bookings { Room, Slot }
-import ./calendars { Apartment, Reservation }
+import ./calendars { Reservation }
+import ./cells { BadLine, Problem }
 import ./sheets { Sheet }
 import ./swedish_time
-
-pub table Problem | message: Str {
-  bad_header      | "the header needs the columns apartment, room, date, start and end"
-  bad_apartment   | "an apartment can have only digits, the letters A to Z and hyphens"
-  bad_room        | "a room needs a name, with no control characters"
-  bad_date        | "expected a date such as 2027-01-31"
-  bad_time        | "expected a time such as 07:00"
-  no_length       | "the slot starts and ends at the same time"
-  no_line_break   | "the list may be cut short, since its last row has no line break"
-}
-
-pub data BadLine { line: Int, problem: Problem }
-
-BadLine is Shown {
-  fn text(self) -> Text { "line {@line}: {@problem.message}" }
-}
 
 // The columns that are read. Any others are ignored.
 const columns: List<Text> = ["apartment", "room", "date", "start", "end"]
 
 pub fn parse(text: Str) -> List<Reservation> {
-  var sheet = Sheet.open(text, columns) else fail BadLine { line: 1, problem: :bad_header }
+  var sheet = Sheet.open(text, columns) else fail BadLine { line: 1, problem: :bad_list_header }
   var list = List<Reservation>()
   while sheet.next() {
     found = parse_row(sheet) catch problem { fail BadLine { line: sheet.line(), problem } }
@@ -37,7 +22,7 @@ pub fn parse(text: Str) -> List<Reservation> {
   // A date or a time that's cut short is invalid, but 1102 would be read as apartment 110.
   ends_with_name = sheet.names.last() == "apartment" or sheet.names.last() == "room"
   if ends_with_name and not list.is_empty() and not text.ends_with("\n") {
-    fail BadLine { line: text.lines().size, problem: :no_line_break }
+    fail BadLine { line: text.lines().size, problem: :unended_list }
   }
 
   list
@@ -45,9 +30,9 @@ pub fn parse(text: Str) -> List<Reservation> {
 
 // Returns none for a slot that lies wholly in the hour that's skipped in the spring.
 fn parse_row(sheet: Sheet) -> Reservation? {
-  apartment = Apartment.of(sheet.cell("apartment").upper_ascii()) else fail Problem.bad_apartment
+  apartment = cells.apartment(sheet)
   room = Room.of(sheet.cell("room")) else fail Problem.bad_room
-  date = time.Date.parse(sheet.cell("date")) else fail Problem.bad_date
+  date = cells.date(sheet, "date")
   opens = parse_time(sheet.cell("start"))
   end_text = sheet.cell("end")
   is_until_midnight = end_text.starts_with("24:")

@@ -74,7 +74,7 @@ test "a list may be empty, but has to have its header" {
   expect parse(header) == []
   expect parse(
     each("", "apartment;room;date;start\n", "1;A;2027-01-06;07:00;10:00\n")
-  ) fails BadLine { line: 1, problem: :bad_header }
+  ) fails BadLine { line: 1, problem: :bad_list_header }
 }
 
 test "a bad row is refused, with its line" {
@@ -135,7 +135,7 @@ test "the last row needs a line break only if it ends with its apartment or room
     "room;date;start;end;apartment\nA;2027-01-06;07:00;10:00;1",
     "apartment;date;start;end;room\n1;2027-01-06;07:00;10:00;A",
   )
-  expect parse(unended) fails BadLine { line: 2, problem: :no_line_break }
+  expect parse(unended) fails BadLine { line: 2, problem: :unended_list }
 
   whole = each(
     unended + "\n",

@@ -1,8 +1,8 @@
 // Reads the register of tenancies. One bad line spoils all of it, since a line that was skipped
-// would withdraw a feed. No message quotes a cell, which might hold a key.
+// would withdraw a feed.
 import io
-import time
 import ./calendars { Apartment }
+import ./cells { BadLine, Problem }
 import ./feed_keys { FeedKey }
 import ./reminders { Choice, Minutes, Reminder, Reminders, usual_reminder }
 import ./sheets { Sheet }
@@ -101,25 +101,6 @@ proof fn same_terms(one: [Row], other: [Row], apartment: Apartment) {
   }
 }
 
-pub table Problem | message: Str {
-  bad_header      | "the header needs the columns apartment, from, until and key"
-  bad_apartment   | "an apartment can have only digits, the letters A to Z and hyphens"
-  misplaced_key   | "the apartment looks like a key"
-  bad_date        | "expected a date such as 2027-01-31"
-  bad_key         | "a key needs exactly 32 characters, from a to z and 0 to 9"
-  bad_reminder    | "remind has to be a whole number of minutes from 5 to 1440, off or empty"
-  ends_too_soon   | "until is before from"
-  repeated_key    | "an earlier row has the same key"
-  shared_day      | "an earlier row has the same apartment on one of these days"
-  no_line_break   | "it may be cut short, since its last line has no line break"
-}
-
-pub data BadLine { line: Int, problem: Problem }
-
-BadLine is Shown {
-  fn text(self) -> Text { "line {@line}: {@problem.message}" }
-}
-
 pub data Unusable { reason: Text }
 
 Unusable is Shown {
@@ -135,7 +116,7 @@ const columns: List<Text> = ["apartment", "from", "until", "key"]
 
 pub fn parse(text: Str) -> Register {
   var sheet = Sheet.open(text, columns, optional: ["remind"])
-    else fail BadLine { line: 1, problem: :bad_header }
+    else fail BadLine { line: 1, problem: :bad_register_header }
   var register = Register {}
   while sheet.next() {
     register.add(parse_row(sheet)) catch problem { fail BadLine { line: sheet.line(), problem } }
@@ -143,28 +124,26 @@ pub fn parse(text: Str) -> Register {
 
   // If `until` is the last column, a row that's cut short could be read as having no end.
   if not text.ends_with("\n") {
-    fail BadLine { line: text.lines().size, problem: :no_line_break }
+    fail BadLine { line: text.lines().size, problem: :unended_register }
   }
 
   register
 }
 
 fn parse_row(sheet: Sheet) -> Row {
-  apartment = Apartment.of(sheet.cell("apartment").upper_ascii()) else fail Problem.bad_apartment
+  apartment = cells.apartment(sheet)
 
   // The report names apartments, so it would print a key that was pasted in the wrong column.
   if feed_keys.could_be_in(apartment.lower_ascii()) { fail Problem.misplaced_key }
 
-  from = parse_date(sheet.cell("from"))
-  until = if sheet.cell("until").is_empty() { none } else { some(parse_date(sheet.cell("until"))) }
+  from = cells.date(sheet, "from")
+  until = if sheet.cell("until").is_empty() { none } else { some(cells.date(sheet, "until")) }
   if until is some(last_day) and last_day < from { fail Problem.ends_too_soon }
 
   key = FeedKey.of(sheet.cell("key")) else fail Problem.bad_key
   reminder = parse_reminder(sheet.optional_cell("remind") else "")
   Row { apartment, term: Term.from_dates(from, until), key, reminder, line: sheet.line() }
 }
-
-fn parse_date(text: Str) -> time.Date { time.Date.parse(text) else fail Problem.bad_date }
 
 fn parse_reminder(text: Str) -> Reminder {
   if text.is_empty() { return usual_reminder }

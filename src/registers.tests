@@ -32,7 +32,11 @@ test "the register is read like the list" {
 
 test "a header is needed, and is enough" {
   expect parse(header).rows == []
-  expect parse(each("", "apartment;from;key\n")) fails BadLine { line: 1, problem: :bad_header }
+  expect parse(each("", "apartment;from;key\n")) fails BadLine {
+    line: 1,
+    problem: :bad_register_header,
+  }
+
   expect parse("key;" + header) fails csv.ParseError { line: 1, kind: :duplicate_column }
 }
 
@@ -65,7 +69,7 @@ test "a register that's cut inside any line is refused" {
     if not text[..size].ends_with("\n") { expect parse(text[..size]) fails _ }
   }
 
-  expect parse(text.trim_end()) fails BadLine { line: 2, problem: :no_line_break }
+  expect parse(text.trim_end()) fails BadLine { line: 2, problem: :unended_register }
 }
 
 // A tenancy in January 2027, of one of two apartments.
