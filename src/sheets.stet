@@ -1,30 +1,14 @@
 // CSV with a header, whose columns are found by name.
 import csv
 import unicode
+import ./stray_quotes { hides_no_row }
 
 const separators: List<csv.Separator> = [';', ',', '\t']
 
-// It stands at one row at a time.
+// It stands at one row at a time. It keeps the separator to look for stray quotes with, since a
+// `csv.Reader` shows its own only to claims.
 pub type Sheet { pub readonly names: List<Text>, rows: csv.Reader, separator: csv.Separator }
   claim @separator == @rows.separator_byte()
-
-// The row that begins on this line seems to have taken in the next.
-pub data HiddenRow { line: Int }
-
-HiddenRow is Shown {
-  fn text(self) -> Text {
-    "line {@line}: a quoted cell seems to run on into the next row, so look for a stray quote"
-  }
-}
-
-// Whether each cell is too small to hold the end of one row and the start of the next.
-spec fn hides_no_row(rows: csv.Reader, width: Int) -> Bool {
-  every cell in rows.row {
-    if cell.bytes.has('\n') {
-      cell.bytes.count(byte => byte == rows.separator_byte()) < width - 1
-    }
-  }
-}
 
 // Returns none if the header lacks one of the `columns`. The `optional` ones may be left out, and
 // any others are ignored.
@@ -36,21 +20,14 @@ pub fn Sheet.open(text: Str, columns: [Text], optional: [Text] = []) -> Sheet? {
   // A `csv.named_reader` would refuse any repeated name, even of a column that's ignored.
   var rows = csv.reader(text, separator)
   names = read_header(edit rows)
-  check_cells(rows, separator, names.size)
+  stray_quotes.check_cells(rows, separator, names.size)
   if (columns + optional).any(column => names.count(name => name == column) > 1) {
     fail csv.ParseError { line: rows.line, kind: :duplicate_column }
   }
 
   if not has_all(names, columns) { return none }
 
-  // A quote that opens after the needed names and closes in an earlier column widens the header, so
-  // that no one cell has enough separators. But then each line of the file is as wide as the first.
-  if rows.row.find_where(name => has_line_break(name)) is some(at)
-      and has_all(names[..at], columns)
-      and has_even_lines(text, separator) {
-    fail HiddenRow { line: rows.line }
-  }
-
+  stray_quotes.check_header(rows, separator, names, columns, text)
   Sheet { names, rows, separator }
 }
 
@@ -73,38 +50,17 @@ fn read_header(edit rows: csv.Reader) -> List<Text> {
 
 fn has_all(names: [Text], columns: [Text]) -> Bool { columns.all(column => names.has(column)) }
 
-// Whether each line that isn't blank has the same number of separators.
-fn has_even_lines(text: Str, separator: csv.Separator) -> Bool {
-  lines = text.lines().filter(line => not line.is_empty())
-  lines.all(line => separators_in(line, separator) == separators_in(lines[0], separator))
-}
-
 // Moves to the next row, or returns false if there are no more.
 pub fn Sheet.next(edit self) -> Bool {
   claim if succeeds and result { hides_no_row(@rows, @names.size) }
 
   if not @rows.next() { return false }
-  check_cells(@rows, @separator, @names.size)
+  stray_quotes.check_cells(@rows, @separator, @names.size)
   if @rows.row.size != @names.size {
     fail csv.ParseError { line: @rows.line, kind: :wrong_cell_count }
   }
 
   true
-}
-
-// Two stray quotes in one column make a valid cell of all that's between them.
-fn check_cells(rows: csv.Reader, separator: csv.Separator, width: Int) {
-  for cell in rows.row {
-    if has_line_break(cell) and separators_in(cell, separator) >= width - 1 {
-      fail HiddenRow { line: rows.line }
-    }
-  }
-}
-
-fn has_line_break(cell: Str) -> Bool { cell.has('\n') or cell.has('\r') }
-
-fn separators_in(text: Str, separator: csv.Separator) -> Int {
-  text.bytes.count(byte => byte == separator)
 }
 
 pub fn Sheet.line(self) -> Int { @rows.line }

@@ -1,3 +1,5 @@
+import ./stray_quotes { HiddenRow }
+
 const columns: List<Text> = ["apartment", "room", "date"]
 
 // Returns each row's cells in the columns that are read.
@@ -122,6 +124,14 @@ test "a quote that opens in the header hides no row, wherever it closes" {
     "1;A;today;\";\n2;B;today;;\"\n3;C;today;\";\n",
   )
   expect read("apartment;room;date;note;\"\n" + rows) fails HiddenRow { line: 1 }
+}
+
+test "a repeated name is reported after a cell that holds a row, but before a widened header" {
+  expect read("apartment;room;date;date;\"\n1;A;today;today;\"\n") fails HiddenRow { line: 1 }
+  expect read("apartment;room;date;date;\"\n1;A;today;\";\n") fails csv.ParseError {
+    line: 1,
+    kind: :duplicate_column,
+  }
 }
 
 test "a name may have a line break, even in the middle of the header" {
