@@ -2,9 +2,12 @@
 import clock
 
 const key_size = 32
-const alphabet = "abcdefghijklmnopqrstuvwxyz0123456789"
 
-pub type FeedKey = Text where it.size == key_size and it.bytes.all(b => b is 'a'..='z' | '0'..='9')
+fn is_key_character(byte: u8) -> Bool { byte is 'a'..='z' | '0'..='9' }
+
+const alphabet: List<u8> = List.filled_by(128, code => u8(code)).filter(is_key_character)
+
+pub type FeedKey = Text where it.size == key_size and it.bytes.all(is_key_character)
 
 // Whether any part of the text could be a key.
 pub fn could_be_in(text: Str) -> Bool {
@@ -17,7 +20,7 @@ pub fn could_be_in(text: Str) -> Bool {
       every earlier in 0..start { text.bytes[earlier..earlier + key_size] != key.bytes }
     }
 
-    if text.bytes[start..start + key_size].all(b => b is 'a'..='z' | '0'..='9') { return true }
+    if text.bytes[start..start + key_size].all(is_key_character) { return true }
   }
 
   false

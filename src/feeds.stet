@@ -2,6 +2,7 @@
 import io
 import ./calendars { Calendar, Reservation }
 import ./events { Event }
+import ./file_names
 import ./ics
 import ./registers { Register, Row }
 import ./reminders { Reminders }
@@ -124,7 +125,7 @@ pub fn update(site: io.Folder, row: Row, saved: Calendar) -> Bool {
       or last io.Folder.read returned found and found == ics.write(feed(row, saved))
   }
 
-  file = "{row.key}.ics"
+  file = file_names.of_feed(row.key)
   wanted = ics.write(feed(row, saved))
   existing = some(site.read(file)) catch io.Error { reason: :missing, .. } { none }
   if existing is some(bytes) {

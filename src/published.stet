@@ -14,7 +14,7 @@ pub data ClockIsBehind { apartment: Apartment, revised_at: Moment }
 ClockIsBehind is Shown {
   fn text(self) -> Text {
     when = swedish_time.date_and_time(@revised_at)
-    "{@apartment}.ics was changed at {when}, which is later than now"
+    "{file_names.of_calendar(@apartment)} was changed at {when}, which is later than now"
   }
 }
 
@@ -70,8 +70,11 @@ pub fn load(folder: Path, apartment: Apartment) -> Calendar {
       or (io.read failed io.Error { reason: :missing, .. } and result == Calendar { apartment })
   }
 
-  contents = io.read(path(folder, apartment)) catch io.Error { reason: :missing, .. } {
-    return Calendar { apartment }
+  contents = io.read(path(folder, apartment)) catch e {
+    if e.reason is :missing { return Calendar { apartment } }
+
+    // The path comes from the disk's error, and has the number in it, which could be a key.
+    fail io.Error { ..e, path: e.path.replace(apartment, file_names.safe_number(apartment)) }
   }
 
   ics.parse(contents, apartment)
@@ -118,4 +121,6 @@ fn save(folder: Path, calendar: Calendar) {
   io.save(path(folder, calendar.apartment), ics.write(calendar))
 }
 
-fn path(folder: Path, apartment: Apartment) -> Path { "{folder}/{apartment}.ics" }
+fn path(folder: Path, apartment: Apartment) -> Path {
+  "{folder}/{file_names.of_calendar(apartment)}"
+}

@@ -5,7 +5,7 @@ part run_rules
 import io
 import ./calendars { Apartment, Calendar, Reservation }
 import ./command_line { Options }
-import ./feed_keys { FeedKey }
+import ./file_names
 import ./panel_list
 import ./plans { Plan, check_cancellations }
 import ./published
@@ -149,7 +149,7 @@ fn plan_each(
     }
 
     calendar = published.load(folder, apartment) catch e {
-      problems.push(without_key("couldn't update {apartment}.ics: {e}", apartment))
+      problems.push("couldn't update {file_names.safe_name(apartment)}: {e}")
       continue
     }
 
@@ -160,11 +160,6 @@ fn plan_each(
   }
 
   Run { plans: planned, site, problems }
-}
-
-// A file that can't be read as this apartment's calendar may be a feed whose key is all digits.
-fn without_key(message: Str, apartment: Apartment) -> Text {
-  if FeedKey.of(apartment) is none { message } else { message.replace(apartment, "(32 digits)") }
 }
 
 // Saves the calendars, and then the feeds. What goes wrong is one more of the outcome's problems.
@@ -219,7 +214,7 @@ fn save_each(
     }
 
     outcome.changes += published.update(folder, plan) catch e {
-      outcome.problems.push("couldn't update {plan.was.apartment}.ics: {e}")
+      outcome.problems.push("couldn't update {file_names.of_calendar(plan.was.apartment)}: {e}")
       continue
     }
 

@@ -46,7 +46,7 @@ fn holds(site: Path, path: Path) -> Bool {
 pub fn check_keys(site: Site) {
   folder = io.Folder.open_to_read(site.path) catch _ { return }
   for row in site.register.rows {
-    contents = folder.read("{row.key}.ics") catch _ { continue }
+    contents = folder.read(file_names.of_feed(row.key)) catch _ { continue }
     feeds.check_apartment(contents, row)
   }
 }
