@@ -12,6 +12,7 @@ import ./utc
 
 const product = "-//Laundry Calendar//Booking Publisher//EN"
 
+const apartment_property = "X-LAUNDRY-APARTMENT"
 const slot_property = "X-LAUNDRY-SLOT;VALUE=PERIOD"
 
 // What a run publishes is just what the next one starts from.
@@ -43,7 +44,7 @@ pub fn write(calendar: Calendar) -> Text {
     "VERSION:2.0",
     "PRODID:{product}",
     "X-WR-CALNAME:Laundry for apartment {calendar.apartment}",
-    "X-LAUNDRY-APARTMENT:{calendar.apartment}",
+    "{apartment_property}:{calendar.apartment}",
   ]
 
   // A calendar has to have a component (section 3.6), so one with no events gets a time zone.
@@ -229,8 +230,9 @@ pub fn parse(contents: [u8], apartment: Apartment) -> Calendar {
   if not lines.has("PRODID:{product}") { fail Unreadable.not_ours }
 
   var rest = inside(lines, "VCALENDAR")
-  header = rest[..rest.find("BEGIN:VEVENT") else rest.size]
-  if value(header, "X-LAUNDRY-APARTMENT") != apartment { fail Unreadable.other_apartment }
+  (header, stated) = read_header(rest)
+  [number] = stated else fail Unreadable.bad_property(apartment_property)
+  if number != apartment { fail Unreadable.other_apartment }
   if header.has("END:VEVENT") { fail Unreadable.bad_layout }
   rest = rest[header.size..]
 
@@ -269,23 +271,28 @@ pub fn names_another(contents: [u8], apartment: Apartment) -> Bool {
   prove if contents.utf8() is some(file) { text == file }
   prove not apartment.ends_with("\r")
   lines = content_lines.parse(text)
-  header = lines[..lines.find("BEGIN:VEVENT") else lines.size]
+  (_, stated) = read_header(lines)
   prove every calendar: Calendar {
     if spells(text, calendar) {
-      lines.last() == "END:VCALENDAR"
-        and values_of(header, "X-LAUNDRY-APARTMENT") == [calendar.apartment]
+      lines.last() == "END:VCALENDAR" and stated == [calendar.apartment]
     }
   }
 
-  values(header, "X-LAUNDRY-APARTMENT").any(stated => {
-    number = stated.trim_suffix("\r")
+  stated.any(written => {
+    number = written.trim_suffix("\r")
 
     // If 1102's file ends inside its number, that doesn't make it 110's.
-    is_cut_short = lines.last() == "X-LAUNDRY-APARTMENT:{number}"
+    is_cut_short = lines.last() == "{apartment_property}:{number}"
       and not text.ends_with("\n")
       and apartment.starts_with(number)
     number != apartment and Apartment.of(number) is not none and not is_cut_short
   })
+}
+
+// Returns the lines before the first event, and each apartment that they say the file is for.
+fn read_header(lines: [Text]) -> ([Text], List<Text>) {
+  header = lines[..lines.find("BEGIN:VEVENT") else lines.size]
+  (header, values(header, apartment_property))
 }
 
 fn parse_event(lines: [Text]) -> Event {
