@@ -26,7 +26,7 @@
 - Rooms are compared exactly, apart from spaces around them.
 - A time in the list may have seconds. A slot may end at 24:00, and one whose end is before its start ends the next day.
 - A time that the clocks repeat is the first of the two. One that they skip is the moment that they jump, so a slot that lies wholly in the skipped hour is left out.
-- A `remind` cell may have spaces around it, leading zeros, or mixed letters as in `Off`.
+- A `remind` cell may have spaces around it, leading zeros, or capitals as in `Off`, but a number has digits alone. Anything else makes its row bad.
 
 ### Bookings and events
 - The list is taken to hold every slot that hasn't begun. A booking that it lacks is canceled, and comes back only if a later list has it before it's over.
@@ -43,6 +43,7 @@
 - A canceled or past event isn't trimmed if the register puts a boundary between its slots. It goes whole to its first slot's feed, where it shows the next tenancy's adjoining slots.
 - If a changed register takes away the boundary between two events that touch, they're merged like any others. But if they overlap and both have begun by the clock, rule 2 outranks rule 5: the later stays confirmed with just its first slot, which is then shown twice.
 - A run with no register puts a running number in each new UID, and a feed shows that UID as it is.
+- A new reminder goes to each of the tenancy's confirmed events that isn't over, in the feed and in the apartment's file, and gets no line in the report. A vacant day goes by an hour.
 - An event gets its tenancy's reminder even if it's under way, or the time to ring has passed. So does one that's booked again, or that a changed register passes to another tenancy. A canceled event has no reminders.
 - A reminder counts elapsed time, so across a clock change 1440 minutes isn't the same time of day.
 
@@ -50,16 +51,18 @@
 - The calendars are in English. An apartment has no file until it has an event, and a file is rewritten only when an event changes. Files that aren't named like 1102.ics or like a feed are ignored.
 - Deleting a file starts that apartment afresh, and takes its old events from its feeds. An old UID then recurs only for the same booking, published with the same `--now`.
 - Any change dates its calendar, even a new reminder. One calendar that's dated in the future stops the whole run, until that time comes or the file is restored or deleted.
-- A calendar has no checksum, so damage that leaves a well-formed file is taken for what was published, and rule 7 can't cover it.
+- A file is left alone if it's cut short, isn't this program's or that apartment's, or has a property that makes no sense. It has no checksum, so damage that leaves it well formed, such as a changed digit or a whole event taken out, is taken for what was published, and rule 7 can't cover it.
 - A confirmed event's reminder is read back from its alarm. If that has lost its trigger, or has one that no row could ask for, the calendar counts as damaged. If the whole alarm is gone, it's taken for `off`.
 - If a file has a name of 32 digits and can't be read as a calendar, the message has `(32 digits)` in place of its name, which may be a key.
 - A refused run reports only the refusal, and not any calendars that it couldn't read.
+- If some calendars couldn't be updated, and the report can't be printed either, the exit code is 1 and not 101.
 - A change isn't saved if it would take a time outside the years 0 to 9999 in UTC, or a revision above 2,147,483,646, since the file couldn't be read again. The run exits with 1.
 - If FOLDER can't be synced to the disk, no feed is written, but withdrawn ones are still removed.
 
 ### SITE
 - A SITE whose path can't be followed far enough to tell what it contains, as with `missing/../site`, refuses the run. One that can't be made doesn't: the calendars are saved, and the run exits with 1.
-- A feed with no events has a definition of UTC instead, since iCalendar requires at least one component.
+- Each row has its feed from the next run on, so a tenant can subscribe before they arrive. One with no events has a definition of UTC instead, since iCalendar requires at least one component.
 - No link in SITE is followed. A feed that's a link or a folder, or can't be read, is left alone and counts as one that can't be written. A link or an empty folder that's named like a withdrawn feed is removed.
-- A feed names its apartment by its X-LAUNDRY-APARTMENT line, even if the rest is damaged. If a feed turns out to be another apartment's only when it's to be written, as after a read that failed once, it's left alone and the run exits with 1.
-- A feed in FOLDER, or a calendar in SITE, is known by its name alone, so a link or a folder with such a name counts too. Folders below them aren't searched.
+- A feed names its apartment by its X-LAUNDRY-APARTMENT line, even if the rest is damaged. The refusal gives the line of the first row whose key has another apartment's feed, and a feed that's missing or names none sets off no refusal. If a feed turns out to be another apartment's only when it's to be written, as after a read that failed once, it's left alone and the run exits with 1.
+- A feed in FOLDER, or a calendar in SITE, is known by its name alone, so a link or a folder with such a name counts too. Folders below them aren't searched, and a name of 32 digits could be either, so it counts as neither. A feed in FOLDER refuses even a run without `--site`. Calendars in SITE are counted in a message, after the usual work.
+- A run that's killed may leave a hidden draft of a feed, with a name that ends in `.saving~`. It's safe to delete when no run is going.
