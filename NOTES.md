@@ -50,6 +50,7 @@
 ### FOLDER
 - The calendars are in English. An apartment has no file until it has an event, and a file is rewritten only when an event changes. Files that aren't named like 1102.ics or like a feed are ignored.
 - Deleting a file starts that apartment afresh, and takes its old events from its feeds. An old UID then recurs only for the same booking, published with the same `--now`.
+- A calendar that's a dangling link within FOLDER is taken for a deleted one, so if the apartment has nothing listed, its feeds are emptied and nothing is printed. With a listed booking, the run exits with 1 and leaves them alone.
 - Any change dates its calendar, even a new reminder. One calendar that's dated in the future stops the whole run, until that time comes or the file is restored or deleted.
 - A file is left alone if it's cut short, isn't this program's or that apartment's, or has a property that makes no sense. It has no checksum, so damage that leaves it well formed, such as a changed digit or a whole event taken out, is taken for what was published, and rule 7 can't cover it.
 - A confirmed event's reminder is read back from its alarm. If that has lost its trigger, or has one that no row could ask for, the calendar counts as damaged. If the whole alarm is gone, it's taken for `off`.
@@ -63,6 +64,6 @@
 - A SITE whose path can't be followed far enough to tell what it contains, as with `missing/../site`, refuses the run. One that can't be made doesn't: the calendars are saved, and the run exits with 1.
 - Each row has its feed from the next run on, so a tenant can subscribe before they arrive. One with no events has a definition of UTC instead, since iCalendar requires at least one component.
 - No link in SITE is followed. A feed that's a link or a folder, or can't be read, is left alone and counts as one that can't be written. A link or an empty folder that's named like a withdrawn feed is removed.
-- A feed names its apartment by its X-LAUNDRY-APARTMENT line, even if the rest is damaged. The refusal gives the line of the first row whose key has another apartment's feed, and a feed that's missing or names none sets off no refusal. If a feed turns out to be another apartment's only when it's to be written, as after a read that failed once, it's left alone and the run exits with 1.
+- A feed names its apartment by its X-LAUNDRY-APARTMENT line, even if the rest is damaged. If keys have other apartments' feeds, the refusal gives the first such row's line. A feed that's missing or names no apartment refuses nothing. If a feed turns out to be another apartment's only when it's to be written, as after a read that failed once, it's left alone and the run exits with 1.
 - A feed in FOLDER, or a calendar in SITE, is known by its name alone, so a link or a folder with such a name counts too. Folders below them aren't searched, and a name of 32 digits could be either, so it counts as neither. A feed in FOLDER refuses even a run without `--site`. Calendars in SITE are counted in a message, after the usual work.
 - A run that's killed may leave a hidden draft of a feed, with a name that ends in `.saving~`. It's safe to delete when no run is going.

@@ -86,7 +86,8 @@ number on purpose, give the row a new key or delete its feed.
 
 Each event reminds the resident an hour before it starts, and 15 minutes before it ends. The optional
 column `remind` changes the first of those. It takes a whole number of minutes from 5 to 1440, `off`, or
-nothing for the usual hour.
+nothing for the usual hour. Check the column's name, since a misspelled one is ignored without a word,
+and everyone then goes by an hour.
 
 ## Warnings and limits
 
@@ -115,6 +116,11 @@ These can show bookings to the wrong people:
   tenants' slots or move one's event to the other's booking, and puts reminders back to an hour.
 - **Never reuse a key,** even one that was withdrawn. No run notices that, or keys that change places
   within one apartment, or a wrong number in the list or beside a new key.
+- **A register that's cut between rows** isn't noticed. The run removes the missing rows' feeds, and may
+  take one tenant's cancellation and the next one's booking for a move. The event then stays with the
+  next tenant even once the register is restored, and the old feed shows no cancellation.
+- **An early move-out** puts the old tenant's later bookings in the new tenant's feed, even if the same
+  run cancels them. They leave the old feed with no cancellation.
 
 ## What's proved
 
