@@ -11,6 +11,15 @@ spec fn has_checked_keys(options: Options) -> Bool {
   }
 }
 
+// Whether there's a site just if the command names one, and it has the register that the command
+// names.
+spec fn is_named_by(options: Options, site: Site?) -> Bool {
+  match options.tenants {
+    some(file) => site is some(found) and last registers.load(file.path()) returned found.register
+    none => site is none
+  }
+}
+
 // Whether no calendar in the folder shows the run's time to be past.
 spec fn has_checked_clock() -> Bool {
   has_tried_every_apartment()

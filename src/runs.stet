@@ -35,9 +35,8 @@ pub fn publish(options: Options) -> Outcome {
   }
 
   // The feeds go by the same register, and by calendars that were saved and then synced.
-  claim before sites.publish(site, saved, _) {
-    last registers.load returned site.register and are_on_disk(saved, options.folder_path())
-  }
+  claim before sites.publish(site, _, _) { last registers.load returned site.register }
+  claim before sites.publish(_, saved, _) { are_on_disk(saved, options.folder_path()) }
 
   // No apartment is left out, and no failure goes unreported.
   claim if succeeds { has_tried_whole_list() }
@@ -91,8 +90,10 @@ fn prepare(options: Options) -> Run {
   claim before check_cancellations(checked, now) { are_all_the_plans(checked, now) }
   claim if options.allow_mass_cancel { check_cancellations never called }
 
-  // No apartment in the register is left out.
+  // The site isn't left out, and nor is any apartment in its register or on the list.
+  claim if succeeds { is_named_by(options, result.site) }
   claim if succeeds { result.has_plan_for_each_row() }
+  claim if succeeds { has_tried_whole_list() }
 
   folder = options.folder_path()
   site = load_site(options)
@@ -110,6 +111,8 @@ fn prepare(options: Options) -> Run {
 }
 
 fn load_site(options: Options) -> Site? {
+  claim if succeeds { is_named_by(options, result) and has_checked_keys(options) }
+
   paths = try options.site_paths()
   site = Site { path: paths.site, register: registers.load(paths.register) }
   sites.check_keys(site)
@@ -125,6 +128,11 @@ fn plan_each(
   take site: Site?,
   now: Moment,
 ) -> Run {
+  claim if succeeds {
+    result.site == old site
+      and every apartment in apartments { published.load(_, apartment) called }
+  }
+
   claim if succeeds and result.problems.is_empty() {
     published.load never failed and every apartment in apartments {
       any plan in result.plans { plan.was.apartment == apartment }
@@ -197,6 +205,11 @@ fn save_each(
   take planned: List<Plan>,
   edit outcome: Outcome,
 ) -> Map<Apartment, Calendar> {
+  claim every apartment, calendar in result {
+    calendar.apartment == apartment
+      and any published.update(_, done) returned _ { done.next == calendar }
+  }
+
   claim if outcome.problems.is_empty() {
     published.update never failed and every plan in old planned { result.has(plan.was.apartment) }
   }
