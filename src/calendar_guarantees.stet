@@ -75,6 +75,7 @@ pub proof fn stays_joined(
     }
   }
 
+  // Time only takes events out of those that are current, and a change is dated now.
   prove every events: List<Event> {
     if now <= later and are_joined(events, tenancies, now) { are_joined(events, tenancies, later) }
   }

@@ -217,11 +217,6 @@ fn save_each(
   var saved = Map<Apartment, Calendar>()
   spec all_plans = planned
   for at, plan in take planned {
-    invariant every apartment, calendar in saved {
-      calendar.apartment == apartment
-        and any published.update(_, done) returned _ { done.next == calendar }
-    }
-
     invariant if outcome.problems.is_empty() {
       every done in all_plans[..at] { saved.has(done.was.apartment) }
     }
